@@ -1,0 +1,162 @@
+// The ledger of the gecko's skin. A patch is the skin of one scale, with whatever has been drawn on
+// it. It lies on the ground, flies in the strip, or stays behind as a scrap. Patches are only ever
+// moved from one of those to another, which is how the strip gets its markings.
+import ../country/ink { Stroke }
+import ../geometry/hex { Hex }
+
+pub const pin_count = 5
+
+pub data Patch { cell: Int, revision: Size, ink: List<Stroke> = [], surveyed_at: F64? = none }
+
+// One scale of the gecko. Each moult leaves another blank layer between a scrap and the live patch.
+pub data Plot { hex: Hex, patch: Patch, scrap: Patch? = none }
+
+pub data Pin { cell: Int, hex: Hex, revision: Size }
+
+// The number of layers of old skin that lie here.
+pub fn Plot.layers(self) -> Int {
+  scrap = @scrap else return 0
+  @patch.revision - scrap.revision
+}
+
+// The square of how far a pin holds, in scales. Each new layer is wider, which makes the terraces.
+table reach_squared(moults_survived: Int) -> Int {
+  0    => 7
+  1    => 13
+  2    => 21
+  3    => 31
+  else => 43
+}
+
+// A pin has no hold on skin that's older than the skin it was planted in.
+pub fn Pin.holds(self, plot: Plot) -> Bool {
+  plot.patch.revision >= @revision
+    and @hex.distance_squared(plot.hex) <= reach_squared(plot.patch.revision - @revision)
+}
+
+pub type Skin {
+  pub readonly plots: List<Plot>,
+  pub readonly strip: List<Patch> = [],
+  pub readonly pins: List<Pin> = [],
+}
+  claim every cell, plot in @plots { plot.patch.cell == cell }
+  // A scrap lies on the scale that grew it, and hides no markings.
+  claim every cell, plot in @plots {
+    if plot.scrap is some(scrap) {
+      scrap.cell == cell and scrap.revision < plot.patch.revision and plot.patch.ink.is_empty()
+    }
+  }
+  // Nothing is in the air and on the ground at once.
+  claim every patch in @strip {
+    0 <= patch.cell < @plots.size and patch.revision < @plots[patch.cell].patch.revision
+  }
+  claim every patch in @strip {
+    if @plots.get(patch.cell)?.scrap is some(scrap) { patch.revision < scrap.revision }
+  }
+  claim @pins.size <= pin_count
+
+pub fn Skin.new(hexes: [Hex]) -> Skin {
+  Skin {
+    plots: List.filled_by(hexes.size, cell => Plot {
+      hex: hexes[cell],
+      patch: Patch { cell, revision: 0 },
+    }),
+  }
+}
+
+// The patch that shows on this scale.
+pub fn Skin.top(self, cell: Size) -> read Patch {
+  if @plots[cell].scrap is some(scrap) { return scrap }
+  @plots[cell].patch
+}
+
+pub fn Skin.needs_survey(self, cell: Size) -> Bool {
+  @plots[cell].scrap is none and @plots[cell].patch.surveyed_at is none
+}
+
+// Draws on a scale, unless it has been drawn on already or lies under a scrap.
+pub fn Skin.survey(edit self, cell: Size, take ink: List<Stroke>, now: F64) {
+  claim if old @needs_survey(cell) {
+    identical(@top(cell).ink, ink)
+  } else {
+    identical(self, old self)
+  }
+
+  claim identical(@strip, old @strip) and keeps_scraps(old self, self)
+  claim changes_only(cell, old self, self)
+
+  if not @needs_survey(cell) { return }
+  @plots[cell].patch.ink = ink
+  @plots[cell].patch.surveyed_at = now
+}
+
+// Whether the tear would go round this scale. A scrap holds down the skin beneath it for good.
+pub fn Skin.is_held(self, cell: Size) -> Bool {
+  plot = @plots[cell]
+  plot.scrap is not none or @pins.any(pin => pin.holds(plot))
+}
+
+// The tear reaches a scale, and fresh skin takes the old skin's place.
+pub fn Skin.peel(edit self, cell: Size) {
+  // What vanishes from the ground is added to the strip, stroke for stroke.
+  claim if not old @is_held(cell) {
+    identical(@strip, old @strip + [old @top(cell)])
+      and @top(cell).ink.is_empty()
+      and @needs_survey(cell)
+  }
+
+  // What's held looks just as it did, one layer higher, and none of it flies.
+  claim if old @is_held(cell) {
+    identical(@strip, old @strip)
+      and identical(@top(cell), old @top(cell))
+      and @plots[cell].layers() == old @plots[cell].layers() + 1
+  }
+
+  claim @plots[cell].patch.revision == old @plots[cell].patch.revision + 1
+  claim changes_only(cell, old self, self) and keeps_scraps(old self, self)
+  claim identical(@pins, old @pins)
+
+  is_held = @is_held(cell)
+  edit plot = @plots[cell]
+  fresh = Patch { cell, revision: plot.patch.revision + 1 }
+  shed = replace(edit plot.patch, fresh)
+  if not is_held { @strip.push(shed) } else if plot.scrap is none { plot.scrap = shed }
+}
+
+pub fn Skin.gulp(edit self) {
+  claim @strip.is_empty() and identical(@plots, old @plots) and identical(@pins, old @pins)
+
+  @strip.clear()
+}
+
+// Returns false if every pin is in use.
+pub fn Skin.plant_pin(edit self, cell: Size) -> Bool {
+  require cell < @plots.size
+  claim result == (old @pins.size < pin_count)
+  claim if result { @is_held(cell) } else { identical(self, old self) }
+  claim every pin in old @pins { @pins.has(pin) }
+  claim identical(@plots, old @plots) and identical(@strip, old @strip)
+
+  if @pins.size >= pin_count { return false }
+  @pins.push(Pin { cell, hex: @plots[cell].hex, revision: @plots[cell].patch.revision })
+  true
+}
+
+pub fn Skin.pull_pin(edit self, index: Size) {
+  claim identical(@plots, old @plots) and identical(@strip, old @strip)
+
+  _ = @pins.remove(index)
+}
+
+// Every scrap is still on the same scale, with the same markings.
+pub spec fn keeps_scraps(before: Skin, after: Skin) -> Bool {
+  before.plots.size == after.plots.size and every cell, plot in before.plots {
+    after.plots[cell].hex == plot.hex
+      and (plot.scrap is none or identical(after.plots[cell].scrap, plot.scrap))
+  }
+}
+
+spec fn changes_only(cell: Int, before: Skin, after: Skin) -> Bool {
+  before.plots.size == after.plots.size
+    and every other, plot in before.plots { other == cell or identical(after.plots[other], plot) }
+}
