@@ -1,0 +1,16 @@
+// Where things stand, which is on the paper, on the gecko or on top of a terrace.
+import ../country/land { Land }
+import ../geometry/space { Point, up }
+import ./skin { Skin }
+
+pub const layer_thickness = 14.0
+
+// Layers beyond this many are pressed flat by the ones above them.
+pub const tallest_terrace = 10
+
+pub fn terrace_height(layers: Int) -> F64 { F64(min(layers, tallest_terrace)) * layer_thickness }
+
+pub fn surface(land: Land, skin: Skin, point: Point) -> Point {
+  cell = land.cell_under(point) else return point.at_height(0.0)
+  land.relief.grounded(point) + up(terrace_height(skin.plots[cell].layers()))
+}

@@ -1,0 +1,23 @@
+import ../geometry/space { Point }
+import ./ground { surface }
+import ./survey { Survey }
+
+pub const tick = 0.05
+
+pub fn pass(edit survey: Survey, seconds: Int) {
+  for _ in 0..seconds * 20 { survey.advance(tick) }
+}
+
+pub fn pass_until(edit survey: Survey, is_time: fn(Survey) -> Bool) {
+  for _ in 0..6000 {
+    if is_time(survey) { return }
+    survey.advance(tick)
+  }
+
+  panic("it didn't happen in five minutes")
+}
+
+pub fn walk_to(edit survey: Survey, spot: Point) {
+  survey.steer(:bound_for(surface(survey.land, survey.skin, spot).projected()))
+  pass_until(edit survey, now => now.mite.steering == :still)
+}

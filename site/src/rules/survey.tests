@@ -1,0 +1,30 @@
+import ../country/sheet
+import ./helpers { pass, walk_to }
+
+test "the ground is drawn round the mite, and nowhere else" {
+  var survey = Survey(1)
+  pass(edit survey, 3)
+  for cell, scale in survey.land.scales {
+    is_in_sight = scale.center.distance(landfall) < sight
+    expect survey.skin.top(cell).ink
+      == (if is_in_sight { survey.chart.ink(survey.land, cell) } else { [] })
+  }
+}
+
+test "the mite walks to where it's sent, and finds each place once" {
+  var survey = Survey(1)
+  for number in [2, 8, 2] {
+    walk_to(edit survey, places[number].at)
+    expect survey.mite.at.distance(places[number].at) < 20.0
+  }
+
+  // The way to the plain crosses the fourth and fifth peninsulas.
+  expect survey.places_found == [2, 3, 4, 8]
+}
+
+test "the mite can cross the paper, but not the margin" {
+  var survey = Survey(1)
+  survey.steer(:heading(xy(-1.0, 0.0)))
+  pass(edit survey, 10)
+  expect survey.mite.at.x == sheet.west and survey.mite.at.z < 0.001
+}
