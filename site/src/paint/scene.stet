@@ -1,0 +1,52 @@
+// Paints one frame, from the paper upward.
+import browser
+import ../country/anatomy
+import ../geometry/space { Point }
+import ../rules/survey { Survey, sight }
+import ./camera { Camera }
+import ./hide { Hide }
+import ./paper { paint_paper }
+import ./pens { paper_blue }
+import ./surveyor { paint_mite }
+import ./tiles { Tiles }
+
+// The parts of the picture that are kept from one frame to the next. They suit just one survey.
+pub type Scene { hide: Hide, tiles: Tiles }
+
+pub fn Scene.new(survey: Survey) -> Scene {
+  Scene { hide: Hide(survey.land), tiles: Tiles(survey.land) }
+}
+
+pub fn Scene.paint(edit self, pen: CanvasRenderingContext2D, survey: Survey, camera: Camera) {
+  look_through(pen, camera)
+  pen.fill_style = "rgb({paper_blue})"
+  fill_screen(pen, camera)
+  @hide.paint(pen)
+  paint_haze(pen, camera, survey.mite.at.projected(), 1.0)
+  pen.line_cap = :butt
+  paint_paper(pen, camera, anatomy.growth(survey.revision()))
+  @tiles.paint(pen, survey, camera)
+  pen.line_cap = :round
+  paint_mite(pen, survey.mite, camera.scale)
+}
+
+fn look_through(pen: CanvasRenderingContext2D, camera: Camera) {
+  corner = camera.point_under(0.0, 0.0)
+  scale = camera.scale * F64(pen.canvas.width) / camera.size.x
+  pen.set_transform(scale, 0, 0, scale, -corner.x * scale, -corner.y * scale)
+  pen.line_join = :round
+}
+
+fn fill_screen(pen: CanvasRenderingContext2D, camera: Camera) {
+  (corner, size) = (camera.point_under(-2.0, -2.0), camera.size * (1.1 / camera.scale))
+  pen.fill_rect(corner.x, corner.y, size.x, size.y)
+}
+
+// Hides the shape of the country, beyond what the mite can see.
+fn paint_haze(pen: CanvasRenderingContext2D, camera: Camera, eye: Point, thickness: F64) {
+  haze = pen.create_radial_gradient(eye.x, eye.y, sight * 0.7, eye.x, eye.y, sight * 1.9)
+  haze.add_color_stop(0, "rgb({paper_blue} / 0)")
+  haze.add_color_stop(1, "rgb({paper_blue} / {(thickness * 0.94).to_fixed(3)})")
+  pen.fill_style = haze
+  fill_screen(pen, camera)
+}

@@ -1,0 +1,43 @@
+// The canvas, and the loop that plays and paints each frame.
+import browser
+import ./controls
+import ./geometry/space { Point, xy }
+import ./paint/scene { Scene }
+import ./session
+
+// A hidden tab gets no frames, so a longer gap than this counts as this long.
+const longest_frame = 0.5
+
+pub view Stage() {
+  <canvas
+    role="img"
+    aria-label="A blueprint of the country, with you on it as a red mite"
+    on.mount={await animate(element)}
+    on.pointerdown={controls.press_pointer(event)}
+    on.pointermove={controls.move_pointer(event)}
+    on.pointerup={controls.lift_pointer(event)}
+    on.pointercancel={controls.cancel_pointer(event)}
+  ></canvas>
+}
+
+fn animate(canvas: HTMLCanvasElement) {
+  pen = canvas.get_context("2d") else return
+  var picture = Scene(session.current)
+  var last_frame = await Window.next_frame()
+  loop {
+    now = await Window.next_frame()
+    session.advance(((now - last_frame) / 1000.0).clamp(0.0, longest_frame), fit_to_screen(canvas))
+    last_frame = now
+    picture.paint(pen, session.current, session.lens)
+  }
+}
+
+// Gives the canvas as many pixels as it covers, and returns its size in CSS pixels.
+fn fit_to_screen(canvas: HTMLCanvasElement) -> Point {
+  size = xy(F64(max(canvas.client_width, 1)), F64(max(canvas.client_height, 1)))
+  pixels = size * min(window.device_pixel_ratio, 2.0)
+  (width, height) = (pixels.x.round().to_int_clamped(), pixels.y.round().to_int_clamped())
+  if canvas.width != width { canvas.width = width }
+  if canvas.height != height { canvas.height = height }
+  size
+}
