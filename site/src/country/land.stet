@@ -4,8 +4,12 @@ import ./relief { Relief }
 import ../geometry/hex { Hex }
 import ../geometry/space { Point, xy }
 
-// A neighbor is none where the scale meets the paper.
+// There's a neighbor across each side, which is none where the scale meets the paper.
 pub data Scale { hex: Hex, center: Point, corners: List<Point>, neighbors: List<Size?> }
+
+pub fn Scale.side(self, number: Size) -> [Point; 2] {
+  [@corners[number], @corners[(number + 1) % @corners.size]]
+}
 
 pub type Land {
   pub readonly seed: Int,
@@ -17,13 +21,7 @@ pub type Land {
 pub fn Land.new(seed: Int) -> Land {
   relief = Relief(seed)
   cells = number_the_scales()
-  scales = cells.map((hex, _) => Scale {
-    hex,
-    center: relief.grounded(hex.center()),
-    corners: hex.corners().map(corner => ashore(corner, relief)),
-    neighbors: hex.neighbors().map(neighbor => cells.get(neighbor)),
-  })
-
+  scales = cells.map((hex, _) => shape_scale(hex, relief, cells))
   Land { seed, relief, scales, cells }
 }
 
@@ -45,13 +43,22 @@ fn number_the_scales() -> Map<Hex, Size> {
   cells
 }
 
-// Sets a corner on the ground. One that's offshore is first slid uphill to the coast.
-fn ashore(corner: Point, relief: Relief) -> Point {
-  height = relief.height(corner)
-  if height >= 0.0 { return corner.at_height(height) }
-  slope = xy(
-    anatomy.height(corner + xy(1.0, 0.0)) - height,
-    anatomy.height(corner + xy(0.0, 1.0)) - height,
-  )
-  corner + slope.unit() * min(-height / slope.length(), 20.0)
+// Goes round a scale's edge, and cuts off whatever part of it is offshore.
+fn shape_scale(hex: Hex, relief: Relief, cells: Map<Hex, Size>) -> Scale {
+  corners = hex.corners().map(corner => corner.at_height(relief.height(corner)))
+  var scale = Scale { hex, center: relief.grounded(hex.center()), corners: [], neighbors: [] }
+  for side, neighbor in hex.neighbors() {
+    (from, to) = (corners[side], corners[(side + 1) % 6])
+    if from.z > 0.0 {
+      scale.corners.push(from)
+      scale.neighbors.push(cells.get(neighbor))
+    }
+
+    if (from.z > 0.0) != (to.z > 0.0) {
+      scale.corners.push(from.toward(to, from.z / (from.z - to.z)))
+      scale.neighbors.push(if to.z > 0.0 { cells.get(neighbor) } else { none })
+    }
+  }
+
+  scale
 }

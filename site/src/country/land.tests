@@ -26,3 +26,9 @@ test "a walk round the first foot crosses five peninsulas" {
 
   expect landings == 5
 }
+
+test "no scale sticks out into the sea" {
+  for scale in Land(1).scales {
+    expect scale.corners.all(corner => anatomy.height(corner) > -5.0)
+  }
+}

@@ -69,9 +69,7 @@ fn paint_shallows(pen: OffscreenCanvasRenderingContext2D, land: Land) {
   coast = Path2D()
   for scale in land.scales {
     for side, neighbor in scale.neighbors {
-      if neighbor is none {
-        add_line(coast, scale.corners[side], scale.corners[(side + 1) % 6])
-      }
+      if neighbor is none { add_polyline(coast, scale.side(side)) }
     }
   }
 

@@ -6,8 +6,8 @@ import ../geometry/space { Point, xy }
 import ./mite { Mite, Steering }
 import ./skin { Skin }
 
-pub const sight = 175.0
-const landfall = xy(-312.0, 372.0)
+pub const sight = 200.0
+const landfall = xy(-310.0, 376.0)
 const discovery_range = 55.0
 
 pub type Survey {
