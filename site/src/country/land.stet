@@ -1,11 +1,12 @@
 // The gecko divided into scales. A cell is a scale's number, which is the same for every seed.
 import ./anatomy
 import ./relief { Relief }
+import ./seams { Seat, seat_at }
 import ../geometry/hex { Hex }
 import ../geometry/space { Point, xy }
 
 // There's a neighbor across each side, which is none where the scale meets the paper.
-pub data Scale { hex: Hex, center: Point, corners: List<Point>, neighbors: List<Size?> }
+pub data Scale { hex: Hex, center: Point, seat: Seat, corners: List<Point>, neighbors: List<Size?> }
 
 pub fn Scale.side(self, number: Size) -> [Point; 2] {
   [@corners[number], @corners[(number + 1) % @corners.size]]
@@ -46,7 +47,8 @@ fn number_the_scales() -> Map<Hex, Size> {
 // Goes round a scale's edge, and cuts off whatever part of it is offshore.
 fn shape_scale(hex: Hex, relief: Relief, cells: Map<Hex, Size>) -> Scale {
   corners = hex.corners().map(corner => corner.at_height(relief.height(corner)))
-  var scale = Scale { hex, center: relief.grounded(hex.center()), corners: [], neighbors: [] }
+  center = relief.grounded(hex.center())
+  var scale = Scale { hex, center, seat: seat_at(center), corners: [], neighbors: [] }
   for side, neighbor in hex.neighbors() {
     (from, to) = (corners[side], corners[(side + 1) % 6])
     if from.z > 0.0 {

@@ -1,9 +1,12 @@
 // One whole survey, and what happens in it as time passes. It knows nothing about the page.
 import ../country/chart { Chart }
+import ../country/ink { Stroke }
 import ../country/land { Land }
 import ../country/places { places }
 import ../geometry/space { Point, xy }
 import ./mite { Mite, Steering }
+import ./moult { Moult }
+import ../country/seams { Strip }
 import ./skin { Skin }
 
 pub const sight = 200.0
@@ -16,13 +19,22 @@ pub type Survey {
   pub readonly mite: Mite,
   pub readonly seconds: F64 = 0.0,
   pub readonly places_found: List<Size> = [],
+  pub readonly moult: Moult = Moult(),
+  // During a moult, the fresh skin already belongs to the next revision.
   chart: Chart,
+  next_chart: Chart,
 }
 
 pub fn Survey.new(seed: Int) -> Survey {
   land = Land(seed)
   skin = Skin(land.scales.map(scale => scale.hex))
-  Survey { mite: Mite { at: land.relief.grounded(landfall) }, chart: Chart(land, 0), skin, land }
+  Survey {
+    mite: Mite { at: land.relief.grounded(landfall) },
+    chart: Chart(land, 0),
+    next_chart: Chart(land, 1),
+    skin,
+    land,
+  }
 }
 
 pub fn Survey.revision(self) -> Size { @chart.revision }
@@ -36,11 +48,53 @@ pub fn Survey.percent_surveyed(self) -> Int {
 
 pub fn Survey.steer(edit self, steering: Steering) { @mite.steering = steering }
 
+pub fn Survey.tickle(edit self) { @moult.tickle() }
+
+// Whether this scale still has the skin that the next moult takes, or the one that's under way.
+pub fn Survey.is_old(self, cell: Size) -> Bool { @skin.plots[cell].patch.revision == @revision() }
+
 pub fn Survey.advance(edit self, seconds: F64) {
   @seconds += seconds
+  if @moult.advance(seconds * @gecko_pace(), @strip_underfoot()) { @begin_phase() }
+  if @moult.has_hold() { @tear() }
   @mite.advance(seconds, @land, @skin)
   @survey_the_view()
   @find_places()
+}
+
+// The gecko sleeps until it's walked on, and hurries through a strip that has no passenger.
+fn Survey.gecko_pace(self) -> F64 {
+  match @moult.phase {
+    :calm if @moult.seconds == 0.0 and @mite.steering == :still => 0.0
+    :sailing | :reeling => 1.7
+    else => 1.0
+  }
+}
+
+fn Survey.strip_underfoot(self) -> Strip {
+  cell = @land.cell_under(@mite.at) else return :near_side
+  @land.scales[cell].seat.strip
+}
+
+fn Survey.begin_phase(edit self) {
+  if @moult.phase == :gulping { @skin.gulp() }
+  if @moult.phase == :settling {
+    following = Chart(@land, @revision() + 2)
+    @chart = replace(edit @next_chart, following)
+  }
+}
+
+fn Survey.tear(edit self) {
+  torn = @moult.torn()
+  for cell, scale in @land.scales {
+    if scale.seat.strip == @moult.strip and scale.seat.along <= torn and @is_old(cell) {
+      @skin.peel(cell)
+    }
+  }
+}
+
+fn Survey.ink(self, cell: Size) -> List<Stroke> {
+  if @is_old(cell) { @chart.ink(@land, cell) } else { @next_chart.ink(@land, cell) }
 }
 
 fn Survey.survey_the_view(edit self) {
@@ -48,7 +102,7 @@ fn Survey.survey_the_view(edit self) {
   range = min(@seconds * 110.0, sight)
   for cell, scale in @land.scales {
     if scale.center.distance(@mite.at) < range and @skin.needs_survey(cell) {
-      @skin.survey(cell, @chart.ink(@land, cell), @seconds)
+      @skin.survey(cell, @ink(cell), @seconds)
     }
   }
 }

@@ -1,5 +1,5 @@
 import ../country/sheet
-import ./helpers { pass, walk_to }
+import ./helpers { pass, pass_until, tick, walk_to }
 
 test "the ground is drawn round the mite, and nowhere else" {
   var survey = Survey(1)
@@ -27,4 +27,26 @@ test "the mite can cross the paper, but not the margin" {
   survey.steer(:heading(xy(-1.0, 0.0)))
   pass(edit survey, 10)
   expect survey.mite.at.x == sheet.west and survey.mite.at.z < 0.001
+}
+
+test "the gecko sleeps until it's walked on, and moults 40 seconds later" {
+  var survey = Survey(1)
+  pass(edit survey, 60)
+  walk_to(edit survey, places[2].at)
+  pass(edit survey, 38)
+  expect survey.moult.phase == :calm
+  pass(edit survey, 2)
+  expect survey.moult.phase == :clouding
+}
+
+test "a moult leaves fresh skin on every scale, with a fresh chart to draw on it" {
+  var survey = Survey(1)
+  survey.tickle()
+  pass_until(edit survey, now => now.moult.phase == :calm)
+  expect survey.revision() == 1 and survey.skin.strip.is_empty()
+  expect survey.skin.plots.all(plot => plot.patch.revision == 1)
+
+  cell = survey.land.cell_under(survey.mite.at) else panic("the mite is at sea")
+  expect survey.skin.top(cell).ink == Chart(survey.land, 1).ink(survey.land, cell)
+  expect survey.skin.top(cell).ink != Chart(survey.land, 0).ink(survey.land, cell)
 }
