@@ -1,6 +1,7 @@
 // The survey that's under way on this page, and the camera that follows it.
 import ./geometry/space { Point, xy }
 import ./paint/camera { Camera }
+import ./paint/framing
 import ./rules/mite { Steering }
 import ./rules/survey { Survey }
 
@@ -17,6 +18,6 @@ pub fn advance(seconds: F64, screen: Point) {
   steps = (seconds / longest_step).ceil().to_int_clamped(1, 100)
   for _ in 0..steps { @current.advance(seconds / F64(steps)) }
   @lens.size = screen
-  goal = @lens.framing(@current.mite.at.projected(), xy(480.0, 520.0))
+  goal = framing.follow_action(@lens, @current, 1.0)
   @lens.glide(goal, if is_first_frame { 1.0 } else { 1.0 - (-seconds * 2.0).exp() })
 }

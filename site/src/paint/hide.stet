@@ -51,7 +51,7 @@ fn light_and_shade(land: Land) -> OffscreenCanvas {
 // The light comes from the northwest, as it does on any respectable map.
 fn light_on(relief: Relief, point: Point) -> F64 {
   slope = (relief.height(point + xy(4.0, 4.0)) - relief.height(point - xy(4.0, 4.0))) / 11.0
-  (0.17 + point.z * 0.0013 + slope * 0.11).clamp(0.0, 1.0)
+  (0.21 + point.z * 0.0011 + slope * 0.11).clamp(0.0, 1.0)
 }
 
 // Each scale is a bead, and patches of darker ones make a leopard gecko's spots.

@@ -4,6 +4,7 @@ import ../country/anatomy
 import ../geometry/space { Point }
 import ../rules/survey { Survey, sight }
 import ./camera { Camera }
+import ./gecko { paint_head, paint_neck }
 import ./hide { Hide }
 import ./paper { paint_paper }
 import ./pens { paper_blue }
@@ -21,12 +22,24 @@ pub fn Scene.paint(edit self, pen: CanvasRenderingContext2D, survey: Survey, cam
   look_through(pen, camera)
   pen.fill_style = "rgb({paper_blue})"
   fill_screen(pen, camera)
+  paint_neck(pen, survey.head, survey.moult, camera.scale)
   @hide.paint(pen)
-  paint_haze(pen, camera, survey.mite.at.projected(), 1.0)
+
+  // Until the first moult, haze hides what kind of country this is.
+  is_secret = survey.revision() == 0 and survey.moult.phase is :calm | :clouding
+  if is_secret {
+    paint_head(pen, survey.head, survey.moult, survey.mite.at, camera.scale)
+    paint_haze(pen, camera, survey.mite.at.projected(), 1.0 - survey.moult.cloudiness())
+  }
+
   pen.line_cap = :butt
   paint_paper(pen, camera, anatomy.growth(survey.revision()))
   @tiles.paint(pen, survey, camera)
   pen.line_cap = :round
+  if not is_secret {
+    paint_head(pen, survey.head, survey.moult, survey.mite.at, camera.scale)
+  }
+
   paint_mite(pen, survey.mite, camera.scale)
 }
 
@@ -46,7 +59,7 @@ fn fill_screen(pen: CanvasRenderingContext2D, camera: Camera) {
 fn paint_haze(pen: CanvasRenderingContext2D, camera: Camera, eye: Point, thickness: F64) {
   haze = pen.create_radial_gradient(eye.x, eye.y, sight * 0.7, eye.x, eye.y, sight * 1.9)
   haze.add_color_stop(0, "rgb({paper_blue} / 0)")
-  haze.add_color_stop(1, "rgb({paper_blue} / {(thickness * 0.94).to_fixed(3)})")
+  haze.add_color_stop(1, "rgb({paper_blue} / {thickness.to_fixed(3)})")
   pen.fill_style = haze
   fill_screen(pen, camera)
 }

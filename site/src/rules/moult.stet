@@ -43,6 +43,15 @@ fn Moult.duration(self) -> F64 {
 
 pub fn Moult.progress(self) -> F64 { min(@seconds / @duration(), 1.0) }
 
+// How milky the old skin has turned, from 0 to 1.
+pub fn Moult.cloudiness(self) -> F64 {
+  match @phase {
+    :calm | :settling => 0.0
+    :clouding => @progress()
+    else => 1.0
+  }
+}
+
 // Whether the gecko has a strip in its mouth.
 pub fn Moult.has_hold(self) -> Bool { @phase is :peeling | :sailing | :reeling }
 

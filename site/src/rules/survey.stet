@@ -4,6 +4,7 @@ import ../country/ink { Stroke }
 import ../country/land { Land }
 import ../country/places { places }
 import ../geometry/space { Point, xy }
+import ./head { Pose, asleep, pose_during }
 import ./mite { Mite, Steering }
 import ./moult { Moult }
 import ../country/seams { Strip }
@@ -20,6 +21,8 @@ pub type Survey {
   pub readonly seconds: F64 = 0.0,
   pub readonly places_found: List<Size> = [],
   pub readonly moult: Moult = Moult(),
+  pub readonly head: Pose = asleep,
+  head_at_start_of_phase: Pose = asleep,
   // During a moult, the fresh skin already belongs to the next revision.
   chart: Chart,
   next_chart: Chart,
@@ -48,7 +51,11 @@ pub fn Survey.percent_surveyed(self) -> Int {
 
 pub fn Survey.steer(edit self, steering: Steering) { @mite.steering = steering }
 
-pub fn Survey.tickle(edit self) { @moult.tickle() }
+pub fn Survey.tickle(edit self) {
+  if @moult.phase != :calm { return }
+  @moult.tickle()
+  @begin_phase()
+}
 
 // Whether this scale still has the skin that the next moult takes, or the one that's under way.
 pub fn Survey.is_old(self, cell: Size) -> Bool { @skin.plots[cell].patch.revision == @revision() }
@@ -56,6 +63,7 @@ pub fn Survey.is_old(self, cell: Size) -> Bool { @skin.plots[cell].patch.revisio
 pub fn Survey.advance(edit self, seconds: F64) {
   @seconds += seconds
   if @moult.advance(seconds * @gecko_pace(), @strip_underfoot()) { @begin_phase() }
+  @head = pose_during(@moult, @head_at_start_of_phase)
   if @moult.has_hold() { @tear() }
   @mite.advance(seconds, @land, @skin)
   @survey_the_view()
@@ -77,6 +85,7 @@ fn Survey.strip_underfoot(self) -> Strip {
 }
 
 fn Survey.begin_phase(edit self) {
+  @head_at_start_of_phase = @head
   if @moult.phase == :gulping { @skin.gulp() }
   if @moult.phase == :settling {
     following = Chart(@land, @revision() + 2)

@@ -1,0 +1,28 @@
+// What the camera should be looking at.
+import ../geometry/space { Point, xy }
+import ../rules/survey { Survey }
+import ./camera { Camera }
+
+pub fn whole_sheet(camera: Camera) -> Camera { camera.framing(xy(250.0, 0.0), xy(3480.0, 2150.0)) }
+
+// `zoom` is how much closer than usual the player has asked to be.
+pub fn follow_action(camera: Camera, survey: Survey, zoom: F64) -> Camera {
+  mite = survey.mite.at.projected()
+  match survey.moult.phase {
+    :calm => camera.framing(mite, xy(480.0, 540.0) / zoom)
+    :clouding => camera.framing(mite, xy(620.0, 680.0) / zoom)
+    :reaching => showing_both(camera, mite, survey.moult.strip.guide()[0].projected(), 420.0)
+    :licking => camera.framing(
+      survey.head.skull.toward(survey.head.mouth(), 0.5).projected(),
+      xy(900.0, 1000.0),
+    )
+    else => whole_sheet(camera)
+  }
+}
+
+fn showing_both(camera: Camera, a: Point, b: Point, margin: F64) -> Camera {
+  camera.framing(
+    a.toward(b, 0.5),
+    xy((a.x - b.x).abs(), (a.y - b.y).abs()) + xy(margin, margin) * 2.0,
+  )
+}
