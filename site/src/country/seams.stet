@@ -30,6 +30,23 @@ fn laid_along(points: [Point]) -> List<Point> {
     .map(at => at.at_height(max(anatomy.height(at), 0.0)))
 }
 
+const headings = guides.map(guide => headings_along(guide))
+
+// These wind on past a full turn, so that one can be blended with another heading without a jump.
+fn headings_along(guide: [Point]) -> List<F64> {
+  var found = List<F64>(), heading = 0.0
+  for n, at in guide {
+    if guide.get(n + 1) is some(next) {
+      heading += space.turn_between(heading, (next - at).angle())
+    }
+
+    found.push(heading)
+  }
+
+  found
+}
+
+pub fn Strip.heading(self, n: Size) -> F64 { headings[Int(self)][n] }
 pub fn Strip.guide(self) -> [Point] { guides[Int(self)] }
 pub fn Strip.length(self) -> F64 { F64(@guide().size - 1) * guide_step }
 
@@ -56,11 +73,11 @@ pub fn seat_at(point: Point) -> Seat {
   Seat { strip, along: along / total, grain: grain.at_height(0.0) }
 }
 
-// The back's strip has the whole tail, and a wavy band up the backbone.
+// The back's strip has the whole tail, a wavy band up the backbone, and the whole neck.
 fn strip_at(point: Point) -> Strip {
   spot = nearest(anatomy.spine, point)
   band = 115.0 + 16.0 * (spot.along / 75.0).sin()
-  half_width = if spot.along > anatomy.tail_start - 100.0 { spot.at.z + 30.0 } else { band }
+  half_width = if 150.0 < spot.along < anatomy.tail_start - 150.0 { band } else { spot.at.z + 30.0 }
   if spot.offset.abs() < half_width { return :back }
   if spot.offset < 0.0 { :near_side } else { :far_side }
 }

@@ -1,8 +1,10 @@
 // Points on the map and in the air above it. x runs east, y runs south, and z is the height.
+import math { pi, tau }
 
 // The sheet is seen from a little to the south, so depth is squashed and height shows as a rise.
 pub const squash = 0.86
 pub const rise = 0.6
+pub const toward_viewer = Point { y: rise, z: squash }
 
 pub data Point { x: F64 = 0.0, y: F64 = 0.0, z: F64 = 0.0 }
 pub Point is vector
@@ -15,6 +17,14 @@ pub fn Point.at_height(self, z: F64) -> Point { Point { x: @x, y: @y, z } }
 pub fn Point.dot(self, other: Point) -> F64 { @x * other.x + @y * other.y + @z * other.z }
 pub fn Point.length(self) -> F64 { @dot(self).sqrt() }
 pub fn Point.angle(self) -> F64 { @y.atan2(@x) }
+
+pub fn Point.cross(self, other: Point) -> Point {
+  Point {
+    x: @y * other.z - @z * other.y,
+    y: @z * other.x - @x * other.z,
+    z: @x * other.y - @y * other.x,
+  }
+}
 
 // The distance on the map, which leaves height out.
 pub fn Point.distance(self, other: Point) -> F64 {
@@ -38,6 +48,9 @@ pub fn Point.turned(self, angle: F64) -> Point {
 
 // Where the point appears in the picture.
 pub fn Point.projected(self) -> Point { xy(@x, @y * squash - @z * rise) }
+
+// The shortest turn from one heading to another.
+pub fn turn_between(from: F64, to: F64) -> F64 { (to - from + pi).floor_mod(tau) - pi }
 
 pub fn mix(from: F64, to: F64, share: F64) -> F64 { from + (to - from) * share }
 

@@ -14,6 +14,9 @@ pub fn blue(light: F64) -> Text {
   "hsl({(217.0 - light * 12.0).round()} 70% {(20.0 + light * 68.0).to_fixed(1)}%)"
 }
 
+// The color of shed skin, which is grayer.
+pub fn milk(light: F64) -> Text { "hsl(212 56% {(38.0 + light * 42.0).to_fixed(1)}%)" }
+
 pub fn white(opacity: F64) -> Text { "rgb(240 248 255 / {opacity.to_fixed(3)})" }
 
 table nib_style(nib: Nib) -> (F64, F64) {

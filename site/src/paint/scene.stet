@@ -4,6 +4,7 @@ import ../country/anatomy
 import ../geometry/space { Point }
 import ../rules/survey { Survey, sight }
 import ./camera { Camera }
+import ./flight { paint_strip }
 import ./gecko { paint_head, paint_neck }
 import ./hide { Hide }
 import ./paper { paint_paper }
@@ -35,6 +36,7 @@ pub fn Scene.paint(edit self, pen: CanvasRenderingContext2D, survey: Survey, cam
   pen.line_cap = :butt
   paint_paper(pen, camera, anatomy.growth(survey.revision()))
   @tiles.paint(pen, survey, camera)
+  paint_strip(pen, survey, camera.scale)
   pen.line_cap = :round
   if not is_secret {
     paint_head(pen, survey.head, survey.moult, survey.mite.at, camera.scale)

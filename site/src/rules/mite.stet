@@ -1,5 +1,4 @@
 // The surveyor. Nothing here can change the skin, so nothing that befalls the mite harms its work.
-import math { pi, tau }
 import ../country/land { Land }
 import ../country/sheet
 import ../geometry/space { Point, xy }
@@ -41,8 +40,7 @@ fn Mite.take_step(edit self, seconds: F64) -> Point {
     return Point {}
   }
 
-  turn = (direction.angle() - @facing + pi).floor_mod(tau) - pi
-  @facing += turn * min(seconds * 14.0, 1.0)
+  @facing += space.turn_between(@facing, direction.angle()) * min(seconds * 14.0, 1.0)
   @distance_walked += stride
   direction.unit() * stride
 }

@@ -8,6 +8,7 @@ import ./head { Pose, asleep, pose_during }
 import ./mite { Mite, Steering }
 import ./moult { Moult }
 import ../country/seams { Strip }
+import ./ribbon { Ribbon }
 import ./skin { Skin }
 
 pub const sight = 200.0
@@ -48,6 +49,8 @@ pub fn Survey.percent_surveyed(self) -> Int {
   if open == 0 { return 100 }
   @skin.plots.count(plot => plot.patch.surveyed_at is not none) * 100 / open
 }
+
+pub fn Survey.ribbon(self) -> Ribbon { Ribbon(@moult, @head.mouth(), @seconds) }
 
 pub fn Survey.steer(edit self, steering: Steering) { @mite.steering = steering }
 

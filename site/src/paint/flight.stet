@@ -1,0 +1,88 @@
+// The strip in the air. Every stroke on it comes from a patch that the ledger took off the ground.
+import browser
+import ../country/land { Land }
+import ../geometry/space { Point, xy }
+import ../rules/ribbon { Frame, Ribbon }
+import ../rules/skin { Patch }
+import ../rules/survey { Survey }
+import ./pens { Linework, add_polyline, fill, milk, stroke, white }
+
+const band_length = 40.0
+
+// The strip is painted in narrow bands from the lowest up, so that it can pass over itself.
+type Band {
+  skin: Path2D,
+  grain: Path2D,
+  edge: Path2D,
+  ink: Linework,
+  count: F64 = 0.0,
+  nearness: F64 = 0.0,
+  normal: Point = Point {},
+}
+
+pub fn paint_strip(pen: CanvasRenderingContext2D, survey: Survey, scale: F64) {
+  if not survey.moult.has_hold() { return }
+  shadow = Path2D()
+  bands =
+    trace_bands(survey, shadow).sorted_by(band => (band.nearness / band.count).to_int_clamped())
+  fill(pen, shadow, "rgb(3 16 50 / 0.28)")
+  for band in bands {
+    fill(pen, band.skin, shade(band.normal.unit()))
+    stroke(pen, band.grain, "rgb(14 52 112 / 0.16)", 1.0 / scale)
+    band.ink.paint(pen, scale)
+    stroke(pen, band.edge, white(0.9), 1.5 / scale.sqrt())
+  }
+}
+
+fn trace_bands(survey: Survey, shadow: Path2D) -> List<Band> {
+  var is_flying = List.filled(survey.land.scales.size, false), bands = Map<Int, Band>()
+  for patch in survey.skin.strip { is_flying[patch.cell] = true }
+  (ribbon, eaten) = (survey.ribbon(), survey.moult.eaten())
+  for patch in survey.skin.strip {
+    scale = survey.land.scales[patch.cell]
+    if scale.seat.along < eaten { continue }
+    number = (scale.seat.along / band_length).to_int_clamped()
+    if not bands.has(number) {
+      bands[number] = Band { skin: Path2D(), grain: Path2D(), edge: Path2D(), ink: Linework() }
+    }
+
+    frame = ribbon.frame(scale)
+    if edit bands.get(number) is some(band) { band.add(patch, scale, frame, is_flying) }
+    add_shadow(shadow, frame.at)
+  }
+
+  bands.values()
+}
+
+fn Band.add(edit self, patch: Patch, scale: land.Scale, frame: Frame, is_flying: [Bool]) {
+  normal = frame.east.cross(frame.south)
+  @count += 1.0
+  @nearness += frame.at.dot(space.toward_viewer)
+  @normal += normal
+
+  // Scales overlap a little, to close the cracks that bending opens between them. They all have to
+  // wind the same way, or the overlaps would cancel out.
+  var outline = scale.corners.map(corner => frame.carry(scale.center.toward(corner, 1.12)))
+  add_polyline(@grain, outline[..3])
+  if normal.dot(space.toward_viewer) < 0.0 { outline.reverse() }
+  add_polyline(@skin, outline)
+  for side, neighbor in scale.neighbors {
+    if neighbor is some(cell) and is_flying[cell] { continue }
+    add_polyline(@edge, scale.side(side).map(end => frame.carry(end)))
+  }
+
+  for mark in patch.ink {
+    @ink.add(mark.nib, frame.carry(mark.from), frame.carry(mark.to))
+  }
+}
+
+fn add_shadow(shadow: Path2D, point: Point) {
+  seen = xy(point.x + point.z * 0.15, point.y).projected()
+  shadow.rect(seen.x - 14.0, seen.y - 12.0, 28, 24)
+}
+
+// The underside is paler, and the ink shows through it.
+fn shade(normal: Point) -> Text {
+  tilt = -0.2 * (normal.x + normal.y)
+  milk(if normal.dot(space.toward_viewer) < 0.0 { 0.85 - tilt } else { 0.5 + tilt })
+}
