@@ -8,10 +8,15 @@ pub fn whole_sheet(camera: Camera) -> Camera { camera.framing(xy(250.0, 0.0), xy
 // `zoom` is how much closer than usual the player has asked to be.
 pub fn follow_action(camera: Camera, survey: Survey, zoom: F64) -> Camera {
   mite = survey.mite.at.projected()
+  if survey.mite.footing != :walking {
+    return showing_both(camera, mite, survey.head.mouth().projected(), 480.0)
+  }
+
   match survey.moult.phase {
     :calm => camera.framing(mite, xy(480.0, 540.0) / zoom)
     :clouding => camera.framing(mite, xy(620.0, 680.0) / zoom)
     :reaching => showing_both(camera, mite, survey.moult.strip.guide()[0].projected(), 420.0)
+    :peeling => showing_both(camera, mite, survey.head.mouth().projected(), 620.0)
     :licking => camera.framing(
       survey.head.skull.toward(survey.head.mouth(), 0.5).projected(),
       xy(900.0, 1000.0),

@@ -8,6 +8,7 @@ const outline = "#4a1410"
 
 // It's drawn larger than life from far off, where it would otherwise be a speck.
 pub fn paint_mite(pen: CanvasRenderingContext2D, mite: Mite, scale: F64) {
+  if mite.footing == :swallowed { return }
   if mite.steering is :bound_for(goal) {
     stroke(
       pen,
@@ -22,10 +23,23 @@ pub fn paint_mite(pen: CanvasRenderingContext2D, mite: Mite, scale: F64) {
   pen.translate(seen.x, seen.y)
   pen.scale(size, size)
   fill(pen, oval(xy(1.5, 4.0), 13.0, 10.0), "rgb(3 16 50 / 0.35)")
+  if mite.footing is :falling(climb) and climb < 100.0 { paint_parasol(pen) }
+  if mite.footing is :spat(_, _, _) { paint_bubble(pen) }
   pen.rotate(mite.facing)
   paint_legs(pen, mite.distance_walked)
   paint_body(pen)
   pen.restore()
+}
+
+fn paint_parasol(pen: CanvasRenderingContext2D) {
+  stroke(pen, Path2D("M0 0V-52"), white(1.0), 1.5)
+  fill(pen, Path2D("M-27-28Q0-66 27-28Q18-35 9-28Q0-35-9-28Q-18-35-27-28"), gold)
+}
+
+fn paint_bubble(pen: CanvasRenderingContext2D) {
+  bubble = oval(Point {}, 26.0, 26.0)
+  fill(pen, bubble, white(0.25))
+  stroke(pen, bubble, white(0.9), 1.5)
 }
 
 fn paint_legs(pen: CanvasRenderingContext2D, distance_walked: F64) {

@@ -101,13 +101,14 @@ fn rib(strip: Strip, links: [Link], n: Int, seconds: F64) -> Frame {
   across = level * roll.cos() + forward.cross(level) * roll.sin()
 
   // The skin is gathered in at the mouth, and its hills go slack in the air.
-  right = across * mix(1.0, 0.15 + 0.85 * ease(link.from_mouth / 380.0), link.lift)
+  spread = mix(1.0, 0.15 + 0.85 * ease(link.from_mouth / 380.0), link.lift)
+  (ahead, right) = (forward * spread, across * spread)
   lay = polar(strip.heading(n), 1.0)
   Frame {
     home: strip.guide()[n],
     at: link.at,
-    east: forward * lay.x - right * lay.y,
-    south: forward * lay.y + right * lay.x,
+    east: ahead * lay.x - right * lay.y,
+    south: ahead * lay.y + right * lay.x,
     upward: forward.cross(across) * (1.0 - 0.6 * link.lift),
   }
 }

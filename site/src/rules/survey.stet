@@ -5,7 +5,8 @@ import ../country/land { Land }
 import ../country/places { places }
 import ../geometry/space { Point, xy }
 import ./head { Pose, asleep, pose_during }
-import ./mite { Mite, Steering }
+import ./landing { landing_place }
+import ./mite { Mite, Steering, cell_ridden }
 import ./moult { Moult }
 import ../country/seams { Strip }
 import ./ribbon { Ribbon }
@@ -15,12 +16,16 @@ pub const sight = 200.0
 const landfall = xy(-310.0, 376.0)
 const discovery_range = 55.0
 
+// Skin that's less than this far behind the tear is still low enough to take the mite with it.
+const boarding_range = 60.0
+
 pub type Survey {
   pub readonly land: Land,
   pub readonly skin: Skin,
   pub readonly mite: Mite,
   pub readonly seconds: F64 = 0.0,
   pub readonly places_found: List<Size> = [],
+  pub readonly times_swallowed: Size = 0,
   pub readonly moult: Moult = Moult(),
   pub readonly head: Pose = asleep,
   head_at_start_of_phase: Pose = asleep,
@@ -54,6 +59,8 @@ pub fn Survey.ribbon(self) -> Ribbon { Ribbon(@moult, @head.mouth(), @seconds) }
 
 pub fn Survey.steer(edit self, steering: Steering) { @mite.steering = steering }
 
+pub fn Survey.hop(edit self) { @mite.hop() }
+
 pub fn Survey.tickle(edit self) {
   if @moult.phase != :calm { return }
   @moult.tickle()
@@ -68,16 +75,47 @@ pub fn Survey.advance(edit self, seconds: F64) {
   if @moult.advance(seconds * @gecko_pace(), @strip_underfoot()) { @begin_phase() }
   @head = pose_during(@moult, @head_at_start_of_phase)
   if @moult.has_hold() { @tear() }
-  @mite.advance(seconds, @land, @skin)
-  @survey_the_view()
-  @find_places()
+  @move_mite(seconds)
+  if @mite.footing == :walking {
+    @survey_the_view()
+    @find_places()
+  }
+}
+
+fn Survey.move_mite(edit self, seconds: F64) {
+  if @is_lifting_mite() { @mite.become(:riding(@land.relief.grounded(@mite.at))) }
+  match @mite.footing {
+    :riding(spot) if @is_eaten(cell_ridden(@land, spot)) => {
+      @mite.become(:swallowed)
+      @times_swallowed += 1
+    }
+    :riding(_) => @mite.ride(seconds, @land, @skin, @ribbon())
+    :swallowed => @mite.at = @head.mouth()
+    else => @mite.advance(seconds, @land, @skin)
+  }
+}
+
+fn Survey.is_lifting_mite(self) -> Bool {
+  if @mite.footing != :walking or not @moult.has_hold() { return false }
+  cell = @land.cell_under(@mite.at) else return false
+  @moult.torn() - @land.scales[cell].seat.along < boarding_range
+    and @skin.strip.any(patch => patch.cell == cell)
+}
+
+fn Survey.is_eaten(self, cell: Size) -> Bool {
+  not @moult.has_hold() or @land.scales[cell].seat.along < @moult.eaten()
+}
+
+fn Survey.spit(edit self) {
+  place = places[landing_place(places.size, @places_found, @times_swallowed * 7)]
+  @mite.become(:spat(@head.mouth(), place.at, 0.0))
 }
 
 // The gecko sleeps until it's walked on, and hurries through a strip that has no passenger.
 fn Survey.gecko_pace(self) -> F64 {
   match @moult.phase {
     :calm if @moult.seconds == 0.0 and @mite.steering == :still => 0.0
-    :sailing | :reeling => 1.7
+    :sailing | :reeling if @mite.footing is not :riding(_) => 1.7
     else => 1.0
   }
 }
@@ -89,7 +127,7 @@ fn Survey.strip_underfoot(self) -> Strip {
 
 fn Survey.begin_phase(edit self) {
   @head_at_start_of_phase = @head
-  if @moult.phase == :gulping { @skin.gulp() }
+  if @moult.phase == :gulping { @skin.gulp() } else if @mite.footing == :swallowed { @spit() }
   if @moult.phase == :settling {
     following = Chart(@land, @revision() + 2)
     @chart = replace(edit @next_chart, following)
