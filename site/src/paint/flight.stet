@@ -5,7 +5,7 @@ import ../geometry/space { Point, xy }
 import ../rules/ribbon { Frame, Ribbon }
 import ../rules/skin { Patch }
 import ../rules/survey { Survey }
-import ./pens { Linework, add_polyline, fill, milk, stroke, white }
+import ./pens { Linework, add_polyline, fill, milk, polyline, stroke, white }
 
 const band_length = 40.0
 
@@ -22,10 +22,11 @@ type Band {
 
 pub fn paint_strip(pen: CanvasRenderingContext2D, survey: Survey, scale: F64) {
   if not survey.moult.has_hold() { return }
-  shadow = Path2D()
-  bands =
-    trace_bands(survey, shadow).sorted_by(band => (band.nearness / band.count).to_int_clamped())
+  (ribbon, shadow) = (survey.ribbon(), Path2D())
+  bands = trace_bands(survey, ribbon, shadow)
+    .sorted_by(band => (band.nearness / band.count).to_int_clamped())
   fill(pen, shadow, "rgb(3 16 50 / 0.28)")
+  stroke(pen, polyline(ribbon.thread(survey.moult.torn())), milk(0.8), 3.0)
   for band in bands {
     fill(pen, band.skin, shade(band.normal.unit()))
     stroke(pen, band.grain, "rgb(14 52 112 / 0.16)", 1.0 / scale)
@@ -34,10 +35,10 @@ pub fn paint_strip(pen: CanvasRenderingContext2D, survey: Survey, scale: F64) {
   }
 }
 
-fn trace_bands(survey: Survey, shadow: Path2D) -> List<Band> {
+fn trace_bands(survey: Survey, ribbon: Ribbon, shadow: Path2D) -> List<Band> {
   var is_flying = List.filled(survey.land.scales.size, false), bands = Map<Int, Band>()
   for patch in survey.skin.strip { is_flying[patch.cell] = true }
-  (ribbon, eaten) = (survey.ribbon(), survey.moult.eaten())
+  eaten = survey.moult.eaten()
   for patch in survey.skin.strip {
     scale = survey.land.scales[patch.cell]
     if scale.seat.along < eaten { continue }

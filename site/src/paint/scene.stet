@@ -10,10 +10,11 @@ import ./hide { Hide }
 import ./paper { paint_paper }
 import ./pens { paper_blue }
 import ./surveyor { paint_mite }
+import ./terraces { Terraces, paint_pins, paint_swerves }
 import ./tiles { Tiles }
 
 // The parts of the picture that are kept from one frame to the next. They suit just one survey.
-pub type Scene { hide: Hide, tiles: Tiles }
+pub type Scene { hide: Hide, tiles: Tiles, terraces: Terraces = Terraces() }
 
 pub fn Scene.new(survey: Survey) -> Scene {
   Scene { hide: Hide(survey.land), tiles: Tiles(survey.land) }
@@ -36,6 +37,9 @@ pub fn Scene.paint(edit self, pen: CanvasRenderingContext2D, survey: Survey, cam
   pen.line_cap = :butt
   paint_paper(pen, camera, anatomy.growth(survey.revision()))
   @tiles.paint(pen, survey, camera)
+  paint_swerves(pen, survey, camera.scale)
+  @terraces.paint(pen, survey, camera.scale)
+  paint_pins(pen, survey, camera.scale)
   paint_strip(pen, survey, camera.scale)
   pen.line_cap = :round
   if not is_secret {

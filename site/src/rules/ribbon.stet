@@ -30,6 +30,12 @@ pub fn Ribbon.new(moult: Moult, mouth: Point, seconds: F64) -> Ribbon {
   Ribbon { ribs: List.filled_by(links.size, n => rib(moult.strip, links, n, seconds)) }
 }
 
+// A thread runs down the middle of what's torn, and holds it together where pins have cut it in
+// two.
+pub fn Ribbon.thread(self, torn: F64) -> List<Point> {
+  @ribs[..(torn / guide_step).to_int_clamped(0, @ribs.size)].map(frame => frame.at)
+}
+
 // One frame carries a scale's outline, its ink and anyone who's standing on it.
 pub fn Ribbon.frame(self, scale: Scale) -> Frame {
   (home, seat) = (scale.center, scale.seat)

@@ -10,14 +10,18 @@ import ./mite { Mite, Steering, cell_ridden }
 import ./moult { Moult }
 import ../country/seams { Strip }
 import ./ribbon { Ribbon }
-import ./skin { Skin }
+import ./skin { Skin, pin_count }
 
 pub const sight = 200.0
 const landfall = xy(-310.0, 376.0)
 const discovery_range = 55.0
+const arms_length = 34.0
 
 // Skin that's less than this far behind the tear is still low enough to take the mite with it.
 const boarding_range = 60.0
+
+// What the mite could do with a pin, where it is now.
+pub type PinChoice = plant(cell: Size) | pull(index: Size) | none_left | nothing_to_pin
 
 pub type Survey {
   pub readonly land: Land,
@@ -58,6 +62,25 @@ pub fn Survey.percent_surveyed(self) -> Int {
 pub fn Survey.ribbon(self) -> Ribbon { Ribbon(@moult, @head.mouth(), @seconds) }
 
 pub fn Survey.steer(edit self, steering: Steering) { @mite.steering = steering }
+
+pub fn Survey.pin_choice(self) -> PinChoice {
+  if @mite.footing != :walking { return :nothing_to_pin }
+  if @skin.pins.find_where(pin => pin.hex.center().distance(@mite.at) < arms_length)
+      is some(index) {
+    return :pull(index)
+  }
+
+  cell = @land.cell_under(@mite.at) else return :nothing_to_pin
+  if @skin.pins.size < pin_count { :plant(cell) } else { :none_left }
+}
+
+pub fn Survey.use_pin(edit self) {
+  match @pin_choice() {
+    :plant(cell) => _ = @skin.plant_pin(cell)
+    :pull(index) => @skin.pull_pin(index)
+    :none_left | :nothing_to_pin => return
+  }
+}
 
 pub fn Survey.hop(edit self) { @mite.hop() }
 

@@ -99,3 +99,60 @@ test "a mite that runs clear stays on the ground" {
     expect survey.mite.footing == :walking
   }
 }
+
+test "a pin is planted and pulled on the spot, but not on the paper or in the air" {
+  var survey = Survey(1)
+  survey.use_pin()
+  expect survey.pin_choice() == :pull(0)
+  survey.use_pin()
+  expect survey.skin.pins.is_empty()
+  walk_to(edit survey, xy(0.0, 300.0))
+  expect survey.pin_choice() == :nothing_to_pin and boarded().pin_choice() == :nothing_to_pin
+}
+
+test "a mite that stays by its pin is left on top of a terrace" {
+  var survey = Survey(1)
+
+  // This is far enough inland that the coast cuts nothing off the terrace.
+  walk_to(edit survey, xy(-100.0, -370.0))
+  pass(edit survey, 1)
+  start = survey.mite.at
+  survey.use_pin()
+  for _ in 0..3 {
+    survey.tickle()
+    pass_until(edit survey, now => now.moult.phase == :calm)
+  }
+
+  // A disc of scales has 31 within √7 of its middle, 55 within √13, and 85 within √21.
+  expect [1, 2, 3].map(n => survey.skin.plots.count(plot => plot.layers() >= n)) == [85, 55, 31]
+  expect survey.mite.at.distance(start) == 0.0 and survey.mite.at.z.is_near(start.z + 42.0, 0.001)
+}
+
+// Every stroke that can be seen on the gecko, scale by scale.
+fn drawing(survey: Survey) -> List<List<Stroke>> {
+  List.filled_by(survey.land.scales.size, cell => survey.skin.top(cell).ink)
+}
+
+test "the three strips carry off a whole drawing, all but its pinned scraps" {
+  var survey = Survey(each(1, 2))
+  for place in places {
+    walk_to(edit survey, place.at)
+    if place.size > 15.0 { survey.use_pin() }
+    if survey.seconds > 25.0 { break }
+  }
+
+  // Nothing can be surveyed from the northern margin.
+  walk_to(edit survey, xy(-100.0, sheet.north + 10.0))
+  expect survey.moult.phase is :calm | :clouding
+  before = drawing(survey)
+  var flown = List.filled(before.size, List<Stroke>())
+  for _ in 0..3 {
+    pass_until(edit survey, now => now.moult.phase == :reeling)
+    for patch in survey.skin.strip { flown[patch.cell].extend(patch.ink) }
+    pass_until(edit survey, now => now.moult.phase == :gulping)
+  }
+
+  after = drawing(survey)
+  for cell, ink in before { expect flown[cell] + after[cell] == ink }
+  expect flown.sum(ink => ink.size) > 5000 and after.sum(ink => ink.size) > 200
+}

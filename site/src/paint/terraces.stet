@@ -1,0 +1,89 @@
+// The scraps of old skin, and the pins that hold them.
+import browser
+import ../geometry/space { Point, up, xy }
+import ../rules/ground { layer_thickness, surface, tallest_terrace, terrace_height }
+import ../rules/survey { Survey }
+import ./pens { Linework, add_polyline, fill, gold, milk, oval, pin_red, polyline, stroke, white }
+
+// All the scraps of one height. Only those with nothing on top of them have ink to show.
+type Step { top: Path2D, edge: Path2D, ink: Linework }
+
+// Layers are only ever added, so the steps are traced again whenever their number changes.
+pub type Terraces { steps: List<Step> = [], layers: Int = 0 }
+
+pub fn Terraces.new() -> Terraces { Terraces {} }
+
+pub fn Terraces.paint(edit self, pen: CanvasRenderingContext2D, survey: Survey, scale: F64) {
+  layers = survey.skin.plots.sum(plot => plot.layers())
+  if layers != @layers {
+    @steps = List.filled_by(tallest_terrace, n => trace_step(survey, n + 1))
+    @layers = layers
+  }
+
+  for n, step in @steps {
+    paint_riser(pen, step)
+    fill(pen, step.top, milk(0.14 + F64(n) * 0.04))
+    stroke(pen, step.edge, white(0.85), 1.2 / scale.sqrt())
+    step.ink.paint(pen, scale)
+  }
+}
+
+// A step's side is its top again, smeared down to the step below.
+fn paint_riser(pen: CanvasRenderingContext2D, step: Step) {
+  for (drop, color) in [(1.4, "rgb(3 16 50 / 0.3)"), (1.0, "#23508f"), (0.5, "#2c5c9e")] {
+    pen.save()
+    pen.translate(0, drop * layer_thickness * space.rise)
+    fill(pen, step.top, color)
+    pen.restore()
+  }
+}
+
+fn trace_step(survey: Survey, level: Int) -> Step {
+  (plots, lift) = (survey.skin.plots[..], up(terrace_height(level)))
+  step = Step { top: Path2D(), edge: Path2D(), ink: Linework() }
+  for cell, scale in survey.land.scales {
+    if plots[cell].layers() < level { continue }
+    add_polyline(step.top, scale.corners.map(corner => corner + lift))
+    for side, neighbor in scale.neighbors {
+      if neighbor is some(other) and plots[other].layers() >= level { continue }
+      add_polyline(step.edge, scale.side(side).map(end => end + lift))
+    }
+
+    if min(plots[cell].layers(), tallest_terrace) > level { continue }
+    for mark in survey.skin.top(cell).ink {
+      step.ink.add(mark.nib, mark.from + lift, mark.to + lift)
+    }
+  }
+
+  step
+}
+
+// Shows the line that the tear will take round each pin.
+pub fn paint_swerves(pen: CanvasRenderingContext2D, survey: Survey, scale: F64) {
+  if survey.skin.pins.is_empty() { return }
+  line = Path2D()
+  for cell, shape in survey.land.scales {
+    if survey.skin.plots[cell].layers() > 0 or not survey.skin.is_held(cell) { continue }
+    for side, neighbor in shape.neighbors {
+      if neighbor is some(other) and not survey.skin.is_held(other) {
+        add_polyline(line, shape.side(side))
+      }
+    }
+  }
+
+  pen.set_line_dash([7, 5])
+  stroke(pen, line, gold, 1.6 / scale.sqrt())
+  pen.set_line_dash(List<Int>())
+}
+
+pub fn paint_pins(pen: CanvasRenderingContext2D, survey: Survey, scale: F64) {
+  size = max(1.0, 0.6 / scale)
+  for pin in survey.skin.pins {
+    foot = surface(survey.land, survey.skin, pin.hex.center())
+    head = foot + (up(62.0) + xy(6.0, 0.0)) * size
+    stroke(pen, polyline([foot, foot + xy(26.0, 14.0) * size]), "rgb(3 16 50 / 0.35)", 3.0 * size)
+    stroke(pen, polyline([foot, head]), white(1.0), 2.2 * size)
+    fill(pen, oval(head, 8.0 * size, 8.0 * size), gold)
+    fill(pen, oval(head - xy(2.5, 3.0) * size, 2.4 * size, 2.4 * size), white(0.9))
+  }
+}
