@@ -27,12 +27,15 @@ pub fn paint_strip(pen: CanvasRenderingContext2D, survey: Survey, scale: F64) {
     .sorted_by(band => (band.nearness / band.count).to_int_clamped())
   fill(pen, shadow, "rgb(3 16 50 / 0.28)")
   stroke(pen, polyline(ribbon.thread(survey.moult.torn())), milk(0.8), 3.0)
+  pen.line_cap = :butt
   for band in bands {
     fill(pen, band.skin, shade(band.normal.unit()))
     stroke(pen, band.grain, "rgb(14 52 112 / 0.16)", 1.0 / scale)
     band.ink.paint(pen, scale)
     stroke(pen, band.edge, white(0.9), 1.5 / scale.sqrt())
   }
+
+  pen.line_cap = :round
 }
 
 fn trace_bands(survey: Survey, ribbon: Ribbon, shadow: Path2D) -> List<Band> {

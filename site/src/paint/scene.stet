@@ -9,6 +9,7 @@ import ./gecko { paint_head, paint_neck }
 import ./hide { Hide }
 import ./paper { paint_paper }
 import ./pens { paper_blue }
+import ./stamp { paint_stamp, paint_stamp_marks }
 import ./surveyor { paint_mite }
 import ./terraces { Terraces, paint_pins, paint_swerves }
 import ./tiles { Tiles }
@@ -30,23 +31,32 @@ pub fn Scene.paint(edit self, pen: CanvasRenderingContext2D, survey: Survey, cam
   // Until the first moult, haze hides what kind of country this is.
   is_secret = survey.revision() == 0 and survey.moult.phase is :calm | :clouding
   if is_secret {
-    paint_head(pen, survey.head, survey.moult, survey.mite.at, camera.scale)
+    paint_head_and_stamp(pen, survey, camera)
     paint_haze(pen, camera, survey.mite.at.projected(), 1.0 - survey.moult.cloudiness())
   }
 
+  @paint_map(pen, survey, camera)
+  paint_strip(pen, survey, camera.scale)
+  if not is_secret { paint_head_and_stamp(pen, survey, camera) }
+  paint_mite(pen, survey.mite, camera.scale)
+}
+
+fn Scene.paint_map(edit self, pen: CanvasRenderingContext2D, survey: Survey, camera: Camera) {
+  // Round ends would be slow on so many short strokes.
   pen.line_cap = :butt
   paint_paper(pen, camera, anatomy.growth(survey.revision()))
   @tiles.paint(pen, survey, camera)
   paint_swerves(pen, survey, camera.scale)
   @terraces.paint(pen, survey, camera.scale)
-  paint_pins(pen, survey, camera.scale)
-  paint_strip(pen, survey, camera.scale)
   pen.line_cap = :round
-  if not is_secret {
-    paint_head(pen, survey.head, survey.moult, survey.mite.at, camera.scale)
-  }
+  paint_stamp_marks(pen, survey.revision())
+  paint_pins(pen, survey, camera.scale)
+}
 
-  paint_mite(pen, survey.mite, camera.scale)
+fn paint_head_and_stamp(pen: CanvasRenderingContext2D, survey: Survey, camera: Camera) {
+  if not camera.can_see(survey.head.skull.projected(), 1100.0) { return }
+  paint_stamp(pen, survey, camera.scale)
+  paint_head(pen, survey.head, survey.moult, survey.mite.at, camera.scale)
 }
 
 fn look_through(pen: CanvasRenderingContext2D, camera: Camera) {
@@ -54,6 +64,7 @@ fn look_through(pen: CanvasRenderingContext2D, camera: Camera) {
   scale = camera.scale * F64(pen.canvas.width) / camera.size.x
   pen.set_transform(scale, 0, 0, scale, -corner.x * scale, -corner.y * scale)
   pen.line_join = :round
+  pen.line_cap = :round
 }
 
 fn fill_screen(pen: CanvasRenderingContext2D, camera: Camera) {

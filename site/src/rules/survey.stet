@@ -29,6 +29,7 @@ pub type Survey {
   pub readonly mite: Mite,
   pub readonly seconds: F64 = 0.0,
   pub readonly places_found: List<Size> = [],
+  pub readonly last_found_at: F64? = none,
   pub readonly times_swallowed: Size = 0,
   pub readonly moult: Moult = Moult(),
   pub readonly head: Pose = asleep,
@@ -184,6 +185,7 @@ fn Survey.find_places(edit self) {
   for number, place in places {
     if place.at.distance(@mite.at) < discovery_range and not @places_found.has(number) {
       @places_found.push(number)
+      @last_found_at = @seconds
     }
   }
 }

@@ -1,0 +1,87 @@
+// The surveyor's running commentary, which also says what can be done next.
+import ../country/anatomy
+import ../country/places { places }
+import ./survey { Survey }
+
+const seconds_of_interest = 5.0
+
+pub data Note { heading: Text, text: Text }
+
+fn note(heading: Str, text: Str) -> Note { Note { heading, text } }
+
+// Revisions are lettered from A to Z, and then from AA.
+pub fn revision_letter(revision: Size) -> Text {
+  letter = "{Char(u8(65 + revision % 26))}"
+  if revision < 26 { letter } else { revision_letter(revision / 26 - 1) + letter }
+}
+
+pub fn field_note(survey: Survey) -> Note {
+  match survey.mite.footing {
+    :walking => if survey.moult.phase == :calm { calm_note(survey) } else { moult_note(survey) }
+    :riding(_) if survey.moult.phase == :reeling =>
+      note("The map is getting shorter", "Hop off before the gulp, or see where it leads.")
+    :riding(_) => note("Aerial survey", "The map has left the territory, with you aboard.")
+    :falling(_) => note("Descending", "The parasol can be steered.")
+    :swallowed => note("The interior", "Dark, damp and outside the terms of the contract.")
+    :spat(_, _, _) => note("Declined", "Surveyors taste terrible. You have been reassigned.")
+  }
+}
+
+fn calm_note(survey: Survey) -> Note {
+  if discovery(survey) is some(found) { return found }
+  seconds = survey.moult.seconds
+  if seconds > 32.0 {
+    return note("Tremors", "The country appears to have an itch.")
+  }
+
+  if survey.revision() > 0 and seconds < 8.0 {
+    length = anatomy.length_in_millimeters(survey.revision()).to_fixed(1)
+    return note(
+      "Fresh country",
+      "It is now {length} mm long, and every figure is wrong. Begin again.",
+    )
+  }
+
+  if seconds < 8.0 {
+    return note(
+      "Landfall",
+      "You are the mite. Walk with the arrow keys, or click or tap where to go.",
+    )
+  }
+
+  if survey.skin.pins.is_empty() {
+    return note("Standing orders", "Plant a pin in any work that you would like to keep.")
+  }
+
+  if survey.pin_choice() == :none_left {
+    return note("Out of pins", "Stand by one to pull it up. What it has saved will stay.")
+  }
+
+  if survey.revision() == 0 { return note("All quiet", "The geology is entirely normal.") }
+  note("The survey continues", "Leave a pin in, and its terrace widens with the next few moults.")
+}
+
+fn moult_note(survey: Survey) -> Note {
+  match survey.moult.phase {
+    :clouding =>
+      note("The ground has gone cloudy", "Weather, presumably. Pin down what you want to keep.")
+    :reaching if survey.moult.strips_eaten == 0 =>
+      note("A headland approaches", "Run clear onto the paper, or stay where you are for the ride.")
+    :licking => note("Inspection", "The country licks its eye, the better to review your work.")
+    :fetching | :stamping => note("Inspection", "It has reached a decision.")
+    :settling => note("Revised", "All earlier editions have been eaten.")
+    else => discovery(survey) else note(
+      "The map is being eaten",
+      "Stand on cloudy ground to catch a ride. Pinned ground stays put.",
+    )
+  }
+}
+
+fn discovery(survey: Survey) -> Note? {
+  if survey.seconds - (try survey.last_found_at) > seconds_of_interest { return none }
+  place = places[try survey.places_found.last()]
+  cell = try survey.land.cell_under(place.at)
+  note(place.name(survey.skin.top(cell).revision), place.remark)
+}
+
+expect [0, 1, 25, 26, 27].map(n => revision_letter(n)) == ["A", "B", "Z", "AA", "AB"]

@@ -1,0 +1,35 @@
+import ./helpers { pass_until, tick, walk_to }
+
+test "the notes tell the story of a mite that never moves" {
+  var survey = Survey(1), headings = List<Text>()
+  while survey.revision() == 0 or survey.moult.phase != :calm {
+    heading = field_note(survey).heading
+    if headings.last() != heading { headings.push(heading) }
+    survey.tickle()
+    survey.advance(tick)
+  }
+
+  expect headings[..8] == [
+    "Landfall",
+    "The ground has gone cloudy",
+    "A headland approaches",
+    "The map is being eaten",
+    "Aerial survey",
+    "The map is getting shorter",
+    "The interior",
+    "Declined",
+  ]
+  expect headings[headings.size - 2..] == ["Inspection", "Revised"]
+  expect field_note(survey).text.contains("156.6 mm")
+}
+
+test "a place is announced by the name that's written on it" {
+  var survey = Survey(1)
+  walk_to(edit survey, places[2].at)
+  expect field_note(survey).heading == "Cape Likewise"
+  survey.use_pin()
+  survey.tickle()
+  pass_until(edit survey, now => now.moult.phase == :calm)
+  walk_to(edit survey, places[4].at)
+  expect field_note(survey).heading == "Fifth Toe?"
+}
