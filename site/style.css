@@ -2,5 +2,106 @@
 
 @palette { color: #2a6bd7 }
 
-main { position: fixed; inset: 0; overflow: hidden; background: rgb(14 52 112); }
-canvas { position: absolute; inset: 0; width: 100%; height: 100%; touch-action: none; cursor: crosshair; }
+:root {
+  --paper: rgb(14 52 112);
+  --panel: rgb(10 40 92 / 0.9);
+  --ink: #f0f8ff;
+  --faint-ink: #a9c6ee;
+  --rule: 1px solid #7189b0;
+  --gold: #ffd35c;
+  --radius: 0px;
+  --font-sans: ui-monospace, Menlo, Consolas, "DejaVu Sans Mono", monospace;
+  --font-heading: var(--font-sans);
+}
+
+body { background: var(--paper); }
+main { position: fixed; inset: 0; overflow: hidden; color: var(--ink); outline: none; }
+
+canvas {
+  position: absolute;
+  inset: 0;
+  width: 100%;
+  height: 100%;
+  cursor: crosshair;
+  touch-action: none;
+}
+
+/* Clicks go through the panels to the map, unless they land on a button. */
+.title-block, .desk { position: absolute; pointer-events: none; user-select: none; }
+
+h1, h2, .title-block dt, .field-note strong { text-transform: uppercase; letter-spacing: 0.12em; }
+
+.title-block { top: 1rem; left: 1rem; border: var(--rule); background: var(--panel); }
+
+.title-block h1 {
+  display: flex;
+  justify-content: space-between;
+  align-items: baseline;
+  gap: 1rem;
+  margin: 0;
+  padding: 0.5rem 0.65rem;
+  font-size: 0.9rem;
+}
+
+.title-block small, .title-block dt { color: var(--faint-ink); font-size: 0.6rem; font-weight: 400; }
+.title-block dl { display: grid; grid-template-columns: repeat(3, auto); gap: 0; margin: 0 0 0 -1px; }
+.title-block dl div { padding: 0.3rem 0.65rem; border-top: var(--rule); border-left: var(--rule); }
+.title-block dd { margin: 0; font-size: 0.9rem; white-space: nowrap; }
+
+.desk {
+  inset: auto 1rem 1rem;
+  display: flex;
+  justify-content: space-between;
+  align-items: end;
+  gap: 0.5rem 1rem;
+}
+
+.field-note {
+  display: grid;
+  gap: 0.15rem;
+  max-width: 27rem;
+  margin: 0;
+  padding: 0.6rem 0.8rem;
+  border: var(--rule);
+  background: var(--panel);
+}
+
+.field-note strong { color: var(--gold); font-size: 0.75rem; }
+.field-note span { font: italic 1.1rem/1.3 Georgia, "Liberation Serif", serif; }
+
+.toolbar { display: flex; gap: 0.4rem; }
+
+button {
+  min-height: 2.75rem;
+  border: var(--rule);
+  background: var(--panel);
+  color: var(--ink);
+  white-space: nowrap;
+  pointer-events: auto;
+}
+
+button:hover { background: #1d4d9c; }
+button[aria-pressed="true"] { background: var(--ink); color: var(--paper); }
+button.urgent { padding-inline: 2rem; background: var(--gold); color: var(--paper); font-weight: 700; }
+button[aria-disabled="true"] { background: var(--panel); color: #6480ad; opacity: 1; }
+button svg { color: inherit; }
+
+kbd { border-color: currentColor; background: none; color: inherit; opacity: 0.75; }
+
+dialog { border: var(--rule); background: var(--paper); color: var(--ink); }
+
+@media (max-width: 50rem) {
+  .desk { inset: auto 0.5rem 0.5rem; flex-direction: column; align-items: stretch; }
+  .field-note { max-width: none; }
+  .field-note span { font-size: 1rem; }
+  .toolbar button { flex: auto; padding-inline: 0.4rem; }
+  .toolbar kbd { display: none; }
+}
+
+@media (max-width: 34rem), (max-height: 30rem) {
+  .title-block { inset: 0.5rem 0.5rem auto; max-width: 26rem; }
+  .title-block dl { grid-template-columns: repeat(6, auto); }
+  .title-block dl div { padding: 0.25rem 0.3rem; }
+  .title-block dt { font-size: 0.5rem; letter-spacing: 0; white-space: nowrap; }
+  .title-block dd { font-size: 0.75rem; }
+}

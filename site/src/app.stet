@@ -1,12 +1,18 @@
+// Survey of a Gecko. README.md says where everything is.
+import widgets/tooltips
 import ./controls
-import ./rules/notes
-import ./session
+import ./panels { FieldNote, Manual, TitleBlock, Toolbar }
 import ./stage { Stage }
 
 view Page() {
   <main class="dark" on.keydown={controls.press_key(event)} on.keyup={controls.release_key(event)}>
     <Stage/>
-    <p role="status">{notes.field_note(session.current).text}</p>
-    <p id="surveyed">"{session.current.percent_surveyed()}%"</p>
+    <TitleBlock/>
+    <footer class="desk">
+      <FieldNote/>
+      <Toolbar/>
+    </footer>
+    if controls.is_manual_open { <Manual/> }
+    <tooltips.Tooltips/>
   </main>
 }

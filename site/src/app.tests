@@ -1,20 +1,131 @@
-import test_tabs { BrowserTab, css, open_tab, wait }
+import test_tabs { BrowserTab, becomes_true, css, open_blank_tab, role, wait }
 
 with test_tabs
 
+const sheet = css("canvas")
+
+// At this size the first view has one pixel to a unit, with the mite in the middle.
+fn begin() -> BrowserTab {
+  tab = open_blank_tab()
+  tab.resize(900, 540)
+  tab.visit("/")
+  tab.set_frame_rate(2)
+  wait(4s)
+  tab
+}
+
+fn figure(tab: BrowserTab, id: Str) -> Text { tab.texts(css("#{id}"))[0] }
+fn heading(tab: BrowserTab) -> Text { tab.texts(css(".field-note strong"))[0] }
+
 fn surveyed(tab: BrowserTab) -> Int {
-  tab.texts(css("#surveyed"))[0].replace("%", "").to_int() else panic("that isn't a percentage")
+  figure(tab, "surveyed").replace("%", "").to_int() else panic("that isn't a percentage")
+}
+
+fn wait_for_note(tab: BrowserTab, wanted: Str) {
+  for _ in 0..180 {
+    if heading(tab) == wanted { return }
+    wait(500ms)
+  }
+
+  expect heading(tab) == wanted
+}
+
+fn hold(tab: BrowserTab, key: Str, time: Duration) {
+  tab.key_down(key)
+  wait(time)
+  tab.key_up(key)
+}
+
+test "the first screen has a foot's worth of survey, and says what to do" {
+  tab = begin()
+  expect tab.texts(css(".title-block dd")) == ["A", "4%", "152.0 mm", "0/17", "5", "0×"]
+  expect heading(tab) == "Landfall"
 }
 
 test "the survey spreads while a key is held, and stops when it's let go" {
-  tab = open_tab("/")
-  tab.set_frame_rate(4)
-  wait(2s)
+  tab = begin()
   at_first = surveyed(tab)
-  tab.key_down("up")
-  wait(3s)
-  tab.key_up("up")
+  hold(tab, each("up", "w"), 3s)
   after_walking = surveyed(tab)
   wait(2s)
   expect at_first < after_walking and surveyed(tab) == after_walking
+}
+
+test "a click sends the mite to the middle peninsula, and a drag to the last" {
+  tab = begin()
+  tab.point_at(sheet, 495.0, 365.0)
+  tab.pointer_down()
+  is_dragged = each(false, true)
+  if is_dragged { tab.point_at(sheet, 590.0, 210.0) }
+  tab.pointer_up()
+  wait(2s)
+  expect heading(tab) == (if is_dragged { "Cape Again" } else { "Cape Likewise" })
+  expect figure(tab, "places") == "1/17"
+}
+
+test "a pin is planted once however long its key is held, and can be pulled again" {
+  tab = begin()
+  tab.key_down("p")
+  tab.key_repeat("p")
+  tab.key_up("p")
+  expect figure(tab, "pins") == "4"
+  tab.click("Pull pin")
+  expect figure(tab, "pins") == "5"
+  tab.press("space")
+  expect figure(tab, "pins") == "4"
+}
+
+test "there's no sixth pin" {
+  tab = begin()
+  for _ in 0..6 {
+    tab.press("p")
+    hold(tab, "up", 500ms)
+  }
+
+  expect figure(tab, "pins") == "0" and tab.attribute("Plant pin", "aria-disabled") == "true"
+}
+
+test "a rider hops off by the button or by Space, even after clicking on the map" {
+  set_time_limit(120s)
+  tab = begin()
+  tab.click("Tickle")
+  wait_for_note(tab, "Aerial survey")
+  tab.click(sheet)
+  if each(true, false) { tab.click("Hop off") } else { tab.press("space") }
+  expect heading(tab) == "Descending" and not tab.is_visible("Hop off")
+}
+
+test "a whole moult: swallowed, spat out somewhere new, and revised" {
+  set_time_limit(120s)
+  tab = begin()
+  tab.press("t")
+  wait_for_note(tab, "The interior")
+  wait_for_note(tab, "Declined")
+  wait(3s)
+  expect figure(tab, "swallowed") == "1×" and figure(tab, "places") == "1/17"
+  wait_for_note(tab, "Fresh country")
+  expect figure(tab, "revision") == "B" and figure(tab, "length") == "156.6 mm"
+}
+
+test "the manual pauses the gecko, and lets go of a key that was held" {
+  tab = begin()
+  tab.press("t")
+  tab.key_down("up")
+  tab.click("Field manual")
+  tab.key_up("up")
+  wait(10s)
+  tab.click("Back to the survey")
+  wait(2s)
+  expect heading(tab) == "The ground has gone cloudy" and surveyed(tab) == 4
+}
+
+test "the panels fit a phone" {
+  tab = begin()
+  tab.resize(360, 700)
+  for panel in [".title-block", ".field-note", ".toolbar"] {
+    box = tab.bounding_box(css(panel))
+    expect box.x >= 0.0
+      and box.x + box.width <= 360.0
+      and not tab.overflows_horizontally(css(panel))
+  }
 }

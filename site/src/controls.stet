@@ -1,10 +1,38 @@
-// Turns keys and gestures into steering.
+// Turns keys and gestures into steering and orders.
 import extra/gestures
+import widgets/shortcuts
 import ./geometry/space { Point, xy }
 import ./session
 
+pub type Order = use_pin | hop | tickle | switch_view | open_manual
+
+pub const commands = [
+  shortcuts.Command { id: Order.use_pin, label: "Plant or pull a pin", keys: "p" },
+  shortcuts.Command { id: Order.hop, label: "Hop off the map", keys: "space" },
+  shortcuts.Command { id: Order.tickle, label: "Tickle the country", keys: "t" },
+  shortcuts.Command { id: Order.switch_view, label: "See the whole sheet", keys: "m" },
+  shortcuts.Command { id: Order.open_manual, label: "Pause, and read this", keys: "?" },
+]
+
+pub var is_manual_open = false
+var listener = shortcuts.Listener()
 var held_keys = Set<Text>()
 var pointers = gestures.Pointers.new()
+
+pub fn obey(order: Order) {
+  match order {
+    :use_pin => session.use_pin()
+    :hop => session.hop()
+    :tickle => session.tickle()
+    :switch_view => session.switch_view()
+    :open_manual => {
+      @is_manual_open = true
+      let_go()
+    }
+  }
+}
+
+pub fn close_manual() { @is_manual_open = false }
 
 // These are physical keys, so the four letters are in the same place on any keyboard.
 fn direction_of(code: Str) -> Point? {
@@ -18,6 +46,9 @@ fn direction_of(code: Str) -> Point? {
 }
 
 pub fn press_key(event: KeyEvent) {
+  // Except on a ride, Space is left to whichever button has the focus.
+  on_offer = commands.filter(command => command.id != :hop or session.is_riding)
+  if @listener.press(event, on_offer) is some(order) and not event.repeat { obey(order) }
   if direction_of(event.code) is none or event.ctrl or event.meta or event.alt { return }
   event.prevent_default()
   @held_keys.add(event.code)
@@ -30,7 +61,7 @@ pub fn release_key(event: KeyEvent) {
   steer_by_keys()
 }
 
-pub fn let_go() {
+fn let_go() {
   @held_keys = Set<Text>()
   steer_by_keys()
 }
@@ -54,7 +85,12 @@ pub fn cancel_pointer(event: PointerEvent) { @pointers.cancel(event) }
 
 pub fn move_pointer(event: PointerEvent) {
   motion = @pointers.move(event) else return
-  if motion.pointer_count == 1 { lead_mite(event) }
+  if motion.pointer_count == 1 { lead_mite(event) } else { session.zoom_by(motion.scale) }
+}
+
+pub fn turn_wheel(event: PointerEvent) {
+  event.prevent_default()
+  session.zoom_by(gestures.wheel(event, always_zooms: true).scale)
 }
 
 pub fn lift_pointer(event: PointerEvent) {

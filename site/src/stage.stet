@@ -15,6 +15,7 @@ pub view Stage() {
     on.mount={await animate(element)}
     on.pointerdown={controls.press_pointer(event)}
     on.pointermove={controls.move_pointer(event)}
+    on.wheel={controls.turn_wheel(event)}
     on.pointerup={controls.lift_pointer(event)}
     on.pointercancel={controls.cancel_pointer(event)}
   ></canvas>
@@ -26,7 +27,8 @@ fn animate(canvas: HTMLCanvasElement) {
   var last_frame = await Window.next_frame()
   loop {
     now = await Window.next_frame()
-    session.advance(((now - last_frame) / 1000.0).clamp(0.0, longest_frame), fit_to_screen(canvas))
+    seconds = ((now - last_frame) / 1000.0).clamp(0.0, longest_frame)
+    session.advance(if controls.is_manual_open { 0.0 } else { seconds }, fit_to_screen(canvas))
     last_frame = now
     picture.paint(pen, session.current, session.lens)
   }

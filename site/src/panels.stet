@@ -1,0 +1,102 @@
+// The words and buttons that lie over the canvas.
+import icons { Icon }
+import widgets/dialog
+import widgets/shortcuts
+import ./controls { Order }
+import ./country/anatomy
+import ./country/places { places }
+import ./rules/notes { field_note, revision_letter }
+import ./rules/skin { pin_count }
+import ./session
+
+pub view TitleBlock() {
+  live revision = session.current.revision()
+
+  <header class="title-block">
+    <h1>"Survey of a Gecko" <small>"Sheet {session.current.land.seed}"</small></h1>
+    <dl>
+      <div><dt>"Revision"</dt><dd id="revision">{revision_letter(@revision)}</dd></div>
+      <div><dt>"Surveyed"</dt><dd id="surveyed">"{session.current.percent_surveyed()}%"</dd></div>
+      <div>
+        <dt>"Length"</dt>
+        <dd id="length">"{anatomy.length_in_millimeters(@revision).to_fixed(1)} mm"</dd>
+      </div>
+      <div>
+        <dt>"Places"</dt><dd id="places">"{session.current.places_found.size}/{places.size}"</dd>
+      </div>
+      <div>
+        <dt>"Pins left"</dt><dd id="pins">"{pin_count - session.current.skin.pins.size}"</dd>
+      </div>
+      <div><dt>"Swallowed"</dt><dd id="swallowed">"{session.current.times_swallowed}×"</dd></div>
+    </dl>
+  </header>
+}
+
+pub view FieldNote() {
+  live note = field_note(session.current)
+
+  <p class="field-note" role="status"><strong>{@note.heading}</strong><span>{@note.text}</span></p>
+}
+
+pub view Toolbar() {
+  live pin_choice = session.current.pin_choice()
+
+  <div class="toolbar">
+    if session.is_riding {
+      <button class="urgent" aria-label="Hop off" autofocus on.click={controls.obey(:hop)}>
+        <Icon name={icons.umbrella}/>"Hop off"<kbd>"Space"</kbd>
+      </button>
+    } else {
+      pin_label = if @pin_choice is :pull(_) { "Pull pin" } else { "Plant pin" }
+      // A button that's really disabled would keep the keys from the page while it had the focus.
+      <button
+        aria-label={pin_label}
+        aria-disabled={@pin_choice is :none_left | :nothing_to_pin}
+        on.click={controls.obey(:use_pin)}
+      >
+        <Icon name={icons.pin}/>{pin_label}<kbd>"P"</kbd>
+      </button>
+      <button
+        aria-label="Tickle"
+        aria-disabled={session.current.moult.phase != :calm}
+        on.click={controls.obey(:tickle)}
+      >
+        <Icon name={icons.feather}/>"Tickle"<kbd>"T"</kbd>
+      </button>
+    }
+    <button
+      aria-label="Whole sheet"
+      data-tip="Whole sheet"
+      data-tip-keys="M"
+      aria-pressed={session.shows_whole_sheet}
+      on.click={controls.obey(:switch_view)}
+    >
+      <Icon name={icons.map}/>
+    </button>
+    <button
+      aria-label="Field manual"
+      data-tip="Field manual"
+      data-tip-keys="?"
+      on.click={controls.obey(:open_manual)}
+    >
+      <Icon name={icons.book_open}/>
+    </button>
+  </div>
+}
+
+pub view Manual() {
+  <dialog.Dialog aria-label="Field manual" on.close={controls.close_manual()}>
+    <h2>"Field manual"</h2>
+    <p>"Walk with the arrow keys or WASD, or click, tap or drag. Scroll or pinch to zoom."</p>
+    <p>
+      "The country moults when it has been walked on for a while, or tickled. Run clear onto the paper, or stay aboard. Being swallowed does no harm."
+    </p>
+    <p>
+      "The tear goes round a pin. What a pin saves stays for good, and rises on a new layer with each moult."
+    </p>
+    <shortcuts.Sheet commands={controls.commands}/>
+    <footer>
+      <button autofocus on.click={controls.close_manual()}>"Back to the survey"</button>
+    </footer>
+  </dialog.Dialog>
+}
