@@ -7,7 +7,7 @@ pub const north = -1050.0
 pub const south = 1050.0
 
 // The rubber stamp waits on its pad, outside the margin.
-pub const stamp_pad = xy(1600.0, 700.0)
+pub const stamp_pad = xy(1580.0, 690.0)
 pub const stamping_spot = xy(840.0, 830.0)
 pub const stamp_height = 210.0
 

@@ -1,6 +1,7 @@
 // The strip in the air. Every stroke on it comes from a patch that the ledger took off the ground.
 import browser
-import ../country/land { Land }
+import math { tau }
+import ../country/land { Scale }
 import ../geometry/space { Point, xy }
 import ../rules/ribbon { Frame, Ribbon }
 import ../rules/skin { Patch }
@@ -30,7 +31,7 @@ pub fn paint_strip(pen: CanvasRenderingContext2D, survey: Survey, scale: F64) {
   pen.line_cap = :butt
   for band in bands {
     fill(pen, band.skin, shade(band.normal.unit()))
-    stroke(pen, band.grain, "rgb(14 52 112 / 0.16)", 1.0 / scale)
+    stroke(pen, band.grain, "rgb(14 52 112 / 0.25)", 1.0 / scale)
     band.ink.paint(pen, scale)
     stroke(pen, band.edge, white(0.9), 1.5 / scale.sqrt())
   }
@@ -52,13 +53,13 @@ fn trace_bands(survey: Survey, ribbon: Ribbon, shadow: Path2D) -> List<Band> {
 
     frame = ribbon.frame(scale)
     if edit bands.get(number) is some(band) { band.add(patch, scale, frame, is_flying) }
-    add_shadow(shadow, frame.at)
+    if stands_for_three(scale) { add_shadow(shadow, frame.at) }
   }
 
   bands.values()
 }
 
-fn Band.add(edit self, patch: Patch, scale: land.Scale, frame: Frame, is_flying: [Bool]) {
+fn Band.add(edit self, patch: Patch, scale: Scale, frame: Frame, is_flying: [Bool]) {
   normal = frame.east.cross(frame.south)
   @count += 1.0
   @nearness += frame.at.dot(space.toward_viewer)
@@ -67,7 +68,7 @@ fn Band.add(edit self, patch: Patch, scale: land.Scale, frame: Frame, is_flying:
   // Scales overlap a little, to close the cracks that bending opens between them. They all have to
   // wind the same way, or the overlaps would cancel out.
   var outline = scale.corners.map(corner => frame.carry(scale.center.toward(corner, 1.12)))
-  add_polyline(@grain, outline[..3])
+  if stands_for_three(scale) { add_polyline(@grain, outline[..min(4, outline.size)]) }
   if normal.dot(space.toward_viewer) < 0.0 { outline.reverse() }
   add_polyline(@skin, outline)
   for side, neighbor in scale.neighbors {
@@ -80,9 +81,13 @@ fn Band.add(edit self, patch: Patch, scale: land.Scale, frame: Frame, is_flying:
   }
 }
 
+// Every third scale is enough to suggest the strip's grain and to cast its shadow.
+fn stands_for_three(scale: Scale) -> Bool { (scale.hex.column - scale.hex.row) % 3 == 0 }
+
 fn add_shadow(shadow: Path2D, point: Point) {
   seen = xy(point.x + point.z * 0.15, point.y).projected()
-  shadow.rect(seen.x - 14.0, seen.y - 12.0, 28, 24)
+  shadow.move_to(seen.x + 23.0, seen.y)
+  shadow.arc(seen.x, seen.y, 23, 0, tau)
 }
 
 // The underside is paler, and the ink shows through it.

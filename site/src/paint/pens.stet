@@ -15,7 +15,7 @@ pub fn blue(light: F64) -> Text {
 }
 
 // The color of shed skin, which is grayer.
-pub fn milk(light: F64) -> Text { "hsl(212 56% {(38.0 + light * 42.0).to_fixed(1)}%)" }
+pub fn milk(light: F64) -> Text { "hsl(211 66% {(36.0 + light * 42.0).to_fixed(1)}%)" }
 
 pub fn white(opacity: F64) -> Text { "rgb(240 248 255 / {opacity.to_fixed(3)})" }
 

@@ -2,6 +2,7 @@
 import browser
 import ../country/anatomy
 import ../geometry/space { Point }
+import ../rules/moult { Moult }
 import ../rules/survey { Survey, sight }
 import ./camera { Camera }
 import ./flight { paint_strip }
@@ -32,10 +33,11 @@ pub fn Scene.paint(edit self, pen: CanvasRenderingContext2D, survey: Survey, cam
   is_secret = survey.revision() == 0 and survey.moult.phase is :calm | :clouding
   if is_secret {
     paint_head_and_stamp(pen, survey, camera)
-    paint_haze(pen, camera, survey.mite.at.projected(), 1.0 - survey.moult.cloudiness())
+    paint_haze(pen, camera, survey.mite.at, sight, 1.0 - survey.moult.cloudiness())
   }
 
   @paint_map(pen, survey, camera)
+  dim_the_ground(pen, survey, camera)
   paint_strip(pen, survey, camera.scale)
   if not is_secret { paint_head_and_stamp(pen, survey, camera) }
   paint_mite(pen, survey.mite, camera.scale)
@@ -51,6 +53,19 @@ fn Scene.paint_map(edit self, pen: CanvasRenderingContext2D, survey: Survey, cam
   pen.line_cap = :round
   paint_stamp_marks(pen, survey.revision())
   paint_pins(pen, survey, camera.scale)
+}
+
+// A cloudy strip would be lost against cloudy ground.
+fn dim_the_ground(pen: CanvasRenderingContext2D, survey: Survey, camera: Camera) {
+  moult = survey.moult
+  depth = match moult.phase {
+    :peeling => min(moult.seconds / 1.5, 1.0)
+    :sailing | :reeling => 1.0
+    :gulping => 1.0 - moult.progress()
+    else => return
+  }
+
+  paint_haze(pen, camera, survey.head.skull, 430.0, depth * 0.5)
 }
 
 fn paint_head_and_stamp(pen: CanvasRenderingContext2D, survey: Survey, camera: Camera) {
@@ -72,9 +87,10 @@ fn fill_screen(pen: CanvasRenderingContext2D, camera: Camera) {
   pen.fill_rect(corner.x, corner.y, size.x, size.y)
 }
 
-// Hides the shape of the country, beyond what the mite can see.
-fn paint_haze(pen: CanvasRenderingContext2D, camera: Camera, eye: Point, thickness: F64) {
-  haze = pen.create_radial_gradient(eye.x, eye.y, sight * 0.7, eye.x, eye.y, sight * 1.9)
+// Veils all that has been painted so far, apart from a clearing.
+fn paint_haze(pen: CanvasRenderingContext2D, camera: Camera, clearing: Point, radius: F64, thickness: F64) {
+  at = clearing.projected()
+  haze = pen.create_radial_gradient(at.x, at.y, radius * 0.7, at.x, at.y, radius * 1.9)
   haze.add_color_stop(0, "rgb({paper_blue} / 0)")
   haze.add_color_stop(1, "rgb({paper_blue} / {thickness.to_fixed(3)})")
   pen.fill_style = haze

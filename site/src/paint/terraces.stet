@@ -22,7 +22,7 @@ pub fn Terraces.paint(edit self, pen: CanvasRenderingContext2D, survey: Survey, 
 
   for n, step in @steps {
     paint_riser(pen, step)
-    fill(pen, step.top, milk(0.14 + F64(n) * 0.04))
+    fill(pen, step.top, milk(0.3 + F64(n).sqrt() * 0.12))
     stroke(pen, step.edge, white(0.85), 1.2 / scale.sqrt())
     step.ink.paint(pen, scale)
   }

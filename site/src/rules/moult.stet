@@ -32,7 +32,7 @@ fn Moult.duration(self) -> F64 {
     :clouding => 4.5
     :reaching => if @strips_eaten == 0 { 4.0 } else { 2.5 }
     :peeling => @strip.length() / tear_speed
-    :sailing => 3.5
+    :sailing => 5.0
     :reeling => @strip.length() / reel_speed
     :gulping => 1.3
     :licking => 3.6

@@ -81,11 +81,13 @@ fn center_line(moult: Moult, mouth: Point, seconds: F64) -> List<Link> {
     at = trail + up(home.z * (1.0 - freedom)) + pull + billow(from_mouth, heading, seconds) * lift
     links.push(Link { at, heading, lift, from_mouth })
 
-    // The loose end rolls up into a loop.
+    // The loose end rolls up into a loop, which leans to one side.
     curl = freedom * tau * ease((along - length + 800.0) / 1050.0)
     step = home.distance(guide.get(n + 1) else home)
       * ((along - moult.eaten()) / guide_step + 1.0).clamp(0.0, 1.0)
-    trail += polar(heading, step * curl.cos()) + up(step * curl.sin())
+    trail += (
+      polar(heading, curl.cos()) + (polar(heading - pi / 2.0, 0.66) + up(0.75)) * curl.sin()
+    ) * step
   }
 
   links
@@ -103,7 +105,9 @@ fn rib(strip: Strip, links: [Link], n: Int, seconds: F64) -> Frame {
   slope = (links[min(n + 1, links.size - 1)].at - links[max(n - 1, 0)].at).unit()
   forward = polar(link.heading, 1.0).toward(slope, link.lift)
   level = polar(link.heading + pi / 2.0, 1.0)
-  roll = link.lift * 0.95 * (link.from_mouth / 290.0 - seconds * 1.3).sin()
+
+  // It rocks about a lean toward the viewer, so that it can mostly be read.
+  roll = link.lift * (0.75 * (link.from_mouth / 290.0 - seconds * 1.3).sin() - 0.55 * level.y)
   across = level * roll.cos() + forward.cross(level) * roll.sin()
 
   // The skin is gathered in at the mouth, and its hills go slack in the air.

@@ -139,7 +139,7 @@ fn Survey.spit(edit self) {
 fn Survey.gecko_pace(self) -> F64 {
   match @moult.phase {
     :calm if @moult.seconds == 0.0 and @mite.steering == :still => 0.0
-    :sailing | :reeling if @mite.footing is not :riding(_) => 1.7
+    :sailing | :reeling if @mite.footing is not :riding(_) => 2.0
     else => 1.0
   }
 }
