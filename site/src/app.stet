@@ -1,18 +1,21 @@
 // Survey of a Gecko. README.md says where everything is.
+import widgets/dialog
 import widgets/tooltips
 import ./controls
 import ./panels { FieldNote, Manual, TitleBlock, Toolbar }
+import ./session
 import ./stage { Stage }
 
 view Page() {
   <main class="dark" on.keydown={controls.press_key(event)} on.keyup={controls.release_key(event)}>
-    <Stage/>
+    <Stage key={session.edition}/>
     <TitleBlock/>
     <footer class="desk">
       <FieldNote/>
       <Toolbar/>
     </footer>
     if controls.is_manual_open { <Manual/> }
+    <dialog.ConfirmDialog/>
     <tooltips.Tooltips/>
   </main>
 }

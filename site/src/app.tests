@@ -129,3 +129,33 @@ test "the panels fit a phone" {
       and not tab.overflows_horizontally(css(panel))
   }
 }
+
+test "a survey outlasts a reload, until a new gecko is asked for and confirmed" {
+  set_time_limit(120s)
+  tab = begin()
+  hold(tab, "up", 3s)
+  tab.press("p")
+  before = tab.texts(css(".title-block"))
+  tab.reload()
+  tab.click("Field manual")
+  tab.click("New gecko")
+  tab.click("Cancel")
+  expect tab.texts(css(".title-block")) == before
+  tab.click("New gecko")
+  tab.click("Start again")
+  expect not tab.is_visible("Back to the survey")
+  tab.reload()
+  expect figure(tab, "pins") == "5"
+}
+
+test "a tab that was left open catches up, and doesn't undo another's work" {
+  set_time_limit(120s)
+  first = begin()
+  hold(first, "down", 500ms)
+  second = begin()
+  hold(second, "up", 3s)
+  second.press("p")
+  wait(3s)
+  hold(first, "up", 500ms)
+  expect figure(first, "pins") == "4"
+}

@@ -96,7 +96,21 @@ pub view Manual() {
     </p>
     <shortcuts.Sheet commands={controls.commands}/>
     <footer>
+      <button on.click={await offer_new_gecko()}>"New gecko"</button>
       <button autofocus on.click={controls.close_manual()}>"Back to the survey"</button>
     </footer>
   </dialog.Dialog>
+}
+
+fn offer_new_gecko() {
+  detail = "This one's drawing, pins and terraces will be lost."
+  if await dialog.confirm(
+    "Survey a new gecko?",
+    detail: detail,
+    accept: "Start again",
+    is_destructive: true,
+  ) {
+    session.start_again()
+    controls.close_manual()
+  }
 }

@@ -1,14 +1,25 @@
 // The survey that's under way on this page, and the camera that follows it.
+import storage
 import ./geometry/space { Point }
 import ./paint/camera { Camera }
 import ./paint/framing
 import ./rules/mite { Steering }
+import ./rules/saved { Saved }
 import ./rules/survey { Survey }
 
 // A slow frame is played as several steps, none longer than this.
 const longest_step = 0.05
 
-pub var current = Survey(Random.below(9000) + 1000)
+live archive = storage.slot<Saved?>("survey", none, on.outside_change: fall_behind())
+
+// A tab saves only while it's the one being played, so an idle tab can't undo another's work.
+type Standing = idle | playing | overtaken
+var standing = Standing.idle
+
+pub var current = saved_or_new()
+
+// This goes up whenever `current` is replaced by a different survey.
+pub var edition = 0
 pub var lens = Camera {}
 
 // This view never moves, so it's the first one for people who have asked for less motion.
@@ -17,10 +28,58 @@ var zoom = 1.0
 
 pub live is_riding = @current.mite.footing is :riding(_)
 
-pub fn steer(steering: Steering) { @current.steer(steering) }
-pub fn use_pin() { @current.use_pin() }
+fn fresh_survey() -> Survey { Survey(Random.below(9000) + 1000) }
+fn saved_or_new() -> Survey { @archive.value?.restore() else fresh_survey() }
+
+pub fn start_again() {
+  @current = fresh_survey()
+  @edition += 1
+  @standing = :playing
+  save()
+}
+
+fn fall_behind() { @standing = :overtaken }
+
+// Playing in a tab first brings it up to date with any other.
+fn take_over() {
+  if @standing == :overtaken {
+    @current = saved_or_new()
+    @edition += 1
+  }
+
+  @standing = :playing
+}
+
+fn save() {
+  if @standing != :playing { return }
+  latest = Saved(@current)
+  if @archive.value != latest { @archive.set(latest) }
+}
+
+task save_now_and_then {
+  loop {
+    await sleep(2s)
+    save()
+  }
+}
+
+pub fn steer(steering: Steering) {
+  if steering != :still { take_over() }
+  @current.steer(steering)
+}
+
+pub fn use_pin() {
+  take_over()
+  @current.use_pin()
+  save()
+}
+
+pub fn tickle() {
+  take_over()
+  @current.tickle()
+}
+
 pub fn hop() { @current.hop() }
-pub fn tickle() { @current.tickle() }
 pub fn switch_view() { @shows_whole_sheet = not @shows_whole_sheet }
 
 pub fn zoom_by(factor: F64) {

@@ -8,6 +8,7 @@ pub fn whole_sheet(camera: Camera) -> Camera { camera.framing(xy(230.0, 0.0), xy
 // `zoom` is how much closer than usual the player has asked to be.
 pub fn follow_action(camera: Camera, survey: Survey, zoom: F64) -> Camera {
   mite = survey.mite.at.projected()
+
   // A rider is shown along with the way to the middle of the sheet, which is where the gecko is.
   if survey.mite.footing is :riding(_) and survey.moult.phase != :reeling {
     return showing_both(camera, mite, mite * 0.55, 440.0 / zoom)

@@ -2,7 +2,6 @@
 import browser
 import ../country/anatomy
 import ../geometry/space { Point }
-import ../rules/moult { Moult }
 import ../rules/survey { Survey, sight }
 import ./camera { Camera }
 import ./flight { paint_strip }
@@ -88,7 +87,13 @@ fn fill_screen(pen: CanvasRenderingContext2D, camera: Camera) {
 }
 
 // Veils all that has been painted so far, apart from a clearing.
-fn paint_haze(pen: CanvasRenderingContext2D, camera: Camera, clearing: Point, radius: F64, thickness: F64) {
+fn paint_haze(
+  pen: CanvasRenderingContext2D,
+  camera: Camera,
+  clearing: Point,
+  radius: F64,
+  thickness: F64,
+) {
   at = clearing.projected()
   haze = pen.create_radial_gradient(at.x, at.y, radius * 0.7, at.x, at.y, radius * 1.9)
   haze.add_color_stop(0, "rgb({paper_blue} / 0)")

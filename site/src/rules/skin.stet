@@ -55,11 +55,11 @@ pub type Skin {
   }
   claim @pins.size <= pin_count
 
-pub fn Skin.new(hexes: [Hex]) -> Skin {
+pub fn Skin.new(hexes: [Hex], revision: Size = 0) -> Skin {
   Skin {
     plots: List.filled_by(hexes.size, cell => Plot {
       hex: hexes[cell],
-      patch: Patch { cell, revision: 0 },
+      patch: Patch { cell, revision },
     }),
   }
 }
@@ -146,6 +146,23 @@ pub fn Skin.pull_pin(edit self, index: Size) {
   claim identical(@plots, old @plots) and identical(@strip, old @strip)
 
   _ = @pins.remove(index)
+}
+
+// Puts back a scrap from an earlier visit, if it can lie there without hiding anything.
+pub fn Skin.restore_scrap(edit self, take scrap: Patch) {
+  claim identical(@strip, old @strip) and keeps_scraps(old self, self)
+
+  if not @strip.is_empty() { return }
+  edit plot = @plots[scrap.cell]
+  if plot.scrap is none and plot.patch.ink.is_empty() and scrap.revision < plot.patch.revision {
+    plot.scrap = scrap
+  }
+}
+
+pub fn Skin.restore_pin(edit self, cell: Size, revision: Size) {
+  claim identical(@plots, old @plots) and identical(@strip, old @strip)
+
+  if @pins.size < pin_count { @pins.push(Pin { cell, hex: @plots[cell].hex, revision }) }
 }
 
 // Every scrap is still on the same scale, with the same markings.

@@ -4,6 +4,7 @@ import ../country/ink { Stroke }
 import ../country/land { Land }
 import ../country/places { places }
 import ../geometry/space { Point, xy }
+import ./ground { surface }
 import ./head { Pose, asleep, pose_during }
 import ./landing { landing_place }
 import ./mite { Mite, Steering, cell_ridden }
@@ -41,14 +42,22 @@ pub type Survey {
 
 pub fn Survey.new(seed: Int) -> Survey {
   land = Land(seed)
-  skin = Skin(land.scales.map(scale => scale.hex))
-  Survey {
-    mite: Mite { at: land.relief.grounded(landfall) },
-    chart: Chart(land, 0),
-    next_chart: Chart(land, 1),
-    skin,
-    land,
-  }
+  (skin, chart) = (Skin(land.scales.map(scale => scale.hex)), Chart(land, 0))
+  Survey.resume(land, skin, chart, landfall)
+}
+
+// All of the living skin has to be of the chart's revision.
+pub fn Survey.resume(
+  take land: Land,
+  take skin: Skin,
+  take chart: Chart,
+  spot: Point,
+  places_found: List<Size> = [],
+  times_swallowed: Size = 0,
+) -> Survey {
+  mite = Mite { at: surface(land, skin, spot) }
+  next_chart = Chart(land, chart.revision + 1)
+  Survey { land, skin, mite, places_found, times_swallowed, chart, next_chart }
 }
 
 pub fn Survey.revision(self) -> Size { @chart.revision }
