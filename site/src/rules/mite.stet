@@ -88,7 +88,11 @@ fn Mite.fly(edit self, from: Point, to: Point, progress: F64) {
 }
 
 fn Mite.walk(edit self, seconds: F64, land: Land, skin: Skin) {
-  ground = surface(land, skin, sheet.within_margins(@at + @take_step(seconds)))
+  ahead = @at + @take_step(seconds)
+  ground = surface(land, skin, sheet.within_margins(ahead))
+
+  // It gives up on a destination that's beyond the margin.
+  if ground.distance(ahead) > 0.0 { @become(:walking) }
 
   // It scrambles up and down a terrace's steps, and doesn't jump.
   @at = ground.at_height(@at.z + (ground.z - @at.z) * min(seconds * 20.0, 1.0))

@@ -156,3 +156,9 @@ test "the three strips carry off a whole drawing, all but its pinned scraps" {
   for cell, ink in before { expect flown[cell] + after[cell] == ink }
   expect flown.sum(ink => ink.size) > 5000 and after.sum(ink => ink.size) > 200
 }
+
+test "a mite that's sent beyond the margin stops there" {
+  var survey = Survey(1)
+  walk_to(edit survey, xy(-300.0, 2000.0))
+  expect survey.mite.at.y == sheet.south
+}
