@@ -1,4 +1,5 @@
 // What the camera should be looking at.
+import ../country/anatomy
 import ../geometry/space { Point, xy }
 import ../rules/survey { Survey }
 import ./camera { Camera }
@@ -18,15 +19,18 @@ pub fn follow_action(camera: Camera, survey: Survey, zoom: F64) -> Camera {
     return showing_both(camera, mite, survey.head.mouth().projected(), 480.0)
   }
 
+  // The mite keeps its size on the screen, and the country grows round it.
+  closeness = zoom * anatomy.visible_growth(survey.revision())
   match survey.moult.phase {
-    :calm => camera.framing(mite, xy(480.0, 540.0) / zoom)
-    :clouding => camera.framing(mite, xy(620.0, 680.0) / zoom)
+    :calm => camera.framing(mite, xy(480.0, 540.0) / closeness)
+    :clouding => camera.framing(mite, xy(620.0, 680.0) / closeness)
     :reaching => showing_both(camera, mite, survey.moult.strip.guide()[0].projected(), 420.0)
     :peeling => showing_both(camera, mite, survey.head.mouth().projected(), 620.0)
     :licking => camera.framing(
       survey.head.skull.toward(survey.head.mouth(), 0.5).projected(),
       xy(900.0, 1000.0),
     )
+    :fetching | :stamping | :settling => camera.framing(xy(1130.0, 420.0), xy(1400.0, 1200.0))
     else => whole_sheet(camera)
   }
 }

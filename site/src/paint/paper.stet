@@ -12,10 +12,10 @@ const seas = [
   ("FOOLSCAP OCEAN", xy(-60.0, -880.0), 0.0, 34.0),
 ]
 
-// The gecko keeps its size in the picture, so as it grows, the squares shrink beside it.
+// The map's units grow with the gecko, so the paper's squares shrink when they're measured in them.
 pub fn paint_paper(pen: CanvasRenderingContext2D, camera: Camera, growth: F64) {
   hairline = 1.0 / camera.scale
-  square = 50.0 / min(growth, 3.0)
+  square = 50.0 / growth
   stroke(pen, grid(square), white(0.05), hairline)
   stroke(pen, grid(square * 5.0), white(0.09), hairline)
   stroke(pen, margin(0.0), white(0.5), hairline)

@@ -39,13 +39,13 @@ pub fn Scene.paint(edit self, pen: CanvasRenderingContext2D, survey: Survey, cam
   dim_the_ground(pen, survey, camera)
   paint_strip(pen, survey, camera.scale)
   if not is_secret { paint_head_and_stamp(pen, survey, camera) }
-  paint_mite(pen, survey.mite, camera.scale)
+  paint_mite(pen, survey.mite, anatomy.visible_growth(survey.revision()), camera.scale)
 }
 
 fn Scene.paint_map(edit self, pen: CanvasRenderingContext2D, survey: Survey, camera: Camera) {
   // Round ends would be slow on so many short strokes.
   pen.line_cap = :butt
-  paint_paper(pen, camera, anatomy.growth(survey.revision()))
+  paint_paper(pen, camera, anatomy.visible_growth(survey.revision()))
   @tiles.paint(pen, survey, camera)
   paint_swerves(pen, survey, camera.scale)
   @terraces.paint(pen, survey, camera.scale)

@@ -7,7 +7,7 @@ import ./pens { add_polyline, fill, gold, oval, pin_red, stroke, white }
 const outline = "#4a1410"
 
 // It's drawn larger than life from far off, where it would otherwise be a speck.
-pub fn paint_mite(pen: CanvasRenderingContext2D, mite: Mite, scale: F64) {
+pub fn paint_mite(pen: CanvasRenderingContext2D, mite: Mite, growth: F64, scale: F64) {
   if mite.footing == :swallowed { return }
   if mite.steering is :bound_for(goal) {
     stroke(
@@ -18,7 +18,7 @@ pub fn paint_mite(pen: CanvasRenderingContext2D, mite: Mite, scale: F64) {
     )
   }
 
-  (seen, size) = (mite.at.projected(), max(1.0, 0.85 / scale))
+  (seen, size) = (mite.at.projected(), max(1.0 / growth, 0.85 / scale))
   pen.save()
   pen.translate(seen.x, seen.y)
   pen.scale(size, size)
