@@ -184,10 +184,15 @@ fn Survey.survey_the_view(edit self) {
   // At landfall, the drawing spreads outward from the mite.
   range = min(@seconds * 110.0, sight)
   for cell, scale in @land.scales {
-    if scale.center.distance(@mite.at) < range and @skin.needs_survey(cell) {
+    if scale.center.distance(@mite.at) < range and @skin.needs_survey(cell) and not @is_damp(cell) {
       @skin.survey(cell, @ink(cell), @seconds)
     }
   }
+}
+
+// Fresh skin takes no ink until its strip has been eaten, so that the gap in the map can be seen.
+fn Survey.is_damp(self, cell: Size) -> Bool {
+  @moult.has_hold() and @land.scales[cell].seat.strip == @moult.strip and not @is_old(cell)
 }
 
 fn Survey.find_places(edit self) {

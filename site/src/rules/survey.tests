@@ -162,3 +162,8 @@ test "a mite that's sent beyond the margin stops there" {
   walk_to(edit survey, xy(-300.0, 2000.0))
   expect survey.mite.at.y == sheet.south
 }
+
+test "the ground that a strip came from stays blank while it flies" {
+  survey = boarded()
+  expect survey.skin.strip.all(patch => survey.skin.top(patch.cell).ink.is_empty())
+}
