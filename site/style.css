@@ -88,6 +88,7 @@ button svg { color: inherit; }
 
 kbd { border-color: currentColor; background: none; color: inherit; opacity: 0.75; }
 
+dialog p { color: inherit; }
 dialog { border: var(--rule); background: var(--paper); color: var(--ink); }
 
 @media (max-width: 50rem) {

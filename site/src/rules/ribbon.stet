@@ -54,18 +54,22 @@ fn Ribbon.carry(self, point: Point, along: F64) -> Point {
   @ribs[n].carry(point).toward(@ribs[n + 1].carry(point), along / guide_step - F64(n))
 }
 
-// Once it's free, a strip leaves the mouth on the first heading and turns by the second, which
-// takes it over the whole animal.
-table flight(strip: Strip) -> (F64, F64) {
-  :near_side => (-2.4, -1.3)
-  :back      => (2.6, 5.8)
-  :far_side  => (2.4, -0.3)
+// Once it's free, a strip leaves the mouth on the heading `launch` and bends by `turn`, which takes
+// it over the whole animal. Its loose end rolls up by as much as `curl`. All three are angles.
+type Course { launch: F64, turn: F64, curl: F64 }
+
+table course_of(strip: Strip) -> Course {
+  :near_side => Course { launch: -2.45, turn: -1.4, curl: 2.5 }
+  :back      => Course { launch: 2.6, turn: 5.8, curl: 6.3 }
+  :far_side  => Course { launch: 2.4, turn: -0.3, curl: 2.5 }
 }
 
 // Lays the line out a step at a time from the mouth, so that it keeps its length as it swings.
 fn center_line(moult: Moult, mouth: Point, seconds: F64) -> List<Link> {
   (guide, length) = (moult.strip.guide(), moult.strip.length())
-  (launch, turn) = flight(moult.strip)
+  course = course_of(moult.strip)
+  launch = course.launch + 700.0 / length * (seconds * 0.8).sin()
+  full_curl = course.curl * (0.6 + 0.4 * (seconds * 1.1).sin())
   freedom = ease((moult.torn() - length - 150.0) / 1100.0)
   var links = List<Link>(), trail = guide[0].at_height(0.0)
   for n, home in guide {
@@ -75,14 +79,17 @@ fn center_line(moult: Moult, mouth: Point, seconds: F64) -> List<Link> {
     // A rib waits for the tear to reach the next one, since both carry the skin between them.
     lift = ease((moult.torn() - along - guide_step) / 380.0)
     sway = 0.3 * (from_mouth / 330.0 - seconds * 1.5).sin()
-    heading =
-      mix(moult.strip.heading(n), launch + turn * (from_mouth / length).pow(1.5) + sway, freedom)
+    heading = mix(
+      moult.strip.heading(n),
+      launch + course.turn * (from_mouth / length).pow(1.5) + sway,
+      freedom,
+    )
     pull = (mouth - guide[0]) * mix(lift * ease(1.0 - along / 900.0), 1.0, freedom)
     at = trail + up(home.z * (1.0 - freedom)) + pull + billow(from_mouth, heading, seconds) * lift
     links.push(Link { at, heading, lift, from_mouth })
 
-    // The loose end rolls up into a loop, which leans to one side.
-    curl = freedom * tau * ease((along - length + 800.0) / 1050.0)
+    // The loose end curls up, and leans to one side as it does.
+    curl = freedom * full_curl * ease((along - length + 800.0) / 1050.0)
     step = home.distance(guide.get(n + 1) else home)
       * ((along - moult.eaten()) / guide_step + 1.0).clamp(0.0, 1.0)
     trail += (
