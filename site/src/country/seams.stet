@@ -6,7 +6,7 @@ import ./anatomy
 pub const guide_step = 20.0
 
 // A seat is averaged over the part of the guide that's within about this distance of the nearest.
-const blur = 85.0
+const blur = 110.0
 
 pub type Strip = near_side | back | far_side
 

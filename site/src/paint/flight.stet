@@ -65,10 +65,12 @@ fn Band.add(edit self, patch: Patch, scale: Scale, frame: Frame, is_flying: [Boo
   @nearness += frame.at.dot(space.toward_viewer)
   @normal += normal
 
-  // Scales overlap a little, to close the cracks that bending opens between them. They all have to
-  // wind the same way, or the overlaps would cancel out.
-  var outline = scale.corners.map(corner => frame.carry(scale.center.toward(corner, 1.12)))
+  // Scales overlap, to close the cracks that bending opens between them where they're stretched.
+  stretch = max(frame.east.length(), frame.south.length())
+  overlap = (0.9 + 0.2 * stretch).clamp(1.1, 1.6)
+  var outline = scale.corners.map(corner => frame.carry(scale.center.toward(corner, overlap)))
   if stands_for_three(scale) { add_polyline(@grain, outline[..min(4, outline.size)]) }
+  // They all have to wind the same way, or the overlaps would cancel out.
   if normal.dot(space.toward_viewer) < 0.0 { outline.reverse() }
   add_polyline(@skin, outline)
   for side, neighbor in scale.neighbors {
