@@ -70,6 +70,7 @@ fn Band.add(edit self, patch: Patch, scale: Scale, frame: Frame, is_flying: [Boo
   overlap = (0.9 + 0.2 * stretch).clamp(1.1, 1.6)
   var outline = scale.corners.map(corner => frame.carry(scale.center.toward(corner, overlap)))
   if stands_for_three(scale) { add_polyline(@grain, outline[..min(4, outline.size)]) }
+
   // They all have to wind the same way, or the overlaps would cancel out.
   if normal.dot(space.toward_viewer) < 0.0 { outline.reverse() }
   add_polyline(@skin, outline)

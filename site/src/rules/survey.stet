@@ -11,7 +11,7 @@ import ./mite { Mite, Steering, cell_ridden }
 import ./moult { Moult }
 import ../country/seams { Strip }
 import ./ribbon { Ribbon }
-import ./skin { Skin, pin_count }
+import ./skin { Skin, keeps_scraps, pin_count }
 
 pub const sight = 200.0
 const landfall = xy(-310.0, 376.0)
@@ -104,6 +104,9 @@ pub fn Survey.tickle(edit self) {
 pub fn Survey.is_old(self, cell: Size) -> Bool { @skin.plots[cell].patch.revision == @revision() }
 
 pub fn Survey.advance(edit self, seconds: F64) {
+  // Whatever the gecko and the mite do, no scrap is moved, lost or drawn over.
+  claim keeps_scraps(old @skin, @skin)
+
   @seconds += seconds
   if @moult.advance(seconds * @gecko_pace(), @strip_underfoot()) { @begin_phase() }
   @head = pose_during(@moult, @head_at_start_of_phase)
@@ -116,6 +119,9 @@ pub fn Survey.advance(edit self, seconds: F64) {
 }
 
 fn Survey.move_mite(edit self, seconds: F64) {
+  // Being swallowed costs the mite none of its drawing, pins or discoveries.
+  claim identical(@skin, old @skin) and identical(@places_found, old @places_found)
+
   if @is_lifting_mite() { @mite.become(:riding(@land.relief.grounded(@mite.at))) }
   match @mite.footing {
     :riding(spot) if @is_eaten(cell_ridden(@land, spot)) => {
