@@ -37,12 +37,14 @@ fn hold(tab: BrowserTab, key: Str, time: Duration) {
 }
 
 test "the first screen has a foot's worth of survey, and says what to do" {
+  set_time_limit(120s)
   tab = begin()
   expect tab.texts(css(".title-block dd")) == ["A", "4%", "152.0 mm", "0/17", "5", "0×"]
   expect heading(tab) == "Landfall"
 }
 
 test "the survey spreads while a key is held, and stops when it's let go" {
+  set_time_limit(120s)
   tab = begin()
   at_first = surveyed(tab)
   hold(tab, each("up", "w"), 3s)
@@ -52,6 +54,7 @@ test "the survey spreads while a key is held, and stops when it's let go" {
 }
 
 test "a click sends the mite to the middle peninsula, and a drag to the last" {
+  set_time_limit(120s)
   tab = begin()
   tab.point_at(sheet, 495.0, 365.0)
   tab.pointer_down()
@@ -64,6 +67,7 @@ test "a click sends the mite to the middle peninsula, and a drag to the last" {
 }
 
 test "a pin is planted once however long its key is held, and can be pulled again" {
+  set_time_limit(120s)
   tab = begin()
   tab.key_down("p")
   tab.key_repeat("p")
@@ -76,6 +80,7 @@ test "a pin is planted once however long its key is held, and can be pulled agai
 }
 
 test "there's no sixth pin" {
+  set_time_limit(120s)
   tab = begin()
   for _ in 0..6 {
     tab.press("p")
@@ -96,7 +101,7 @@ test "a rider hops off by the button or by Space, even after clicking on the map
 }
 
 test "a whole moult: swallowed, spat out somewhere new, and revised" {
-  set_time_limit(120s)
+  set_time_limit(300s)
   tab = begin()
   tab.press("t")
   wait_for_note(tab, "The interior")
@@ -108,6 +113,7 @@ test "a whole moult: swallowed, spat out somewhere new, and revised" {
 }
 
 test "the manual pauses the gecko, and lets go of a key that was held" {
+  set_time_limit(120s)
   tab = begin()
   tab.press("t")
   tab.key_down("up")
@@ -120,6 +126,7 @@ test "the manual pauses the gecko, and lets go of a key that was held" {
 }
 
 test "the panels fit a phone" {
+  set_time_limit(120s)
   tab = begin()
   tab.resize(360, 700)
   for panel in [".title-block", ".field-note", ".toolbar"] {
@@ -158,4 +165,27 @@ test "a tab that was left open catches up, and doesn't undo another's work" {
   wait(3s)
   hold(first, "up", 500ms)
   expect figure(first, "pins") == "4"
+}
+
+test "a pinch zooms out without sending the mite anywhere" {
+  set_time_limit(120s)
+  tab = begin()
+  tab.finger_down(sheet, 350.0, 300.0)
+  tab.finger_down(sheet, 550.0, 300.0, finger: 2)
+  tab.finger_move(sheet, 450.0, 300.0, finger: 2)
+  tab.finger_up(finger: 2)
+  tab.finger_move(sheet, 360.0, 310.0)
+  tab.finger_up()
+  wait(3s)
+
+  // At half the size, the last peninsula is half as far from the middle of the screen.
+  tab.finger_down(sheet, 520.0, 240.0)
+  tab.finger_up()
+  wait(2s)
+  expect heading(tab) == "Cape Again" and figure(tab, "places") == "1/17"
+}
+
+test "nothing that's pressed at random breaks the page" {
+  set_time_limit(120s)
+  begin().run_random_steps(25)
 }

@@ -19,6 +19,9 @@ var listener = shortcuts.Listener()
 var held_keys = Set<Text>()
 var pointers = gestures.Pointers.new()
 
+// This stays true until every finger is up, so that the last one to lift doesn't lead the mite off.
+var is_pinching = false
+
 pub fn obey(order: Order) {
   match order {
     :use_pin => session.use_pin()
@@ -80,12 +83,16 @@ task let_go_on_blur {
   }
 }
 
-pub fn press_pointer(event: PointerEvent) { @pointers.press(event) }
+pub fn press_pointer(event: PointerEvent) {
+  @pointers.press(event)
+  @is_pinching = @pointers.count() > 1
+}
+
 pub fn cancel_pointer(event: PointerEvent) { @pointers.cancel(event) }
 
 pub fn move_pointer(event: PointerEvent) {
   motion = @pointers.move(event) else return
-  if motion.pointer_count == 1 { lead_mite(event) } else { session.zoom_by(motion.scale) }
+  if @is_pinching { session.zoom_by(motion.scale) } else { lead_mite(event) }
 }
 
 pub fn turn_wheel(event: PointerEvent) {

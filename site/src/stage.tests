@@ -1,6 +1,7 @@
 // These read the canvas's pixels, and compare them with a survey that's played beside the page.
 import test_tabs { BrowserTab, TestColor, css, open_blank_tab, wait }
 import ./country/sheet
+import ./geometry/space { up }
 import ./paint/camera { Camera }
 import ./paint/framing
 import ./rules/helpers { pass }
@@ -35,6 +36,18 @@ fn contrast(tab: BrowserTab, points: [Point]) -> Int {
   sample.sum(point => color_of(tab, point).r - color_of(tab, point + xy(4.0, 8.0)).r) / sample.size
 }
 
+// A point of each bold contour's stroke, with its cell.
+fn marks_on(survey: Survey) -> List<(Size, Point)> {
+  var marks = List<(Size, Point)>()
+  for cell, plot in survey.skin.plots {
+    for stroke in plot.patch.ink {
+      if stroke.nib == :index_contour { marks.push((cell, stroke.from)) }
+    }
+  }
+
+  marks
+}
+
 test "ink that was on the ground shows in the air, and no longer on the ground" {
   set_time_limit(240s)
   tab = begin()
@@ -42,13 +55,7 @@ test "ink that was on the ground shows in the air, and no longer on the ground" 
   wait(3s)
   pass(edit twin, 3)
 
-  var marks = List<(Size, Point)>()
-  for cell, plot in twin.skin.plots {
-    for stroke in plot.patch.ink {
-      if stroke.nib == :index_contour { marks.push((cell, stroke.from)) }
-    }
-  }
-
+  marks = marks_on(twin)
   on_ground = marks.map(((_, at)) => at)
   expect contrast(tab, on_ground) > 40
 
@@ -65,18 +72,26 @@ test "ink that was on the ground shows in the air, and no longer on the ground" 
   expect contrast(tab, in_air) > 30 and contrast(tab, on_ground) < 10
 }
 
-test "a pinned scrap stays pale on the fresh skin, and the sheet is stamped in red" {
+test "a pinned scrap stays, with its ink, on the fresh skin, and the sheet is stamped in red" {
   set_time_limit(240s)
   tab = begin()
   (by_the_pin, on_the_back) = (xy(-345.0, 350.0), xy(0.0, -400.0))
   stamps_border = sheet.stamping_spot + xy(290.0, 0.0).turned(-0.16)
+  var twin = twin_of(tab)
+  wait(3s)
+  pass(edit twin, 3)
+  twin.use_pin()
+  saved_marks = marks_on(twin).filter(((cell, _)) => twin.skin.is_held(cell))
+
   tab.press("p")
   tab.press("t")
+  tab.key_down("down")
   expect color_of(tab, on_the_back).r < 60 and color_of(tab, stamps_border).r < 60
   wait(6s)
   expect color_of(tab, on_the_back).r > 80
   wait(60s)
   expect tab.texts(css("#revision")) == ["B"]
   expect color_of(tab, on_the_back).r < 60 and color_of(tab, by_the_pin).r >= 60
+  expect contrast(tab, saved_marks.map(((_, at)) => at + up(14.0))) > 30
   expect color_of(tab, stamps_border).r > 200 and color_of(tab, stamps_border).b < 120
 }
