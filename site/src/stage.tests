@@ -69,7 +69,11 @@ test "ink that was on the ground shows in the air, and no longer on the ground" 
   ribbon = twin.ribbon()
   in_air = marks.map(((cell, at)) => ribbon.frame(twin.land.scales[cell]).carry(at))
   expect in_air.all(at => at.z > 150.0)
-  expect contrast(tab, in_air) > 30 and contrast(tab, on_ground) < 10
+  expect contrast(tab, in_air) > 30
+
+  // The strip has to swing away before the ground beneath it can be seen.
+  wait(2s)
+  expect contrast(tab, on_ground) < 5
 }
 
 test "a pinned scrap stays, with its ink, on the fresh skin, and the sheet is stamped in red" {

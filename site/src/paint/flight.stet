@@ -25,21 +25,38 @@ pub fn paint_strip(pen: CanvasRenderingContext2D, survey: Survey, scale: F64) {
   if not survey.moult.has_hold() { return }
   (ribbon, shadow) = (survey.ribbon(), Path2D())
   bands = trace_bands(survey, ribbon, shadow)
-    .sorted_by(band => (band.nearness / band.count).to_int_clamped())
-  fill(pen, shadow, "rgb(3 16 50 / 0.28)")
+  fill(pen, shadow, "rgb(3 16 50 / 0.2)")
   stroke(pen, polyline(ribbon.thread(survey.moult.torn())), milk(0.8), 3.0)
   pen.line_cap = :butt
-  for band in bands {
-    fill(pen, band.skin, shade(band.normal.unit()))
-    stroke(pen, band.grain, "rgb(14 52 112 / 0.25)", 1.0 / scale)
-    band.ink.paint(pen, scale)
-    stroke(pen, band.edge, white(0.9), 1.5 / scale.sqrt())
+  for (_, is_ink, number) in painting_order(bands) {
+    band = bands.get(number) else continue
+    if is_ink {
+      band.ink.paint(pen, scale)
+      stroke(pen, band.edge, white(0.9), 1.5 / scale.sqrt())
+    } else {
+      fill(pen, band.skin, shade(band.normal.unit()))
+      stroke(pen, band.grain, "rgb(14 52 112 / 0.2)", 1.0 / scale)
+    }
   }
 
   pen.line_cap = :round
 }
 
-fn trace_bands(survey: Survey, ribbon: Ribbon, shadow: Path2D) -> List<Band> {
+// A band's ink waits for the skin of the bands on either side, which would otherwise overlap it.
+fn painting_order(bands: Map<Int, Band>) -> List<(Int, Bool, Int)> {
+  var order = List<(Int, Bool, Int)>()
+  for number, band in bands {
+    beside = [number - 1, number + 1].filter_map(other => bands.get(other)?.level())
+    order.push((band.level(), false, number))
+    order.push((max(band.level(), beside.max() else band.level()), true, number))
+  }
+
+  order.sorted()
+}
+
+fn Band.level(self) -> Int { (@nearness / @count).to_int_clamped() }
+
+fn trace_bands(survey: Survey, ribbon: Ribbon, shadow: Path2D) -> Map<Int, Band> {
   var is_flying = List.filled(survey.land.scales.size, false), bands = Map<Int, Band>()
   for patch in survey.skin.strip { is_flying[patch.cell] = true }
   eaten = survey.moult.eaten()
@@ -56,7 +73,7 @@ fn trace_bands(survey: Survey, ribbon: Ribbon, shadow: Path2D) -> List<Band> {
     if stands_for_three(scale) { add_shadow(shadow, frame.at) }
   }
 
-  bands.values()
+  bands
 }
 
 fn Band.add(edit self, patch: Patch, scale: Scale, frame: Frame, is_flying: [Bool]) {
@@ -65,23 +82,30 @@ fn Band.add(edit self, patch: Patch, scale: Scale, frame: Frame, is_flying: [Boo
   @nearness += frame.at.dot(space.toward_viewer)
   @normal += normal
 
-  // Scales overlap, to close the cracks that bending opens between them where they're stretched.
-  stretch = max(frame.east.length(), frame.south.length())
-  overlap = (0.9 + 0.2 * stretch).clamp(1.1, 1.6)
-  var outline = scale.corners.map(corner => frame.carry(scale.center.toward(corner, overlap)))
+  is_torn = scale.neighbors.map(neighbor => not (neighbor is some(cell) and is_flying[cell]))
+  var outline = outline_of(scale, frame, is_torn)
   if stands_for_three(scale) { add_polyline(@grain, outline[..min(4, outline.size)]) }
 
   // They all have to wind the same way, or the overlaps would cancel out.
   if normal.dot(space.toward_viewer) < 0.0 { outline.reverse() }
   add_polyline(@skin, outline)
-  for side, neighbor in scale.neighbors {
-    if neighbor is some(cell) and is_flying[cell] { continue }
-    add_polyline(@edge, scale.side(side).map(end => frame.carry(end)))
+  for side in 0..is_torn.size {
+    if is_torn[side] { add_polyline(@edge, scale.side(side).map(end => frame.carry(end))) }
   }
 
   for mark in patch.ink {
     @ink.add(mark.nib, frame.carry(mark.from), frame.carry(mark.to))
   }
+}
+
+// A scale overlaps its neighbors, to close the cracks that open where the strip is stretched.
+fn outline_of(scale: Scale, frame: Frame, is_torn: [Bool]) -> List<Point> {
+  stretch = max(frame.east.length(), frame.south.length())
+  overlap = (0.9 + 0.2 * stretch).clamp(1.1, 1.6)
+  List.filled_by(scale.corners.size, n => {
+    is_on_edge = is_torn[n] or is_torn[(n + is_torn.size - 1) % is_torn.size]
+    frame.carry(scale.center.toward(scale.corners[n], if is_on_edge { 1.0 } else { overlap }))
+  })
 }
 
 // Every third scale is enough to suggest the strip's grain and to cast its shadow.

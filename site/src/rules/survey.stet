@@ -3,13 +3,13 @@ import ../country/chart { Chart }
 import ../country/ink { Stroke }
 import ../country/land { Land }
 import ../country/places { places }
+import ../country/seams { Strip }
 import ../geometry/space { Point, xy }
 import ./ground { surface }
 import ./head { Pose, asleep, pose_during }
 import ./landing { landing_place }
 import ./mite { Mite, Steering, cell_ridden }
 import ./moult { Moult }
-import ../country/seams { Strip }
 import ./ribbon { Ribbon }
 import ./skin { Skin, keeps_scraps, pin_count }
 
