@@ -90,7 +90,9 @@ fn Band.add(edit self, patch: Patch, scale: Scale, frame: Frame, is_flying: [Boo
   if normal.dot(space.toward_viewer) < 0.0 { outline.reverse() }
   add_polyline(@skin, outline)
   for side in 0..is_torn.size {
-    if is_torn[side] { add_polyline(@edge, scale.side(side).map(end => frame.carry(end))) }
+    if is_torn[side] {
+      add_polyline(@edge, scale.side(side).map(end => frame.carry(end)))
+    }
   }
 
   for mark in patch.ink {
