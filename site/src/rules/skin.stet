@@ -54,6 +54,12 @@ pub type Skin {
     if @plots.get(patch.cell)?.scrap is some(scrap) { patch.revision < scrap.revision }
   }
   claim @pins.size <= pin_count
+  // For as long as a pin is in, it holds the scale that it was planted in.
+  claim every pin in @pins {
+    0 <= pin.cell < @plots.size
+      and pin.hex == @plots[pin.cell].hex
+      and pin.revision <= @plots[pin.cell].patch.revision
+  }
 
 pub fn Skin.new(hexes: [Hex], revision: Size = 0) -> Skin {
   Skin {
@@ -83,7 +89,7 @@ pub fn Skin.survey(edit self, cell: Size, take ink: List<Stroke>, now: F64) {
   }
 
   claim identical(@strip, old @strip) and keeps_scraps(old self, self)
-  claim changes_only(cell, old self, self)
+  claim changes_only(cell, old self, self) and identical(@pins, old @pins)
 
   if not @needs_survey(cell) { return }
   @plots[cell].patch.ink = ink
@@ -135,6 +141,7 @@ pub fn Skin.plant_pin(edit self, cell: Size) -> Bool {
   claim result == (old @pins.size < pin_count)
   claim if result { @is_held(cell) } else { identical(self, old self) }
   claim every pin in old @pins { @pins.has(pin) }
+  claim if result { adds_pin(cell, old self, self) }
   claim identical(@plots, old @plots) and identical(@strip, old @strip)
 
   if @pins.size >= pin_count { return false }
@@ -143,6 +150,8 @@ pub fn Skin.plant_pin(edit self, cell: Size) -> Bool {
 }
 
 pub fn Skin.pull_pin(edit self, index: Size) {
+  require index < @pins.size
+  claim removes_pin(index, old self, self)
   claim identical(@plots, old @plots) and identical(@strip, old @strip)
 
   _ = @pins.remove(index)
@@ -159,10 +168,13 @@ pub fn Skin.restore_scrap(edit self, take scrap: Patch) {
   }
 }
 
+// Puts back a pin from an earlier visit. It can't be newer than the skin that it's in.
 pub fn Skin.restore_pin(edit self, cell: Size, revision: Size) {
   claim identical(@plots, old @plots) and identical(@strip, old @strip)
 
-  if @pins.size < pin_count { @pins.push(Pin { cell, hex: @plots[cell].hex, revision }) }
+  if @pins.size >= pin_count { return }
+  plot = @plots[cell]
+  @pins.push(Pin { cell, hex: plot.hex, revision: min(revision, plot.patch.revision) })
 }
 
 // Every scrap is still on the same scale, with the same markings.
@@ -171,6 +183,17 @@ pub spec fn keeps_scraps(before: Skin, after: Skin) -> Bool {
     after.plots[cell].hex == plot.hex
       and (plot.scrap is none or identical(after.plots[cell].scrap, plot.scrap))
   }
+}
+
+// There's one more pin, in this scale, and the others are as they were.
+pub spec fn adds_pin(cell: Int, before: Skin, after: Skin) -> Bool {
+  after.pins.last() is some(pin) and pin.cell == cell and identical(after.pins, before.pins + [pin])
+}
+
+// That pin has gone, and the others are as they were.
+pub spec fn removes_pin(index: Int, before: Skin, after: Skin) -> Bool {
+  0 <= index < before.pins.size
+    and identical(after.pins, before.pins[..index] + before.pins[index + 1..])
 }
 
 spec fn changes_only(cell: Int, before: Skin, after: Skin) -> Bool {

@@ -59,3 +59,10 @@ test "there are five pins" {
   skin.pull_pin(2)
   expect skin.plant_pin(9)
 }
+
+test "a saved pin that's dated after its skin holds all the same" {
+  var skin = surveyed_row()
+  skin.restore_pin(0, 99)
+  moult(edit skin)
+  expect skin.top(0).ink == mark(0)
+}

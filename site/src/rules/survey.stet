@@ -11,7 +11,7 @@ import ./landing { landing_place }
 import ./mite { Mite, Steering, cell_ridden }
 import ./moult { Moult }
 import ./ribbon { Ribbon }
-import ./skin { Skin, keeps_scraps, pin_count }
+import ./skin { Skin, adds_pin, keeps_scraps, pin_count, removes_pin }
 
 pub const sight = 200.0
 const landfall = xy(-310.0, 376.0)
@@ -85,6 +85,16 @@ pub fn Survey.pin_choice(self) -> PinChoice {
 }
 
 pub fn Survey.use_pin(edit self) {
+  // It does what the button offers, to one pin, and changes nothing else.
+  claim match old @pin_choice() {
+    :plant(cell) => adds_pin(cell, old @skin, @skin)
+    :pull(index) => removes_pin(index, old @skin, @skin)
+    :none_left | :nothing_to_pin => identical(@skin.pins, old @skin.pins)
+  }
+
+  claim identical(@skin.plots, old @skin.plots) and identical(@skin.strip, old @skin.strip)
+  claim identical(self, Survey { ..old self, skin: @skin })
+
   match @pin_choice() {
     :plant(cell) => _ = @skin.plant_pin(cell)
     :pull(index) => @skin.pull_pin(index)
