@@ -40,6 +40,9 @@ pub type Skin {
   pub readonly pins: List<Pin> = [],
 }
   claim every cell, plot in @plots { plot.patch.cell == cell }
+  claim every plot in @plots {
+    plot.patch.surveyed_at is not none or plot.patch.ink.is_empty()
+  }
   // A scrap lies on the scale that grew it, and hides no markings.
   claim every cell, plot in @plots {
     if plot.scrap is some(scrap) {
@@ -72,6 +75,9 @@ pub fn Skin.new(hexes: [Hex], revision: Size = 0) -> Skin {
 
 // The patch that shows on this scale.
 pub fn Skin.top(self, cell: Size) -> read Patch {
+  require cell < @plots.size
+  claim identical(result, showing(@plots[cell]))
+
   if @plots[cell].scrap is some(scrap) { return scrap }
   @plots[cell].patch
 }
@@ -183,6 +189,38 @@ pub spec fn keeps_scraps(before: Skin, after: Skin) -> Bool {
     after.plots[cell].hex == plot.hex
       and (plot.scrap is none or identical(after.plots[cell].scrap, plot.scrap))
   }
+}
+
+// What can be seen of a scale. The claims below use this and not `top`, which the canvas uses.
+pub spec fn showing(plot: Plot) -> Patch { plot.scrap else plot.patch }
+
+pub spec fn is_blank(plot: Plot) -> Bool {
+  plot.scrap is none and plot.patch.surveyed_at is none and plot.patch.ink.is_empty()
+}
+
+// Each scale's markings are still on the ground, or else have just been added to the strip.
+pub spec fn ink_leaves_only_for_strip(before: Skin, after: Skin) -> Bool {
+  before.plots.size == after.plots.size and every cell, plot in before.plots {
+    is_blank(plot)
+      or identical(showing(after.plots[cell]), showing(plot))
+      or any n in before.strip.size..after.strip.size { identical(after.strip[n], showing(plot)) }
+  }
+}
+
+// The strip has all that it had. Each new patch showed on a scale that nothing held and that's now
+// blank, and no scale has given two.
+pub spec fn strip_gains_only_from_ground(before: Skin, after: Skin) -> Bool {
+  before.plots.size == after.plots.size
+    and before.strip.size <= after.strip.size
+    and identical(after.strip[..before.strip.size], before.strip)
+    and every n in before.strip.size..after.strip.size {
+      cell = after.strip[n].cell
+      identical(after.strip[n], showing(before.plots[cell]))
+        and before.plots[cell].scrap is none
+        and not before.pins.any(pin => pin.holds(before.plots[cell]))
+        and is_blank(after.plots[cell])
+        and every earlier in 0..n { after.strip[earlier].cell != cell }
+    }
 }
 
 // There's one more pin, in this scale, and the others are as they were.

@@ -11,7 +11,10 @@ import ./landing { landing_place }
 import ./mite { Mite, Steering, cell_ridden }
 import ./moult { Moult }
 import ./ribbon { Ribbon }
-import ./skin { Skin, adds_pin, keeps_scraps, pin_count, removes_pin }
+import ./skin {
+  Skin, adds_pin, ink_leaves_only_for_strip, is_blank, keeps_scraps, pin_count, removes_pin,
+  strip_gains_only_from_ground,
+}
 
 pub const sight = 200.0
 const landfall = xy(-310.0, 376.0)
@@ -39,6 +42,17 @@ pub type Survey {
   chart: Chart,
   next_chart: Chart,
 }
+  claim @skin.plots.size == @land.scales.size
+  // Skin is only in the air while the gecko has hold of it, which is when it's painted there.
+  claim @moult.has_hold() or @skin.strip.is_empty()
+  // It all comes from the strip that's being torn, and the ground that it left is still blank.
+  claim every patch in @skin.strip {
+    @land.scales[patch.cell].seat.strip == @moult.strip
+      and patch.revision == @chart.revision
+      and is_blank(@skin.plots[patch.cell])
+  }
+  // Whatever the gecko, the mite and the player do, no scrap is moved, lost or drawn over.
+  claim every method { keeps_scraps(old @skin, @skin) }
 
 pub fn Survey.new(seed: Int) -> Survey {
   land = Land(seed)
@@ -55,6 +69,8 @@ pub fn Survey.resume(
   places_found: List<Size> = [],
   times_swallowed: Size = 0,
 ) -> Survey {
+  require skin.plots.size == land.scales.size, skin.strip.is_empty()
+
   mite = Mite { at: surface(land, skin, spot) }
   next_chart = Chart(land, chart.revision + 1)
   Survey { land, skin, mite, places_found, times_swallowed, chart, next_chart }
@@ -107,18 +123,29 @@ pub fn Survey.hop(edit self) { @mite.hop() }
 pub fn Survey.tickle(edit self) {
   if @moult.phase != :calm { return }
   @moult.tickle()
-  @begin_phase()
+  @head_at_start_of_phase = @head
 }
 
 // Whether this scale still has the skin that the next moult takes, or the one that's under way.
 pub fn Survey.is_old(self, cell: Size) -> Bool { @skin.plots[cell].patch.revision == @revision() }
 
 pub fn Survey.advance(edit self, seconds: F64) {
-  // Whatever the gecko and the mite do, no scrap is moved, lost or drawn over.
   claim keeps_scraps(old @skin, @skin)
+  claim identical(@skin.pins, old @skin.pins)
+  claim ink_leaves_only_for_strip(old @skin, @skin)
+  claim if old @moult.phase == :reeling and @moult.phase == :gulping {
+    @skin.strip.is_empty()
+  } else {
+    strip_gains_only_from_ground(old @skin, @skin)
+  }
+
+  // The ground that a pin stands in never flies.
+  claim every pin in @skin.pins {
+    every n in old @skin.strip.size..@skin.strip.size { @skin.strip[n].cell != pin.cell }
+  }
 
   @seconds += seconds
-  if @moult.advance(seconds * @gecko_pace(), @strip_underfoot()) { @begin_phase() }
+  @advance_moult(seconds * @gecko_pace())
   @head = pose_during(@moult, @head_at_start_of_phase)
   if @moult.has_hold() { @tear() }
   @move_mite(seconds)
@@ -174,7 +201,8 @@ fn Survey.strip_underfoot(self) -> Strip {
   @land.scales[cell].seat.strip
 }
 
-fn Survey.begin_phase(edit self) {
+fn Survey.advance_moult(edit self, seconds: F64) {
+  if not @moult.advance(seconds, @strip_underfoot()) { return }
   @head_at_start_of_phase = @head
   if @moult.phase == :gulping { @skin.gulp() } else if @mite.footing == :swallowed { @spit() }
   if @moult.phase == :settling {
@@ -184,8 +212,18 @@ fn Survey.begin_phase(edit self) {
 }
 
 fn Survey.tear(edit self) {
+  proved require @moult.has_hold()
+  claim ink_leaves_only_for_strip(old @skin, @skin)
+  claim strip_gains_only_from_ground(old @skin, @skin)
+  claim identical(@skin.pins, old @skin.pins)
+    and identical(self, Survey { ..old self, skin: @skin })
+
   torn = @moult.torn()
   for cell, scale in @land.scales {
+    invariant every later in cell..@skin.plots.size {
+      identical(@skin.plots[later], (old @skin).plots[later])
+    }
+
     if scale.seat.strip == @moult.strip and scale.seat.along <= torn and @is_old(cell) {
       @skin.peel(cell)
     }
@@ -197,6 +235,10 @@ fn Survey.ink(self, cell: Size) -> List<Stroke> {
 }
 
 fn Survey.survey_the_view(edit self) {
+  claim every cell, plot in old @skin.plots { is_blank(plot) or identical(@skin.plots[cell], plot) }
+
+  claim identical(@skin.strip, old @skin.strip) and identical(@skin.pins, old @skin.pins)
+
   // At landfall, the drawing spreads outward from the mite.
   range = min(@seconds * 110.0, sight)
   for cell, scale in @land.scales {
