@@ -1,6 +1,6 @@
 // Where things stand, which is on the paper, on the gecko or on top of a terrace.
 import ../country/land { Land }
-import ../geometry/space { Point, up }
+import ../geometry/space { Point }
 import ./skin { Skin }
 
 pub const layer_thickness = 14.0
@@ -12,5 +12,5 @@ pub fn terrace_height(layers: Int) -> F64 { F64(min(layers, tallest_terrace)) * 
 
 pub fn surface(land: Land, skin: Skin, point: Point) -> Point {
   cell = land.cell_under(point) else return point.at_height(0.0)
-  land.relief.grounded(point) + up(terrace_height(skin.plots[cell].layers()))
+  point.at_height(land.relief.grounded(point).z + terrace_height(skin.plots[cell].layers()))
 }

@@ -1,4 +1,23 @@
 // Where a swallowed mite is spat out.
+import ../country/places { places }
+import ../geometry/space { Point }
+
+// The spot on the map where a mite is sent, after it has been swallowed this many times.
+pub fn landing_spot(found: [Size], times_swallowed: Size) -> Point {
+  claim is_interesting(result, found)
+
+  places[landing_place(places.size, found, times_swallowed % places.size * 7)].at
+}
+
+// It's right at a named place, and at a new one unless they've all been found.
+pub spec fn is_interesting(spot: Point, found: [Size]) -> Bool {
+  any number, place in places {
+    is_over(spot, place.at)
+      and (not found.has(number) or every other in 0..places.size { found.has(other) })
+  }
+}
+
+pub spec fn is_over(a: Point, b: Point) -> Bool { identical(a.x, b.x) and identical(a.y, b.y) }
 
 // Chooses one of the named places, by its number.
 pub fn landing_place(place_count: Size, found: [Size], roll: Size) -> Size {

@@ -3,6 +3,7 @@ import ../country/land { Land }
 import ../country/sheet
 import ../geometry/space { Point, up, xy }
 import ./ground { surface }
+import ./landing { is_over }
 import ./ribbon { Ribbon }
 import ./skin { Skin }
 
@@ -28,6 +29,25 @@ pub data Mite {
   steering: Steering = :still,
   facing: F64 = 1.15,
   distance_walked: F64 = 0.0,
+}
+
+// Whether it has been swallowed, and hasn't yet landed.
+pub fn Mite.is_in_transit(self) -> Bool { @footing is :swallowed | :spat(_, _, _) }
+
+// The only way out of the gecko is to be spat. The flight keeps time, and ends right on `spot`.
+pub spec fn goes_toward(spot: Point, before: Mite, after: Mite, seconds: F64) -> Bool {
+  not before.is_in_transit() or match after.footing {
+    :swallowed => before.footing == :swallowed
+    :spat(_, to, progress) => is_over(to, spot)
+      and progress < 1.0
+      and if before.footing is :spat(_, _, earlier) {
+        progress == earlier + seconds / seconds_spat
+      } else {
+        true
+      }
+    :walking => is_over(after.at, spot)
+    :riding(_) | :falling(_) => false
+  }
 }
 
 // A destination is forgotten along with the footing, though a key that's held goes on working.
@@ -82,7 +102,7 @@ fn Mite.fall(edit self, climb: F64, seconds: F64, land: Land, skin: Skin) {
 
 fn Mite.fly(edit self, from: Point, to: Point, progress: F64) {
   share = min(progress, 1.0)
-  @at = from.toward(to, share) + up(2200.0 * share * (1.0 - share))
+  @at = if share < 1.0 { from.toward(to, share) + up(2200.0 * share * (1.0 - share)) } else { to }
   @facing = share * 25.0
   @become(if share < 1.0 { :spat(from, to, share) } else { :walking })
 }

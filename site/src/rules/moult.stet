@@ -91,6 +91,15 @@ pub fn Moult.advance(edit self, seconds: F64, underfoot: Strip) -> Bool {
   true
 }
 
+// It's in a later phase of the same round, or else that much nearer to the end of this one.
+pub spec fn has_moved_on(before: Moult, after: Moult, seconds: F64) -> Bool {
+  if after.phase == before.phase {
+    identical(after.seconds, before.seconds + seconds) and after.seconds < before.duration()
+  } else {
+    Int(after.phase) > Int(before.phase)
+  }
+}
+
 fn Moult.enter(edit self, phase: Phase) {
   @phase = phase
   @seconds = 0.0

@@ -7,9 +7,9 @@ import ../country/seams { Strip }
 import ../geometry/space { Point, xy }
 import ./ground { surface }
 import ./head { Pose, asleep, pose_during }
-import ./landing { landing_place }
-import ./mite { Mite, Steering, cell_ridden }
-import ./moult { Moult }
+import ./landing { is_interesting, is_over, landing_spot }
+import ./mite { Mite, Steering, cell_ridden, goes_toward }
+import ./moult { Moult, has_moved_on }
 import ./ribbon { Ribbon }
 import ./skin {
   Skin, adds_pin, ink_leaves_only_for_strip, is_blank, keeps_scraps, pin_count, removes_pin,
@@ -53,6 +53,15 @@ pub type Survey {
   }
   // Whatever the gecko, the mite and the player do, no scrap is moved, lost or drawn over.
   claim every method { keeps_scraps(old @skin, @skin) }
+  claim every method {
+    every place in old @places_found { @places_found.has(place) }
+  }
+  // No mite is still aboard once the gulp has begun, or still inside the gecko once it's over.
+  claim if @mite.footing is :riding(_) { @moult.has_hold() }
+  claim if @mite.footing == :swallowed { @moult.has_hold() or @moult.phase == :gulping }
+  claim if @mite.footing is :spat(_, to, _) {
+    is_over(to, landing_spot(@places_found, @times_swallowed)) and is_interesting(to, @places_found)
+  }
 
 pub fn Survey.new(seed: Int) -> Survey {
   land = Land(seed)
@@ -87,7 +96,11 @@ pub fn Survey.percent_surveyed(self) -> Int {
 
 pub fn Survey.ribbon(self) -> Ribbon { Ribbon(@moult, @head.mouth(), @seconds) }
 
-pub fn Survey.steer(edit self, steering: Steering) { @mite.steering = steering }
+pub fn Survey.steer(edit self, steering: Steering) {
+  claim identical(self, Survey { ..old self, mite: Mite { ..old @mite, steering } })
+
+  @mite.steering = steering
+}
 
 pub fn Survey.pin_choice(self) -> PinChoice {
   if @mite.footing != :walking { return :nothing_to_pin }
@@ -118,9 +131,18 @@ pub fn Survey.use_pin(edit self) {
   }
 }
 
-pub fn Survey.hop(edit self) { @mite.hop() }
+pub fn Survey.hop(edit self) {
+  // Only a rider can hop, so there's no hopping out of the gecko's mouth or its spit.
+  claim old @mite.footing is :riding(_) or identical(@mite, old @mite)
+  claim identical(self, Survey { ..old self, mite: @mite })
+
+  @mite.hop()
+}
 
 pub fn Survey.tickle(edit self) {
+  claim identical(@skin, old @skin) and identical(@mite, old @mite)
+  claim old @moult.phase == :calm or identical(self, old self)
+
   if @moult.phase != :calm { return }
   @moult.tickle()
   @head_at_start_of_phase = @head
@@ -144,6 +166,22 @@ pub fn Survey.advance(edit self, seconds: F64) {
     every n in old @skin.strip.size..@skin.strip.size { @skin.strip[n].cell != pin.cell }
   }
 
+  // A swallowed mite goes on its way to the landing spot, and neither the gulp nor the flight
+  // stalls.
+  claim goes_toward(
+    landing_spot(old @places_found, old @times_swallowed),
+    old @mite,
+    @mite,
+    seconds,
+  )
+  claim if old @mite.footing == :swallowed and @mite.footing == :swallowed {
+    has_moved_on(old @moult, @moult, seconds * old @gecko_pace())
+  }
+
+  claim if old @mite.is_in_transit() and @mite.footing == :walking {
+    is_interesting(@mite.at, old @places_found)
+  }
+
   @seconds += seconds
   @advance_moult(seconds * @gecko_pace())
   @head = pose_during(@moult, @head_at_start_of_phase)
@@ -158,13 +196,17 @@ pub fn Survey.advance(edit self, seconds: F64) {
 fn Survey.move_mite(edit self, seconds: F64) {
   // Being swallowed costs the mite none of its drawing, pins or discoveries.
   claim identical(@skin, old @skin) and identical(@places_found, old @places_found)
+  claim goes_toward(
+    landing_spot(old @places_found, old @times_swallowed),
+    old @mite,
+    @mite,
+    seconds,
+  )
 
   if @is_lifting_mite() { @mite.become(:riding(@land.relief.grounded(@mite.at))) }
   match @mite.footing {
-    :riding(spot) if @is_eaten(cell_ridden(@land, spot)) => {
-      @mite.become(:swallowed)
-      @times_swallowed += 1
-    }
+    :riding(spot) if @is_eaten(cell_ridden(@land, spot)) =>
+      swallow(edit @mite, edit @times_swallowed)
     :riding(_) => @mite.ride(seconds, @land, @skin, @ribbon())
     :swallowed => @mite.at = @head.mouth()
     else => @mite.advance(seconds, @land, @skin)
@@ -178,17 +220,17 @@ fn Survey.is_lifting_mite(self) -> Bool {
     and @skin.strip.any(patch => patch.cell == cell)
 }
 
-fn Survey.is_eaten(self, cell: Size) -> Bool {
-  not @moult.has_hold() or @land.scales[cell].seat.along < @moult.eaten()
-}
+fn Survey.is_eaten(self, cell: Size) -> Bool { @land.scales[cell].seat.along < @moult.eaten() }
 
-fn Survey.spit(edit self) {
-  place = places[landing_place(places.size, @places_found, @times_swallowed * 7)]
-  @mite.become(:spat(@head.mouth(), place.at, 0.0))
+fn swallow(edit mite: Mite, edit times_swallowed: Size) {
+  mite.become(:swallowed)
+  times_swallowed += 1
 }
 
 // The gecko sleeps until it's walked on, and hurries through a strip that has no passenger.
 fn Survey.gecko_pace(self) -> F64 {
+  claim @moult.phase == :calm or result >= 1.0
+
   match @moult.phase {
     :calm if @moult.seconds == 0.0 and @mite.steering == :still => 0.0
     :sailing | :reeling if @mite.footing is not :riding(_) => 2.0
@@ -204,7 +246,13 @@ fn Survey.strip_underfoot(self) -> Strip {
 fn Survey.advance_moult(edit self, seconds: F64) {
   if not @moult.advance(seconds, @strip_underfoot()) { return }
   @head_at_start_of_phase = @head
-  if @moult.phase == :gulping { @skin.gulp() } else if @mite.footing == :swallowed { @spit() }
+  if @moult.phase == :gulping {
+    @skin.gulp()
+    if @mite.footing is :riding(_) { swallow(edit @mite, edit @times_swallowed) }
+  } else if @mite.footing == :swallowed {
+    @mite.become(:spat(@head.mouth(), landing_spot(@places_found, @times_swallowed), 0.0))
+  }
+
   if @moult.phase == :settling {
     following = Chart(@land, @revision() + 2)
     @chart = replace(edit @next_chart, following)
@@ -254,6 +302,8 @@ fn Survey.is_damp(self, cell: Size) -> Bool {
 }
 
 fn Survey.find_places(edit self) {
+  proved require @mite.footing == :walking
+
   for number, place in places {
     if place.at.distance(@mite.at) < discovery_range and not @places_found.has(number) {
       @places_found.push(number)

@@ -69,6 +69,19 @@ test "a mite that stays aboard is swallowed, and spat out at a place that's new 
   expect survey.mite.at.distance(places[7].at) < 0.001
 }
 
+test "whichever place is the last to be found, a swallowed mite is there within ten seconds" {
+  last = each(0..places.size)
+  fresh = Survey(1)
+  others = List.filled_by(places.size, n => Size(n)).filter(n => n != last)
+  var survey = Survey.resume(fresh.land, fresh.skin, fresh.chart, landfall, places_found: others)
+  survey.tickle()
+  pass_until(edit survey, now => now.mite.footing == :swallowed)
+  swallowed_at = survey.seconds
+  pass_until(edit survey, now => now.mite.footing == :walking)
+  expect survey.seconds - swallowed_at < 10.0 and survey.places_found == others + [Size(last)]
+  expect survey.mite.at == survey.land.relief.grounded(places[last].at)
+}
+
 test "a mite that hops off floats down, and isn't swallowed" {
   var survey = boarded()
   pass(edit survey, each(0, 3))
