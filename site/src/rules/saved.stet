@@ -6,6 +6,7 @@ import ../country/land { Land }
 import ../country/places { places }
 import ../country/sheet
 import ../geometry/space { xy }
+import ./landing { is_interesting, landing_spot }
 import ./skin { Patch, Skin }
 import ./survey { Survey }
 
@@ -33,6 +34,23 @@ pub Saved is Json
 
 // Once the skin has begun to tear, a survey is saved as the end of that moult would leave it.
 pub fn Saved.new(survey: Survey) -> Saved {
+  // Leaving doesn't cheat a swallowed mite of its landing.
+  claim if survey.mite.is_in_transit() {
+    is_interesting(xy(result.mite_x, result.mite_y), survey.places_found)
+  }
+
+  claim every plot in survey.skin.plots {
+    if plot.scrap is some(scrap) {
+      any saved in result.scraps { is_record_of(saved, scrap) }
+    }
+  }
+
+  claim result.pins.size == survey.skin.pins.size and every n, pin in survey.skin.pins {
+    result.pins[n].cell == pin.cell and result.pins[n].revision == pin.revision
+  }
+
+  claim result.places_found == survey.places_found
+
   revision = survey.skin.plots.map(plot => plot.patch.revision).max() else 0
   var surveyed = List<Size>(), scraps = List<SavedScrap>()
   for cell, plot in survey.skin.plots {
@@ -48,17 +66,29 @@ pub fn Saved.new(survey: Survey) -> Saved {
     }
   }
 
+  spot = if survey.mite.is_in_transit() {
+    landing_spot(survey.places_found, survey.times_swallowed)
+  } else {
+    survey.mite.at
+  }
+
   Saved {
     seed: survey.land.seed,
     revision: u32(revision),
     surveyed,
     scraps,
     pins: survey.skin.pins.map(pin => SavedPin { cell: pin.cell, revision: u32(pin.revision) }),
-    mite_x: survey.mite.at.x,
-    mite_y: survey.mite.at.y,
+    mite_x: spot.x,
+    mite_y: spot.y,
     places_found: survey.places_found,
     times_swallowed: u32(survey.times_swallowed),
   }
+}
+
+spec fn is_record_of(saved: SavedScrap, scrap: Patch) -> Bool {
+  saved.cell == scrap.cell
+    and saved.revision == scrap.revision
+    and saved.is_surveyed == (scrap.surveyed_at is not none)
 }
 
 // Saved text can be changed by hand, so a cell or a place that doesn't exist is left out.

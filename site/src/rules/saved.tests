@@ -1,4 +1,5 @@
-import ./helpers { pass, pass_until, walk_to }
+import ./ground { surface }
+import ./helpers { pass, pass_until, tick, walk_to }
 
 fn reloaded(survey: Survey) -> Survey { json.decode<Saved>(json.encode(Saved(survey))).restore() }
 
@@ -37,6 +38,56 @@ test "leaving in the middle of a moult keeps just what staying would have" {
   pass_until(edit survey, now => now.moult.phase == :calm)
   expect_same_skin(again.skin, survey.skin)
   expect again.revision() == 2
+}
+
+// It has left a pin on the middle peninsula, and is riding the palm of that foot.
+fn rider() -> Survey {
+  var survey = Survey(3)
+  walk_to(edit survey, places[2].at)
+  survey.use_pin()
+  walk_to(edit survey, xy(-330.0, 330.0))
+  survey.tickle()
+  pass_until(edit survey, now => now.mite.footing is :riding(_))
+  survey
+}
+
+test "a mite that was riding or falling comes back on the ground below, with nothing lost" {
+  var survey = rider()
+  pass(edit survey, each(0, 2, 5))
+  if each(false, true) {
+    survey.hop()
+    survey.advance(tick)
+    expect survey.mite.footing is :falling(_)
+  }
+
+  again = reloaded(survey)
+  expect again.mite.footing == :walking
+  expect again.mite.at == surface(again.land, again.skin, survey.mite.at)
+  expect again.times_swallowed == 0 and again.places_found == [2]
+  expect_pinned_work_kept(again, survey)
+}
+
+test "a mite that was swallowed or being spat out comes back where it would have landed" {
+  var survey = rider()
+  match each(0..3) {
+    0 => pass_until(edit survey, now => now.mite.footing == :swallowed)
+    1 => pass_until(edit survey, now => now.moult.phase == :gulping)
+    else => pass_until(edit survey, now => now.mite.footing is :spat(_, _, share) and share > 0.5)
+  }
+
+  var again = reloaded(survey)
+  expect_pinned_work_kept(again, survey)
+  again.advance(tick)
+  pass_until(edit survey, now => now.mite.footing == :walking)
+  expect again.mite.footing == :walking and again.mite.at == survey.mite.at
+  expect again.times_swallowed == 1 and again.places_found == [2, 7]
+}
+
+fn expect_pinned_work_kept(again: Survey, survey: Survey) {
+  cell = survey.skin.pins[0].cell
+  expect again.revision() == 1 and again.skin.pins == survey.skin.pins
+  expect again.skin.top(cell).ink == survey.skin.top(cell).ink
+  expect not again.skin.top(cell).ink.is_empty()
 }
 
 test "a save that makes no sense can still be played" {
