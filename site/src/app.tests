@@ -155,6 +155,30 @@ test "a survey outlasts a reload, until a new gecko is asked for and confirmed" 
   expect figure(tab, "pins") == "5"
 }
 
+test "a reload in the air or in the gecko loses no pin, and a swallowed mite still lands" {
+  set_time_limit(300s)
+  (note, swallowed, found) = each(
+    ("Aerial survey", "0×", "0/17"),
+    ("Descending", "0×", "0/17"),
+    ("The interior", "1×", "1/17"),
+    ("Declined", "1×", "1/17"),
+  )
+
+  tab = begin()
+  tab.press("p")
+  hold(tab, "up", 1s)
+  tab.press("t")
+  wait_for_note(tab, "Aerial survey")
+  wait(2s)
+  if note == "Descending" { tab.press("space") }
+  wait_for_note(tab, note)
+  tab.reload()
+  wait(1s)
+  expect figure(tab, "revision") == "B" and figure(tab, "pins") == "4"
+  expect figure(tab, "swallowed") == swallowed and figure(tab, "places") == found
+  expect heading(tab) == (if found == "0/17" { "Fresh country" } else { "Alleged Backbone" })
+}
+
 test "a tab that was left open catches up, and doesn't undo another's work" {
   set_time_limit(120s)
   first = begin()

@@ -63,6 +63,14 @@ task save_now_and_then {
   }
 }
 
+// Otherwise a reload would undo whatever has happened since the last save, such as a gulp.
+task save_on_leaving {
+  loop {
+    await Window.wait_for(["pagehide", "visibilitychange"])
+    save()
+  }
+}
+
 pub fn steer(steering: Steering) {
   if steering != :still { take_over() }
   @current.steer(steering)
