@@ -1,5 +1,6 @@
 // A survey as it's kept between visits. Ink isn't saved, since a seed, a revision and a cell are
-// enough to draw it again. Changing the gecko's anatomy would renumber the cells.
+// enough to draw it again. Changing the gecko's anatomy would renumber the cells, so
+// saved.tests holds them to the numbers that the first version gave them.
 import json { Json }
 import ../country/chart { Chart }
 import ../country/land { Land }

@@ -1,3 +1,6 @@
+import codec
+import sha256
+import ../country/ink { Stroke }
 import ./ground { surface }
 import ./helpers { pass, pass_until, tick, walk_to }
 
@@ -110,4 +113,43 @@ test "a save that makes no sense can still be played" {
   var survey = nonsense.restore()
   pass(edit survey, 1)
   expect survey.skin.pins.size == 5 and survey.places_found.is_empty()
+}
+
+// The page's first version wrote this, and gave all the figures below. People have saves like it,
+// so if one of these tests fails, convert old saves and don't just change the figures.
+const first_save: [u8] = embed "first_save.json"
+
+// How many strokes there are, and where their middle is.
+fn outline(ink: [Stroke]) -> Text {
+  (x, y) = (ink.sum(stroke => stroke.from.x), ink.sum(stroke => stroke.from.y))
+  "{ink.size} round {(x / F64(ink.size)).to_fixed(2)}, {(y / F64(ink.size)).to_fixed(2)}"
+}
+
+test "a save from the first version has its pins, scraps and drawing where they were left" {
+  survey = json.decode<Saved>(first_save).restore()
+  (plots, pins) = (survey.skin.plots, survey.skin.pins.map(pin => pin.hex.center()))
+  expect pins.map(at => (at.x.round(), at.y.round())) == [(-320.0, 381.0), (-60.0, -416.0)]
+  for plot in plots {
+    expect plot.layers() == (if plot.hex.center().distance(pins[0]) < 53.0 { 1 } else { 0 })
+  }
+
+  expect outline(plots.flat_map(plot => plot.scrap?.ink else [])) == "303 round -318.92, 386.48"
+  expect outline(plots.flat_map(plot => plot.patch.ink)) == "9914 round -185.65, -72.68"
+  expect survey.places_found.map(number => places[number].name(0)) == ["Great Dividing Ridge"]
+}
+
+test "every scale has the number that old saves know it by" {
+  hexes = Land(each(3, 9600)).scales.map(scale => "{scale.hex.column},{scale.hex.row}")
+  expect hexes.size == 5433
+  expect codec.hex(sha256.sha256(hexes.join(" ")))
+    == "ac4a14013b35ccf04309623cdfcd3f848e40e15ef8591b5a01210b5aba91e8cd"
+}
+
+test "every place has the number that old saves know it by" {
+  expect places[..17].map(place => place.name(0)) == [
+    "Cape First", "Cape Similar", "Cape Likewise", "Cape Ditto", "Cape Again", "Knee Deep",
+    "The Haunches", "Great Dividing Ridge", "The Breathing Plain", "Hundred Domes",
+    "Isthmus of Doubt", "Palm Beach", "Far Reach", "The Foothills", "Fat of the Land",
+    "The Long Goodbye", "Lands End",
+  ]
 }
