@@ -96,7 +96,11 @@ fn toes(palm: Point, heading: F64, length: F64) -> List<List<Point>> {
 pub fn growth(revision: Int) -> F64 { 1.0 + growth_per_moult * F64(revision) }
 
 // The picture shows growth only up to a point, or the mite would dwindle to nothing.
-pub fn visible_growth(revision: Int) -> F64 { min(growth(revision), 1.6) }
+pub fn visible_growth(revision: Int) -> F64 {
+  claim result <= 1.6
+
+  min(growth(revision), 1.6)
+}
 
 pub fn millimeters(units: F64, revision: Int) -> F64 { units * first_scale * growth(revision) }
 

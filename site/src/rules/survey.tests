@@ -141,6 +141,23 @@ test "a mite that stays by its pin is left on top of a terrace" {
   expect survey.mite.at.distance(start) == 0.0 and survey.mite.at.z.is_near(start.z + 42.0, 0.001)
 }
 
+test "a terrace widens for five moults, and rises for ten" {
+  var survey = Survey(1), widths = List<Int>(), heights = List<Int>()
+  walk_to(edit survey, xy(-100.0, -370.0))
+  pass(edit survey, 1)
+  start = survey.mite.at
+  survey.use_pin()
+  for _ in 0..12 {
+    survey.tickle()
+    pass_until(edit survey, now => now.moult.phase == :calm)
+    widths.push(survey.skin.plots.count(plot => plot.layers() > 0))
+    heights.push((survey.mite.at.z - start.z).round().to_int_clamped())
+  }
+
+  expect widths == [31, 55, 85, 121, 163, 163, 163, 163, 163, 163, 163, 163]
+  expect heights == [14, 28, 42, 56, 70, 84, 98, 112, 126, 140, 140, 140]
+}
+
 // Every stroke that can be seen on the gecko, scale by scale.
 fn drawing(survey: Survey) -> List<List<Stroke>> {
   List.filled_by(survey.land.scales.size, cell => survey.skin.top(cell).ink)
