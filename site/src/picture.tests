@@ -1,0 +1,330 @@
+// Two browsers play the same survey, but one has had all its ink left out. Whatever differs between
+// their canvases is therefore ink, and it has to be just where a twin of the survey says.
+import json
+import test_tabs { BrowserTab, TestColor, css, open_blank_tab, wait }
+import ./country/chart { Chart }
+import ./country/ink { Stroke }
+import ./country/land { Land }
+import ./country/sheet
+import ./geometry/curve
+import ./geometry/space { Point, up, xy }
+import ./paint/camera { Camera }
+import ./paint/framing
+import ./rules/helpers { tick }
+import ./rules/saved { Saved, SavedPin, SavedScrap }
+import ./rules/survey { Survey }
+
+with test_tabs
+
+const still_view = framing.whole_sheet(Camera { size: xy(1400.0, 860.0) })
+
+// Reading a pixel takes milliseconds, so each kind of spot is sampled this many times.
+const sample_size = 60
+
+data Pixel { x: Int, y: Int }
+data Pair { inked: BrowserTab, blank: BrowserTab, twin: Survey }
+
+// A survey in its twelfth skin, drawn in stripes. Each strip has a new pin and a low terrace, and
+// the back also has one of eleven layers. The mite is out of sight of land.
+fn veteran() -> Saved {
+  land = Land(5)
+  terraces = [
+    (xy(-150.0, -190.0), 10),
+    (xy(-880.0, 400.0), 9),
+    (xy(-100.0, -560.0), 10),
+    (xy(-400.0, -300.0), 0),
+  ]
+
+  var surveyed = List<Size>(), scraps = List<SavedScrap>()
+  for cell, scale in land.scales {
+    if terraces.first_where(((at, _)) => at.distance(scale.center) < 53.0) is some((_, revision)) {
+      scraps.push(SavedScrap { cell, revision: u32(revision), is_surveyed: true })
+    } else if scale.hex.column.floor_mod(9) < 3 {
+      surveyed.push(cell)
+    }
+  }
+
+  pins = [xy(120.0, -190.0), xy(-500.0, 790.0), xy(250.0, -540.0)].map(at => SavedPin {
+    cell: land.cell_under(at) else panic("that pin is at sea"),
+    revision: 11,
+  })
+
+  Saved {
+    seed: 5,
+    revision: 11,
+    surveyed,
+    scraps,
+    pins,
+    mite_x: 30.0,
+    mite_y: sheet.north,
+    places_found: [],
+    times_swallowed: 0,
+  }
+}
+
+fn without_ink(saved: Saved) -> Saved {
+  Saved {
+    ..saved,
+    surveyed: [],
+    scraps: saved.scraps.map(it => SavedScrap { ..it, is_surveyed: false }),
+  }
+}
+
+// With reduced motion, the camera stays on the whole sheet.
+fn open(saved: Saved, browser: Str) -> BrowserTab {
+  tab = open_blank_tab(browser: browser)
+  tab.resize(1400, 860)
+  tab.set_reduced_motion(true)
+  tab.set_frame_rate(2)
+  tab.store(:local, "survey", json.encode(saved))
+  tab.visit("/")
+  tab
+}
+
+fn Pair.new(saved: Saved) -> Pair {
+  var pair = Pair {
+    inked: open(saved, "inked"),
+    blank: open(without_ink(saved), "blank"),
+    twin: saved.restore(),
+  }
+
+  pair.play(frames: 2)
+  pair
+}
+
+fn Pair.play(edit self, frames: Int = 1) {
+  wait(500ms * frames)
+  for _ in 0..frames * 10 { @twin.advance(tick) }
+}
+
+fn Pair.play_until(edit self, is_time: fn(Survey) -> Bool) {
+  for _ in 0..200 {
+    if is_time(@twin) { return }
+    @play()
+  }
+
+  panic("it didn't happen in 100 seconds")
+}
+
+fn Pair.tickle(edit self) {
+  @inked.press("t")
+  @blank.press("t")
+  @twin.tickle()
+}
+
+// The inked mite walks across all three strips and back. The other walks against the margin.
+fn Pair.survey_a_swathe(edit self) {
+  @blank.key_down("up")
+  for (key, south, frames) in [("down", 1.0, 10), ("up", -1.0, 12)] {
+    @inked.key_down(key)
+    @twin.steer(:heading(xy(0.0, south)))
+    @play(frames: frames)
+    @inked.key_up(key)
+  }
+
+  @blank.key_up("up")
+  @twin.steer(:still)
+}
+
+fn pixel_at(point: Point) -> Pixel {
+  at = (point.projected() - still_view.center) * still_view.scale + still_view.size / 2.0
+  Pixel { x: at.x.floor().to_int_clamped(), y: at.y.floor().to_int_clamped() }
+}
+
+// This asks for the pixel's middle, since its corner may be rounded into the one beside it.
+fn color_at(tab: BrowserTab, pixel: Pixel) -> TestColor {
+  tab.color_at(css("canvas"), F64(pixel.x) + 0.5, F64(pixel.y) + 0.5)
+}
+
+fn middle(stroke: Stroke) -> Point { stroke.from.toward(stroke.to, 0.5) }
+
+fn cover(edit area: Set<Pixel>, point: Point, radius: Int) {
+  center = pixel_at(point)
+  for x in center.x - radius..=center.x + radius {
+    for y in center.y - radius..=center.y + radius { area.add(Pixel { x, y }) }
+  }
+}
+
+fn sample(points: [Point]) -> List<Pixel> {
+  on_screen = points.filter(at => still_view.can_see(at.projected(), -10.0))
+  count = min(on_screen.size, sample_size)
+  List.filled_by(count, n => pixel_at(on_screen[n * on_screen.size / count]))
+}
+
+// Where the twin says that things are. The lists have a point of each stroke that's long enough to
+// see, and that nothing hides.
+data Forecast {
+  near_ink: Set<Pixel> = Set(),
+  hidden_ground: Set<Pixel> = Set(),
+  on_ground: List<Point> = [],
+  on_scraps: List<Point> = [],
+  in_air: List<Point> = [],
+}
+
+fn is_clear_of_head(twin: Survey, point: Point) -> Bool {
+  head = [twin.head.skull.projected(), twin.head.mouth().projected()]
+  curve.nearest(head, point.projected()).offset.abs() > 330.0
+}
+
+fn Forecast.new(twin: Survey) -> Forecast {
+  var forecast = Forecast {}
+  forecast.add_strip(twin)
+  forecast.add_terraces(twin)
+  for plot in twin.skin.plots {
+    seen = forecast.add_ink(twin, plot.patch.ink, at => at)
+    forecast.on_ground.extend(seen)
+  }
+
+  forecast
+}
+
+// Notes where these strokes are drawn, and returns a point of each one that should show.
+fn Forecast.add_ink(
+  edit self,
+  twin: Survey,
+  ink: [Stroke],
+  place: fn(Point) -> Point,
+) -> List<Point> {
+  var seen = List<Point>()
+  for stroke in ink {
+    (from, at, to) = (place(stroke.from), place(middle(stroke)), place(stroke.to))
+    for point in [from, at, to] { cover(edit @near_ink, point, 2) }
+    is_hidden = @hidden_ground.has(pixel_at(at)) or not is_clear_of_head(twin, at)
+    if from.projected().distance(to.projected()) > 3.0 and not is_hidden { seen.push(at) }
+  }
+
+  seen
+}
+
+fn Forecast.add_strip(edit self, twin: Survey) {
+  (ribbon, scales) = (twin.ribbon(), twin.land.scales[..])
+  flying = twin.skin.strip.filter(patch => scales[patch.cell].seat.along >= twin.moult.eaten())
+  seats = flying.map(patch => (ribbon.frame(scales[patch.cell]), scales[patch.cell].seat.along))
+  for n, patch in flying {
+    if patch.ink.is_empty() { continue }
+    (frame, along) = seats[n]
+    seen = @add_ink(twin, patch.ink, at => frame.carry(at))
+    is_folded = seats.any(((other, other_along)) => {
+      (other_along - along).abs() > 50.0
+        and other.at.projected().distance(frame.at.projected()) < 25.0
+    })
+
+    if not is_folded { @in_air.extend(seen) }
+  }
+
+  for n, patch in flying {
+    for corner in scales[patch.cell].corners {
+      cover(edit @hidden_ground, seats[n].0.carry(corner), 8)
+    }
+  }
+
+  for at in ribbon.thread(twin.moult.torn()) { cover(edit @hidden_ground, at, 6) }
+}
+
+fn Forecast.add_terraces(edit self, twin: Survey) {
+  for pin in twin.skin.pins {
+    foot = twin.land.scales[pin.cell].center + lift(twin.skin.plots[pin.cell].layers())
+    for step in 0..=10 { cover(edit @hidden_ground, foot + up(F64(step) * 10.0), 9) }
+  }
+
+  var terraces = Set<Pixel>()
+  for layers in reverse 1..=twin.revision() + 1 {
+    for cell, plot in twin.skin.plots {
+      if plot.layers() != layers { continue }
+      seen = @add_ink(twin, twin.skin.top(cell).ink, at => at + lift(layers))
+      @on_scraps.extend(seen)
+      for layer in 0..=layers {
+        cover(edit terraces, twin.land.scales[cell].center + lift(layer), 6)
+      }
+    }
+
+    for pixel in terraces { @hidden_ground.add(pixel) }
+  }
+}
+
+// A terrace is drawn ten layers high at most.
+fn lift(layers: Int) -> Point { up(14.0 * F64(min(layers, 10))) }
+
+fn Pair.expect_ink(self, what: Str, points: [Point]) {
+  pixels = sample(points)
+  missing = pixels.filter(it => color_at(@inked, it).r <= color_at(@blank, it).r)
+  expect not pixels.is_empty() and missing.map(it => "{what}, at {it}") == []
+}
+
+fn Pair.expect_no_ink(self, what: Str, points: [Point], forecast: Forecast) {
+  pixels = sample(points.filter(at => not forecast.near_ink.has(pixel_at(at))))
+  stray = pixels.filter(it => color_at(@inked, it) != color_at(@blank, it))
+  expect pixels.size == sample_size and stray.map(it => "{what}, at {it}") == []
+}
+
+// A point of each stroke that shows on the gecko, with its cell.
+fn marks_on(survey: Survey) -> List<(Size, Point)> {
+  var marks = List<(Size, Point)>()
+  for cell in 0..survey.skin.plots.size {
+    for stroke in survey.skin.top(cell).ink { marks.push((cell, middle(stroke))) }
+  }
+
+  marks
+}
+
+// `earlier` has marks that the canvas used to show, and that a stale picture still would.
+fn Pair.check_ground(self, earlier: [(Size, Point)], forecast: Forecast) {
+  if not forecast.on_ground.is_empty() { @expect_ink("the ground", forecast.on_ground) }
+  @expect_ink("the scraps", forecast.on_scraps)
+  @expect_no_ink("where ink used to lie", earlier.map(((_, at)) => at), forecast)
+
+  var misplaced = List<Point>()
+  for (cell, at) in marks_on(@twin) {
+    layers = @twin.skin.plots[cell].layers()
+    if layers > 0 {
+      misplaced.extend([at + lift(layers) - up(14.0), at + lift(layers) + up(14.0)])
+    }
+  }
+
+  @expect_no_ink("a layer above or below the scraps", misplaced, forecast)
+}
+
+fn Pair.check_air(self, earlier: [(Size, Point)], forecast: Forecast) {
+  @expect_ink("the strip", forecast.in_air)
+  ribbon = @twin.ribbon()
+  var held = List<Point>(), loose = List<Point>()
+  for (cell, at) in earlier {
+    scale = @twin.land.scales[cell]
+    if scale.seat.strip == @twin.moult.strip and @twin.skin.is_held(cell) {
+      held.push(ribbon.frame(scale).carry(at))
+    }
+  }
+
+  chart = Chart(@twin.land, @twin.revision())
+  for patch in @twin.skin.strip {
+    frame = ribbon.frame(@twin.land.scales[patch.cell])
+    for stroke in chart.ink(@twin.land, patch.cell) { loose.push(frame.carry(middle(stroke))) }
+  }
+
+  @expect_no_ink("the holes that the scraps left in the strip", held, forecast)
+  @expect_no_ink("the strip's unsurveyed skin", loose, forecast)
+}
+
+// Looks once while the strip is being torn, and again when it's all in the air.
+fn Pair.watch_strip(edit self, earlier: [(Size, Point)]) {
+  @play_until(now => now.moult.phase == :peeling and now.moult.progress() > 0.8)
+  for _ in 0..2 {
+    forecast = Forecast(@twin)
+    @check_ground(earlier, forecast)
+    @check_air(earlier, forecast)
+    @play_until(now => now.moult.phase == :reeling)
+  }
+}
+
+test "through two moults, each strip shows the ink that left the ground, and no other" {
+  set_time_limit(600s)
+  var pair = Pair(veteran()), earlier = List<(Size, Point)>()
+  for moult in 0..2 {
+    if moult > 0 { pair.survey_a_swathe() }
+    earlier.extend(marks_on(pair.twin))
+    pair.check_ground(earlier, Forecast(pair.twin))
+    pair.tickle()
+    for _ in 0..3 { pair.watch_strip(earlier) }
+    pair.play_until(now => now.moult.phase == :calm)
+  }
+}
