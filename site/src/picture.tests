@@ -13,6 +13,7 @@ import ./paint/framing
 import ./rules/helpers { tick }
 import ./rules/saved { Saved, SavedPin, SavedScrap }
 import ./rules/survey { Survey }
+import ./country/seams { Strip }
 
 with test_tabs
 
@@ -305,6 +306,36 @@ fn Pair.check_air(self, earlier: [(Size, Point)], forecast: Forecast) {
   @expect_no_ink("the strip's unsurveyed skin", loose, forecast)
 }
 
+// The redness of some scales that are well away from the head, the pins and the terraces.
+fn Pair.sample_bare_skin(self) -> List<(Size, Int)> {
+  scales = @twin.land.scales[..]
+  var held = List<Point>(), found = List<(Size, Int)>()
+  for cell, scale in scales {
+    if @twin.skin.is_held(cell) { held.push(scale.center) }
+  }
+
+  for cell, scale in scales {
+    // The middle of a scale on the coast may be on the paper, which never clouds.
+    if scale.center.z < 10.0 { continue }
+    if cell % 20 == 0
+        and scale.center.x < 250.0
+        and held.all(at => at.distance(scale.center) > 170.0) {
+      found.push((cell, color_at(@blank, pixel_at(scale.center)).r))
+    }
+  }
+
+  found
+}
+
+fn Pair.check_cloud(self, clear_skin: [(Size, Int)]) {
+  scales = @twin.land.scales[..]
+  expect Strip.all.all(strip => clear_skin.any(((cell, _)) => scales[cell].seat.strip == strip))
+  for (cell, clear) in clear_skin {
+    red = color_at(@blank, pixel_at(scales[cell].center)).r
+    if @twin.is_old(cell) { expect red > clear + 30 } else { expect red == clear }
+  }
+}
+
 // Looks once while the strip is being torn, and again when it's all in the air.
 fn Pair.watch_strip(edit self, earlier: [(Size, Point)]) {
   @play_until(now => now.moult.phase == :peeling and now.moult.progress() > 0.8)
@@ -317,14 +348,77 @@ fn Pair.watch_strip(edit self, earlier: [(Size, Point)]) {
 }
 
 test "through two moults, each strip shows the ink that left the ground, and no other" {
-  set_time_limit(600s)
+  set_time_limit(900s)
   var pair = Pair(veteran()), earlier = List<(Size, Point)>()
   for moult in 0..2 {
     if moult > 0 { pair.survey_a_swathe() }
     earlier.extend(marks_on(pair.twin))
     pair.check_ground(earlier, Forecast(pair.twin))
+    clear_skin = pair.sample_bare_skin()
     pair.tickle()
-    for _ in 0..3 { pair.watch_strip(earlier) }
+    for _ in 0..3 {
+      pair.play_until(now => now.moult.phase == :reaching)
+      pair.check_cloud(clear_skin)
+      pair.watch_strip(earlier)
+    }
+
     pair.play_until(now => now.moult.phase == :calm)
   }
+}
+
+test "after a reload in mid-tear, the scraps show as before, and the next strip has only new ink" {
+  set_time_limit(600s)
+  var pair = Pair(veteran())
+  var earlier = marks_on(pair.twin)
+  pair.tickle()
+  pair.play_until(now => now.moult.phase == :peeling and now.moult.progress() > 0.5)
+  pair.inked.reload()
+  pair.blank.reload()
+  pair.twin = Saved(pair.twin).restore()
+  pair.play()
+  pair.check_ground(earlier, Forecast(pair.twin))
+
+  pair.survey_a_swathe()
+  earlier.extend(marks_on(pair.twin))
+  pair.tickle()
+  pair.watch_strip(earlier)
+}
+
+// Only the seed differs, so none of the counts by which a kept picture notices a change will move.
+test "a tab that catches up with another's gecko keeps nothing of its old picture" {
+  set_time_limit(300s)
+  var pair = Pair(veteran())
+  earlier = marks_on(pair.twin)
+  other = Saved { ..veteran(), seed: 6 }
+  pair.inked.store(:local, "survey", json.encode(other))
+  pair.blank.close()
+  pair.blank = open(without_ink(other), "blank")
+  pair.twin = other.restore()
+  pair.inked.press("p")
+  pair.play(frames: 2)
+  pair.check_ground(earlier, Forecast(pair.twin))
+}
+
+const first_save: [u8] = embed "rules/first_save.json"
+
+test "the browser puts the first version's save where the rules do" {
+  set_time_limit(300s)
+  saved = Saved { ..json.decode<Saved>(first_save), mite_y: sheet.north }
+  pair = Pair(saved)
+  forecast = Forecast(pair.twin)
+  pair.expect_ink("the ground", forecast.on_ground)
+  pair.expect_ink("the scraps", forecast.on_scraps)
+}
+
+test "the paper's squares stop shrinking beside the gecko at the twentieth moult" {
+  set_time_limit(300s)
+  rows = [19, 20, 60].map(revision => {
+    tab = open(Saved { ..veteran(), revision: u32(revision) }, "revision {revision}")
+    wait(1s)
+    row = List.filled_by(60, n => color_at(tab, Pixel { x: 60 + n, y: 770 }).r)
+    tab.close()
+    row
+  })
+
+  expect rows[0] != rows[1] and rows[1] == rows[2]
 }
