@@ -23,39 +23,63 @@ one has only been tried in Chromium.
 | See the whole sheet | M. Scroll or pinch to zoom |
 | Pause, read the manual, or get a new gecko | ? |
 
-Each of those five keys has a button too. The survey is saved in the browser. If you leave once
-the skin has begun to tear, you come back to the end of that moult. If your device asks for reduced
-motion, the camera begins on the whole sheet, where it keeps still.
+Each of those five keys has a button too. If your device asks for reduced motion, the camera begins
+on the whole sheet, where it keeps still.
+
+The survey is saved in the browser, every two seconds and when you leave. If you leave once the skin
+has begun to tear, you come back to the end of that moult. A mite that was riding or falling comes
+back on the ground below, and one that had been swallowed comes back where it would have landed.
 
 ## The rules that it keeps
 
 The skin is a few thousand scales. Every marking, down to the lettering, is a short stroke that
 belongs to one scale. site/src/rules/skin.stet moves each scale's patch of skin between the ground,
-the strip and the scraps, and the canvas is painted from that ledger. The proofs cover calls that
-return, and don't rule out a panic.
+the strip and the scraps, and the canvas is painted from that ledger.
+
+The proofs cover every call by which the page changes a survey: a step of time, steering, hopping,
+tickling and using a pin. They stop at the ledger, so they say nothing about the canvas, the page's
+own code or loading a save. They're about calls that return, and don't rule out a panic.
 
 **The strip carries exactly the markings that vanished from the ground.**
-- Proved: peeling a scale that isn't held adds just the patch that showed there to the strip, and
-  leaves that scale blank and all the others alone. Peeling a held one adds nothing. No patch is in
-  the air and on the ground at once, and surveying and pinning never change the strip.
-- Only tested: that a moult peels every scale once, that the ribbon starts where the skin lay and
-  ends in the mouth, and, from a sample of pixels, that the canvas shows the ink in the air and not
-  on the ground.
+- Proved: ink leaves the ground only to join the strip, stroke for stroke. The strip gains nothing
+  else, never a scrap or the ground that a pin holds, and no scale twice. It keeps all that it has
+  until the gulp, and the ground that it left stays blank until then.
+- Only tested: that a moult does peel every scale, that the ribbon starts where the skin lay and
+  ends in the mouth, and that the canvas shows what the ledger says.
 
 **Pinned scraps stay where you saved them.**
 - Proved: a pin holds the scale that it's planted in, and a held scale keeps its markings and gains
-  a layer when the tear reaches it. No scrap is moved, lost or drawn over by time passing, or by
-  planting or pulling a pin.
-- Only tested: how far a pin holds, how the terraces widen and are drawn, and that they outlast a
-  reload.
+  a layer when it's peeled. Nothing that you or the gecko does moves, loses or draws over a scrap.
+  The gecko never moves a pin, and planting or pulling one leaves the others alone. A pin's reach
+  grows for five moults and then stays the same. A save lists every scrap and pin.
+- Only tested: which scales are within that reach, which pin the key picks, how high the terraces
+  stand and are drawn, and that they come back from a save.
 
 **Being swallowed only gets you spat out somewhere interesting.**
-- Proved: moving the mite, which includes swallowing it, changes none of the drawing, the pins or
-  the places found. The function that chooses a landing place picks one that hasn't been found, for
-  as long as there is one.
-- Only tested: that the gecko does spit, and that the mite lands on that place.
+- Proved: it costs no pin, no place that you've found, and no ink but the strip's. No mite is still
+  inside once the gulp is over, and the only way out is to be spat. Each step of time moves the gulp
+  or the flight on. The flight ends right on a named place, which is a new one for as long as there
+  is one. A save that's made on the way puts the mite on such a place too.
+- Only tested: that it's all over within seconds, that the place is on the gecko and then counts as
+  found, and that a mite that stays aboard is swallowed and one that hops off isn't.
 
-The measurements, the controls and the panels are only tested.
+It's proved that the factor by which the picture grows never passes 1.6. That it gets there, and
+that the camera and the paper use it, are only tested, as are the measurements, the controls and the
+panels. It's checked at run time that a rider is on a scale, and that a survey begins with skin for
+each scale and none in the air.
+
+### What the tests do
+
+- rules/plays.tests plays 20 seeded random games of three moults, in which pins are planted and
+  pulled and the survey is reloaded while the skin tears. After every step it compares each scale,
+  the strip, the pins and any landing with a plain model.
+- picture.tests plays one survey in two browsers, with and without its ink, and compares their
+  pixels. It looks at each strip of two moults, and again after a reload and after another tab's
+  save. Each look takes up to 60 pixels of each kind of spot where ink should or shouldn't be, so a
+  few wrong strokes could get past it. It only looks at the whole sheet, and skips what's hidden.
+- rules/saved.tests loads a save from the first version, and holds every scale and place to its
+  number. So a change of shape that renumbers the scales fails there, and has to convert old saves.
+  Both it and app.tests reload while the mite is riding, falling, swallowed and being spat out.
 
 ## What the brief left open
 

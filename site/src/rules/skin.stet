@@ -29,7 +29,10 @@ table reach_squared(moults_survived: Int) -> Int {
 }
 
 // A terrace widens in each of its first five moults, and never again.
-claim every moults: u32 { (reach_squared(moults + 1) > reach_squared(moults)) == (moults < 4) }
+claim every moults: u32 {
+  (reach_squared(moults + 1) > reach_squared(moults)) == (moults < 4)
+}
+
 claim every moults: Size { moults < 4 or reach_squared(moults) == reach_squared(4) }
 
 // A pin has no hold on skin that's older than the skin it was planted in.
