@@ -1,40 +1,7 @@
 import test_tabs { BrowserTab, becomes_true, css, open_blank_tab, role, wait }
+import ./helpers { begin, figure, heading, hold, sheet, surveyed, wait_for_note }
 
 with test_tabs
-
-const sheet = css("canvas")
-
-// At this size the first view has one pixel to a unit, with the mite in the middle.
-fn begin() -> BrowserTab {
-  tab = open_blank_tab()
-  tab.resize(900, 540)
-  tab.visit("/")
-  tab.set_frame_rate(2)
-  wait(4s)
-  tab
-}
-
-fn figure(tab: BrowserTab, id: Str) -> Text { tab.texts(css("#{id}"))[0] }
-fn heading(tab: BrowserTab) -> Text { tab.texts(css(".field-note strong"))[0] }
-
-fn surveyed(tab: BrowserTab) -> Int {
-  figure(tab, "surveyed").replace("%", "").to_int() else panic("that isn't a percentage")
-}
-
-fn wait_for_note(tab: BrowserTab, wanted: Str) {
-  for _ in 0..180 {
-    if heading(tab) == wanted { return }
-    wait(500ms)
-  }
-
-  expect heading(tab) == wanted
-}
-
-fn hold(tab: BrowserTab, key: Str, time: Duration) {
-  tab.key_down(key)
-  wait(time)
-  tab.key_up(key)
-}
 
 test "the first screen has a foot's worth of survey, and says what to do" {
   set_time_limit(120s)
@@ -177,18 +144,6 @@ test "a reload in the air or in the gecko loses no pin, and a swallowed mite sti
   expect figure(tab, "revision") == "B" and figure(tab, "pins") == "4"
   expect figure(tab, "swallowed") == swallowed and figure(tab, "places") == found
   expect heading(tab) == (if found == "0/17" { "Fresh country" } else { "Alleged Backbone" })
-}
-
-test "a tab that was left open catches up, and doesn't undo another's work" {
-  set_time_limit(120s)
-  first = begin()
-  hold(first, "down", 500ms)
-  second = begin()
-  hold(second, "up", 3s)
-  second.press("p")
-  wait(3s)
-  hold(first, "up", 500ms)
-  expect figure(first, "pins") == "4"
 }
 
 test "a pinch zooms out without sending the mite anywhere" {

@@ -1,0 +1,35 @@
+import test_tabs { BrowserTab, css, open_blank_tab, wait }
+
+pub const sheet = css("canvas")
+
+// At this size the first view has one pixel to a unit, with the mite in the middle.
+pub fn begin() -> BrowserTab {
+  tab = open_blank_tab()
+  tab.resize(900, 540)
+  tab.visit("/")
+  tab.set_frame_rate(2)
+  wait(4s)
+  tab
+}
+
+pub fn figure(tab: BrowserTab, id: Str) -> Text { tab.texts(css("#{id}"))[0] }
+pub fn heading(tab: BrowserTab) -> Text { tab.texts(css(".field-note strong"))[0] }
+
+pub fn surveyed(tab: BrowserTab) -> Int {
+  figure(tab, "surveyed").replace("%", "").to_int() else panic("that isn't a percentage")
+}
+
+pub fn wait_for_note(tab: BrowserTab, wanted: Str) {
+  for _ in 0..180 {
+    if heading(tab) == wanted { return }
+    wait(500ms)
+  }
+
+  expect heading(tab) == wanted
+}
+
+pub fn hold(tab: BrowserTab, key: Str, time: Duration) {
+  tab.key_down(key)
+  wait(time)
+  tab.key_up(key)
+}
