@@ -1,4 +1,4 @@
-import test_tabs { wait }
+import test_tabs { BrowserTab, css, wait }
 import ./helpers { begin, figure, hold }
 
 with test_tabs
@@ -13,4 +13,15 @@ test "a tab that was left open catches up, and doesn't undo another's work" {
   wait(3s)
   hold(first, "up", 500ms)
   expect figure(first, "pins") == "4"
+}
+
+test "a pin that was planted while the storage was full is saved once there's room" {
+  set_time_limit(120s)
+  tab = begin()
+  tab.set_storage_full(true)
+  tab.press("p")
+  tab.set_storage_full(false)
+  wait(3s)
+  tab.reload()
+  expect figure(tab, "pins") == "4"
 }
