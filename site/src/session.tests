@@ -3,6 +3,28 @@ import ./helpers { begin, figure, hold }
 
 with test_tabs
 
+// Each way in which a player changes what's saved.
+type Work = walk | pin | tear | new_gecko
+
+fn carry_out(tab: BrowserTab, work: Work) {
+  match work {
+    :walk => hold(tab, "up", 1s)
+    :pin => tab.press("p")
+    :tear => {
+      tab.press("t")
+      wait(10s)
+    }
+    :new_gecko => {
+      tab.click("Field manual")
+      tab.click("New gecko")
+      tab.click("Start again")
+    }
+  }
+}
+
+fn save_of(tab: BrowserTab) -> Text? { tab.stored(:local, "survey") }
+fn title_block(tab: BrowserTab) -> Text { tab.texts(css(".title-block"))[0] }
+
 test "a tab that was left open catches up, and doesn't undo another's work" {
   set_time_limit(120s)
   first = begin()
@@ -24,4 +46,33 @@ test "a pin that was planted while the storage was full is saved once there's ro
   wait(3s)
   tab.reload()
   expect figure(tab, "pins") == "4"
+}
+
+test "any work outlasts a full storage, and is saved by the clock or on leaving" {
+  set_time_limit(400s)
+  tab = begin()
+  hold(tab, "up", 500ms)
+  wait(2s)
+  before = save_of(tab)
+  tab.set_storage_full(true)
+  work = Work.all[each(0..Work.all.size)]
+  carry_out(tab, work)
+  wait(2s)
+
+  // The game goes on meanwhile. The manual then pauses it, so that there's nothing new to save.
+  shown = title_block(tab)
+  tab.press("up")
+  tab.press("?")
+  wait(2s)
+  expect title_block(tab) == shown and save_of(tab) == before
+
+  tab.set_storage_full(false)
+  if each(true, false) { wait(2s) } else { tab.hide() }
+  expect save_of(tab) != before
+  tab.reload()
+  if work == :tear {
+    expect figure(tab, "revision") == "B"
+  } else {
+    expect title_block(tab) == shown
+  }
 }
