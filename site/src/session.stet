@@ -53,7 +53,9 @@ fn take_over() {
 fn save() {
   if @standing != :playing { return }
   latest = Saved(@current)
-  if @archive.value != latest { @archive.set(latest) }
+
+  // The slot holds the last value that it was given, even if it couldn't store that.
+  if @archive.value != latest or @archive.has_failed { @archive.set(latest) }
 }
 
 task save_now_and_then {
