@@ -3,6 +3,9 @@ import ./helpers { begin, figure, hold }
 
 with test_tabs
 
+// This stands for another tab's work. It has two pins and a terrace, in its second skin.
+const other_save: Str = embed "rules/first_save.json"
+
 // Each way in which a player changes what's saved.
 type Work = walk | pin | tear | new_gecko
 
@@ -75,4 +78,16 @@ test "any work outlasts a full storage, and is saved by the clock or on leaving"
   } else {
     expect title_block(tab) == shown
   }
+}
+
+test "a tab that was frozen while another was played doesn't save over the other's work" {
+  set_time_limit(120s)
+  tab = begin()
+  hold(tab, "up", 500ms)
+  tab.hide()
+  tab.store(:local, "survey", other_save, is_heard: false)
+  tab.show()
+  hold(tab, "up", 500ms)
+  tab.reload()
+  expect figure(tab, "revision") == "B" and figure(tab, "pins") == "3"
 }
