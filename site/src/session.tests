@@ -1,3 +1,4 @@
+import json
 import test_tabs { BrowserTab, css, wait }
 import ./helpers { begin, figure, hold }
 
@@ -90,4 +91,29 @@ test "a tab that was frozen while another was played doesn't save over the other
   hold(tab, "up", 500ms)
   tab.reload()
   expect figure(tab, "revision") == "B" and figure(tab, "pins") == "3"
+}
+
+test "whatever a tab does next, it keeps the gecko and scraps of a save that it didn't make" {
+  set_time_limit(300s)
+  (tab, is_heard) = (begin(), each(true, false))
+  for next in 0..5 {
+    // The tab has work of its own that it hasn't saved yet.
+    hold(tab, "up", 500ms)
+    other = Saved { ..json.decode<Saved>(other_save), seed: next }
+    tab.store(:local, "survey", json.encode(other), is_heard: is_heard)
+    match next {
+      0 => wait(2s)
+      1 => {
+        tab.hide()
+        tab.show()
+      }
+      2 => carry_out(tab, :walk)
+      3 => carry_out(tab, :pin)
+      else => carry_out(tab, :tear)
+    }
+
+    wait(2s)
+    kept = json.decode<Saved>(save_of(tab) else "")
+    expect kept.seed == other.seed and other.scraps.all(scrap => kept.scraps.has(scrap))
+  }
 }
