@@ -32,16 +32,20 @@ fn fresh_survey() -> Survey { Survey(Random.below(9000) + 1000) }
 fn saved_or_new() -> Survey { @archive.value?.restore() else fresh_survey() }
 
 pub fn start_again() {
+  take_over()
   @current = fresh_survey()
   @edition += 1
-  @standing = :playing
   save()
 }
 
 fn fall_behind() { @standing = :overtaken }
 
+// A tab isn't told what others store while it's frozen, or kept for the Back button.
+fn look_for_other_tabs() { @archive.read_again() }
+
 // Playing in a tab first brings it up to date with any other.
 fn take_over() {
+  look_for_other_tabs()
   if @standing == :overtaken {
     @current = saved_or_new()
     @edition += 1
@@ -51,6 +55,7 @@ fn take_over() {
 }
 
 fn save() {
+  look_for_other_tabs()
   if @standing != :playing { return }
   latest = Saved(@current)
 
