@@ -117,3 +117,11 @@ test "whatever a tab does next, it keeps the gecko and scraps of a save that it 
     expect kept.seed == other.seed and other.scraps.all(scrap => kept.scraps.has(scrap))
   }
 }
+
+test "\"Plant pin\" in a tab that's behind doesn't pull the pin that another tab planted" {
+  set_time_limit(120s)
+  (first, second) = (begin(), begin())
+  second.click("Plant pin")
+  first.click("Plant pin")
+  expect figure(first, "pins") == "4"
+}
