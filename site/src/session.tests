@@ -1,6 +1,7 @@
 import json
 import test_tabs { BrowserTab, css, wait }
-import ./helpers { begin, figure, hold }
+import ./controls
+import ./helpers { begin, figure, heading, hold }
 
 with test_tabs
 
@@ -124,4 +125,23 @@ test "\"Plant pin\" in a tab that's behind doesn't pull the pin that another tab
   second.click("Plant pin")
   first.click("Plant pin")
   expect figure(first, "pins") == "4"
+}
+
+test "an order that's given to an outdated picture changes no pin and starts no moult" {
+  set_time_limit(300s)
+  tab = begin()
+  keys = controls.commands.filter(it => it.id != :open_manual).map(it => "{it.keys}")
+  for seed, order in keys + ["Pull pin", "Tickle"] {
+    other = Saved { ..json.decode<Saved>(other_save), seed }
+    tab.store(:local, "survey", json.encode(other))
+    if keys.has(order) { tab.press(order) } else { tab.click(order) }
+    wait(2s)
+    expect json.decode<Saved>(save_of(tab) else "").pins == other.pins
+    expect figure(tab, "pins") == "3" and heading(tab) == "Fresh country"
+  }
+
+  // Now that the picture is up to date, it obeys.
+  tab.press("p")
+  tab.press("t")
+  expect figure(tab, "pins") == "4" and heading(tab) == "The ground has gone cloudy"
 }
