@@ -43,15 +43,18 @@ fn fall_behind() { @standing = :overtaken }
 // A tab isn't told what others store while it's frozen, or kept for the Back button.
 fn look_for_other_tabs() { @archive.read_again() }
 
-// Playing in a tab first brings it up to date with any other.
-fn take_over() {
+// Playing in a tab first brings it up to date with any other. Returns false if that replaced the
+// survey, since an order that was meant for the old one could do harm in the new.
+fn take_over() -> ignorable Bool {
   look_for_other_tabs()
-  if @standing == :overtaken {
+  was_up_to_date = @standing != :overtaken
+  if not was_up_to_date {
     @current = saved_or_new()
     @edition += 1
   }
 
   @standing = :playing
+  was_up_to_date
 }
 
 fn save() {
@@ -84,14 +87,13 @@ pub fn steer(steering: Steering) {
 }
 
 pub fn use_pin() {
-  take_over()
+  if not take_over() { return }
   @current.use_pin()
   save()
 }
 
 pub fn tickle() {
-  take_over()
-  @current.tickle()
+  if take_over() { @current.tickle() }
 }
 
 pub fn hop() { @current.hop() }
