@@ -145,3 +145,15 @@ test "an order that's given to an outdated picture changes no pin and starts no 
   tab.press("t")
   expect figure(tab, "pins") == "4" and heading(tab) == "The ground has gone cloudy"
 }
+
+test "a moult in a window that was left alone doesn't cut short the one that's being played" {
+  set_time_limit(200s)
+  left = begin()
+  left.press("t")
+  wait(2s)
+  played = begin()
+  played.press("t")
+  wait(4s)
+  played.press("p")
+  expect figure(played, "revision") == "A" and figure(played, "pins") == "4"
+}
