@@ -1,7 +1,7 @@
 import json
 import test_tabs { BrowserTab, css, wait }
 import ./controls
-import ./helpers { begin, figure, heading, hold }
+import ./helpers { begin, figure, heading, hold, surveyed }
 
 with test_tabs
 
@@ -156,4 +156,22 @@ test "a moult in a window that was left alone doesn't cut short the one that's b
   wait(4s)
   played.press("p")
   expect figure(played, "revision") == "A" and figure(played, "pins") == "4"
+}
+
+test "however busy the window that was left, the save is that of the one that was played last" {
+  set_time_limit(400s)
+  (left, played) = (begin(), begin())
+  match each(0..3) {
+    0 => left.key_down("left")
+    1 => hold(left, "up", 1s)
+    else => left.press("t")
+  }
+
+  played.press("down")
+  for _ in 0..6 {
+    wait(2s)
+    saved = json.decode<Saved>(save_of(played) else "").restore()
+    expect played.texts(css("h1 small")) == ["Sheet {saved.land.seed}"]
+    expect saved.revision() == 0 and saved.percent_surveyed() == surveyed(played)
+  }
 }
