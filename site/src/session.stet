@@ -12,6 +12,9 @@ const longest_step = 0.05
 
 live archive = storage.slot<Saved?>("survey", none, on.outside_change: fall_behind())
 
+// A tab changes this as it begins to be played, so that the others stop saving at once.
+live turn = storage.slot<Int>("turn", 0, on.outside_change: stand_down())
+
 // A tab saves only while it's the one being played, so an idle tab can't undo another's work.
 type Standing = idle | playing | overtaken
 var standing = Standing.idle
@@ -40,8 +43,15 @@ pub fn start_again() {
 
 fn fall_behind() { @standing = :overtaken }
 
+fn stand_down() {
+  if @standing == :playing { @standing = :idle }
+}
+
 // A tab isn't told what others store while it's frozen, or kept for the Back button.
-fn look_for_other_tabs() { @archive.read_again() }
+fn look_for_other_tabs() {
+  @archive.read_again()
+  @turn.read_again()
+}
 
 // Playing in a tab first brings it up to date with any other. Returns false if that replaced the
 // survey, since an order that was meant for the old one could do harm in the new.
@@ -53,6 +63,7 @@ fn take_over() -> ignorable Bool {
     @edition += 1
   }
 
+  if @standing != :playing { @turn.set(@turn.value +% 1) }
   @standing = :playing
   was_up_to_date
 }
