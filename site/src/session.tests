@@ -175,3 +175,12 @@ test "however busy the window that was left, the save is that of the one that wa
     expect saved.revision() == 0 and saved.percent_surveyed() == surveyed(played)
   }
 }
+
+test "a place that was found just before moving to another window is found there too" {
+  set_time_limit(120s)
+  (first, second) = (begin(), begin())
+  hold(first, "down", 1s)
+  expect figure(first, "places") == "1/17"
+  second.press("up")
+  expect figure(second, "places") == "1/17"
+}
