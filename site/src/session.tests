@@ -99,7 +99,8 @@ test "whatever a tab does next, it keeps the gecko and scraps of a save that it 
   (tab, is_heard) = (begin(), each(true, false))
   for next in 0..5 {
     // The tab has work of its own that it hasn't saved yet.
-    hold(tab, "up", 500ms)
+    tab.key_down("up")
+    wait(500ms)
     other = Saved { ..json.decode<Saved>(other_save), seed: next }
     tab.store(:local, "survey", json.encode(other), is_heard: is_heard)
     match next {
@@ -108,11 +109,12 @@ test "whatever a tab does next, it keeps the gecko and scraps of a save that it 
         tab.hide()
         tab.show()
       }
-      2 => carry_out(tab, :walk)
+      2 => hold(tab, "left", 1s)
       3 => carry_out(tab, :pin)
       else => carry_out(tab, :tear)
     }
 
+    tab.key_up("up")
     wait(2s)
     kept = json.decode<Saved>(save_of(tab) else "")
     expect kept.seed == other.seed and other.scraps.all(scrap => kept.scraps.has(scrap))
@@ -183,4 +185,15 @@ test "a place that was found just before moving to another window is found there
   expect figure(first, "places") == "1/17"
   second.press("up")
   expect figure(second, "places") == "1/17"
+}
+
+test "two windows that are played by turns each go on from just where the other stopped" {
+  set_time_limit(300s)
+  tabs = [begin(), begin()]
+  for n, work in [Work.walk, :walk, :pin, :new_gecko, :pin, :walk, :walk] {
+    (tab, next) = (tabs[n % 2], tabs[1 - n % 2])
+    carry_out(tab, work)
+    next.press("up")
+    expect title_block(next) == title_block(tab)
+  }
 }
