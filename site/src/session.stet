@@ -92,8 +92,10 @@ task save_on_leaving {
   }
 }
 
+// The mite is told to stop whenever the window loses the focus, so saving then lets another window
+// go on from there.
 pub fn steer(steering: Steering) {
-  if steering != :still { take_over() }
+  if steering == :still { save() } else { take_over() }
   @current.steer(steering)
 }
 
