@@ -1,12 +1,13 @@
-const gecko = Land(1)
+import random
+
 const pin_spot = xy(-100.0, -370.0)
 
 // The skin, with the terrace that one pin builds in this many moults.
-fn terraced(moults: Int) -> Skin {
-  var skin = Skin(gecko.scales.map(scale => scale.hex))
-  expect skin.plant_pin(gecko.cell_under(pin_spot) else panic("that pin is at sea"))
+fn terraced(land: Land, moults: Int) -> Skin {
+  var skin = Skin(land.scales.map(scale => scale.hex))
+  expect skin.plant_pin(land.cell_under(pin_spot) else panic("that pin is at sea"))
   for _ in 0..moults {
-    for cell in 0..gecko.scales.size { skin.peel(cell) }
+    for cell in 0..land.scales.size { skin.peel(cell) }
     skin.gulp()
   }
 
@@ -14,12 +15,34 @@ fn terraced(moults: Int) -> Skin {
 }
 
 // A mite that has had five seconds to reach a point of the picture.
-fn sent(skin: Skin, start: Point, goal: Point, frame_rate: Int) -> Mite {
-  var mite = Mite { at: surface(gecko, skin, start), steering: :bound_for(goal) }
-  for _ in 0..5 * frame_rate { mite.advance(1.0 / F64(frame_rate), gecko, skin) }
+fn sent(land: Land, skin: Skin, start: Point, goal: Point, frame_rate: Int) -> Mite {
+  var mite = Mite { at: surface(land, skin, start), steering: :bound_for(goal) }
+  for _ in 0..5 * frame_rate { mite.advance(1.0 / F64(frame_rate), land, skin) }
   mite
 }
 
 test "a mite that's sent to the face of a terrace comes to rest" {
-  expect sent(terraced(10), xy(-100.0, -200.0), xy(5.0, -346.0), 60).steering == :still
+  land = Land(1)
+  expect sent(land, terraced(land, 10), xy(-100.0, -200.0), xy(5.0, -346.0), 60).steering == :still
+}
+
+test "wherever it's sent, a mite stops there, or else above or below it by a terrace's face" {
+  set_time_limit(120s)
+  (moults, frame_rate) = (each(0, 1, 5, 10, 14), each(20, 60, 144))
+  land = Land(1)
+  skin = terraced(land, moults)
+  var rng = random.new(moults + frame_rate)
+  for _ in 0..100 {
+    start = pin_spot + space.polar(rng.float() * 6.3, rng.float() * 220.0)
+    goal = xy(-100.0, -420.0) + space.polar(rng.float() * 6.3, rng.float() * 200.0)
+    mite = sent(land, skin, start, goal, frame_rate)
+    miss = mite.at.projected() - goal
+    expect mite.steering == :still and miss.x.abs() < 9.0
+
+    heights = skin.plots
+      .filter(plot => plot.hex.center().distance(mite.at) < 30.0)
+      .map(plot => 14.0 * F64(min(plot.layers(), 10)))
+    face = (heights.max() else 0.0) - (heights.min() else 0.0)
+    expect miss.y.abs() < 9.0 + face * space.rise
+  }
 }
