@@ -11,6 +11,7 @@ const walking_speed = 165.0
 const hop_speed = 260.0
 const sinking_speed = 150.0
 const seconds_spat = 2.4
+const near_enough = 4.0
 
 // Both a direction and a destination are given as they appear in the picture.
 pub type Steering = still | heading(Point) | bound_for(Point)
@@ -108,6 +109,7 @@ fn Mite.fly(edit self, from: Point, to: Point, progress: F64) {
 }
 
 fn Mite.walk(edit self, seconds: F64, land: Land, skin: Skin) {
+  seen_before = @at.projected()
   ahead = @at + @take_step(seconds)
   ground = surface(land, skin, sheet.within_margins(ahead))
 
@@ -116,6 +118,15 @@ fn Mite.walk(edit self, seconds: F64, land: Land, skin: Skin) {
 
   // It scrambles up and down a terrace's steps, and doesn't jump.
   @at = ground.at_height(@at.z + (ground.z - @at.z) * min(seconds * 20.0, 1.0))
+
+  // There's nowhere to stand on a terrace's face, so a destination there can only be passed.
+  if @steering is :bound_for(goal) and climbs_past(goal, seen_before, @at.projected()) {
+    @steering = :still
+  }
+}
+
+fn climbs_past(goal: Point, from: Point, to: Point) -> Bool {
+  (to.x - goal.x).abs() <= near_enough and (from.y < goal.y) != (to.y < goal.y)
 }
 
 // Turns the mite the way that it's being steered, and returns the step that it wants to take.
@@ -127,7 +138,7 @@ fn Mite.take_step(edit self, seconds: F64) -> Point {
     :bound_for(goal) => goal - @at.projected()
   }
 
-  if @steering is :bound_for(_) and direction.length() <= max(stride, 4.0) {
+  if @steering is :bound_for(_) and direction.length() <= max(stride, near_enough) {
     @steering = :still
     return Point {}
   }
