@@ -197,3 +197,29 @@ test "the ground that a strip came from stays blank while it flies" {
   survey = boarded()
   expect survey.skin.strip.all(patch => survey.skin.top(patch.cell).ink.is_empty())
 }
+
+test "a pin that's planted in fresh skin saves the old drawing beside it" {
+  var survey = Survey(1)
+  survey.tickle()
+  walk_to(edit survey, xy(-100.0, 0.0))
+  pass_until(edit survey, now => now.moult.phase == :gulping)
+
+  // The near side has gone, and this is on its edge with the back.
+  scales = survey.land.scales
+  edge = scales
+      .filter(scale => {
+        scale.seat.strip == :near_side
+          and scale.neighbors.any(it => it is some(other) and survey.is_old(other))
+      })
+      .min_by(scale => scale.center.distance(survey.mite.at).to_int_clamped())
+    else panic("no edge")
+  walk_to(edit survey, edge.center)
+  survey.use_pin()
+  beside = edge.neighbors.filter_map(it => it).filter(cell => survey.is_old(cell))
+  before = beside.flat_map(cell => survey.skin.top(cell).ink)
+  expect not survey.is_old(survey.skin.pins[0].cell) and not before.is_empty()
+
+  pass_until(edit survey, now => now.moult.phase == :calm)
+  expect beside.all(cell => survey.skin.plots[cell].layers() == 1)
+  expect beside.flat_map(cell => survey.skin.top(cell).ink) == before
+}
