@@ -166,6 +166,13 @@ pub fn Survey.advance(edit self, seconds: F64) {
     every n in old @skin.strip.size..@skin.strip.size { @skin.strip[n].cell != pin.cell }
   }
 
+  // Nor does the ground within two scales of a pin, wherever and whenever that was planted.
+  claim every pin in @skin.pins {
+    every n in old @skin.strip.size..@skin.strip.size {
+      pin.hex.distance_squared((old @skin).plots[@skin.strip[n].cell].hex) > 2 * 2
+    }
+  }
+
   // A swallowed mite goes on its way to the landing spot, and neither the gulp nor the flight
   // stalls.
   claim goes_toward(
