@@ -39,7 +39,7 @@ fn Model.tear(edit self, cell: Int) {
   edit scale = @ground[cell]
   is_pinned = @pins.any(pin => {
     age = scale.moults - pin.moults
-    age >= 0 and pin.center.distance(scale.center) < reaches[min(age, 4)]
+    pin.center.distance(scale.center) < reaches[age.clamp(0, 4)]
   })
 
   scale.moults += 1

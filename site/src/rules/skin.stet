@@ -35,10 +35,9 @@ claim every moults: u32 {
 
 claim every moults: Size { moults < 4 or reach_squared(moults) == reach_squared(4) }
 
-// A pin has no hold on skin that's older than the skin it was planted in.
+// A pin in fresh skin holds any old skin beside it as far as a new pin would.
 pub fn Pin.holds(self, plot: Plot) -> Bool {
-  plot.patch.revision >= @revision
-    and @hex.distance_squared(plot.hex) <= reach_squared(plot.patch.revision - @revision)
+  @hex.distance_squared(plot.hex) <= reach_squared(max(plot.patch.revision - @revision, 0))
 }
 
 pub type Skin {

@@ -45,11 +45,11 @@ test "a scrap outlasts its pin, and can't be drawn over" {
   expect skin.top(0).ink == mark(0)
 }
 
-test "a pin that's planted behind the tear saves nothing until the next moult" {
+test "a pin that's planted behind the tear holds the old skin within its reach" {
   var skin = surveyed_row()
   skin.peel(0)
   expect skin.plant_pin(0)
-  expect skin.is_held(0) and not skin.is_held(1)
+  for cell in 0..10 { expect skin.is_held(cell) == (cell <= 2) }
 }
 
 test "there are five pins" {
