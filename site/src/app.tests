@@ -168,3 +168,16 @@ test "nothing that's pressed at random breaks the page" {
   set_time_limit(120s)
   begin().run_random_steps(25)
 }
+
+test "the minus key zooms out" {
+  set_time_limit(120s)
+  tab = begin()
+  for _ in 0..2 { tab.press("-") }
+  wait(3s)
+
+  // At half the size, the last peninsula is half as far from the middle of the screen.
+  tab.finger_down(sheet, 520.0, 240.0)
+  tab.finger_up()
+  wait(2s)
+  expect heading(tab) == "Cape Again"
+}
