@@ -181,3 +181,26 @@ test "the minus key zooms out" {
   wait(2s)
   expect heading(tab) == "Cape Again"
 }
+
+// The redness of the canvas along a line through the mite.
+fn cross_section(tab: BrowserTab) -> List<Int> {
+  List.filled_by(40, n => tab.color_at(sheet, 250.5 + F64(n) * 10.0, 270.5).r)
+}
+
+test "the keys give the same views as the mouse, even with the focus on a button" {
+  set_time_limit(300s)
+  mouse = begin()
+  mouse.press("p")
+  keys = begin()
+  keys.focus("Tickle")
+  for (key, wheel) in [("+", -500.0), ("m", 0.0), ("-", 500.0), ("=", -500.0)] {
+    before = cross_section(mouse)
+    for _ in 0..9 {
+      keys.press(key)
+      if key == "m" { mouse.click("Whole sheet") } else { mouse.scroll_by(sheet, 0.0, wheel) }
+    }
+
+    wait(8s)
+    expect cross_section(keys) == cross_section(mouse) and cross_section(mouse) != before
+  }
+}
