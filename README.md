@@ -20,11 +20,12 @@ one has only been tried in Chromium.
 | Plant one of your five pins, or pull one up | P |
 | Hop off before the gulp | Space |
 | Start a moult now | T. Otherwise one comes 40 seconds after you begin to walk |
-| See the whole sheet | M. Scroll or pinch to zoom |
+| See the whole sheet | M |
+| Zoom | + and -, or scroll or pinch |
 | Pause, read the manual, or get a new gecko | ? |
 
-Each of those five keys has a button too. If your device asks for reduced motion, the camera begins
-on the whole sheet, where it keeps still.
+P, Space, T, M and ? each have a button too. If your device asks for reduced motion, the camera
+begins on the whole sheet, where it keeps still.
 
 The survey is saved in the browser, every two seconds and when you leave. If you leave once the skin
 has begun to tear, you come back to the end of that moult. A mite that was riding or falling comes

@@ -4,14 +4,24 @@ import widgets/shortcuts
 import ./geometry/space { Point, xy }
 import ./session
 
-pub type Order = use_pin | hop | tickle | switch_view | open_manual
+const zoom_step = 2.0.sqrt()
+
+pub type Order = use_pin | hop | tickle | switch_view | zoom_in | zoom_out | open_manual
 
 pub const commands = [
   shortcuts.Command { id: Order.use_pin, label: "Plant or pull a pin", keys: "p" },
   shortcuts.Command { id: Order.hop, label: "Hop off the map", keys: "space" },
   shortcuts.Command { id: Order.tickle, label: "Tickle the country", keys: "t" },
   shortcuts.Command { id: Order.switch_view, label: "See the whole sheet", keys: "m" },
+  shortcuts.Command { id: Order.zoom_in, label: "Zoom in", keys: "plus" },
+  shortcuts.Command { id: Order.zoom_out, label: "Zoom out", keys: "-" },
   shortcuts.Command { id: Order.open_manual, label: "Pause, and read this", keys: "?" },
+]
+
+// On many keyboards, + shares a key with =. That key works with or without Shift.
+const aliases = [
+  shortcuts.Command { id: Order.zoom_in, label: "Zoom in", keys: "shift+plus" },
+  shortcuts.Command { id: Order.zoom_in, label: "Zoom in", keys: "=" },
 ]
 
 pub var is_manual_open = false
@@ -28,6 +38,8 @@ pub fn obey(order: Order) {
     :hop => session.hop()
     :tickle => session.tickle()
     :switch_view => session.switch_view()
+    :zoom_in => session.zoom_by(zoom_step)
+    :zoom_out => session.zoom_by(1.0 / zoom_step)
     :open_manual => {
       @is_manual_open = true
       let_go()
@@ -50,7 +62,7 @@ fn direction_of(code: Str) -> Point? {
 
 pub fn press_key(event: KeyEvent) {
   // Except on a ride, Space is left to whichever button has the focus.
-  on_offer = commands.filter(command => command.id != :hop or session.is_riding)
+  on_offer = commands.filter(command => command.id != :hop or session.is_riding) + aliases
   if @listener.press(event, on_offer) is some(order) and not event.repeat { obey(order) }
   if direction_of(event.code) is none or event.ctrl or event.meta or event.alt { return }
   event.prevent_default()

@@ -132,7 +132,8 @@ test "\"Plant pin\" in a tab that's behind doesn't pull the pin that another tab
 test "an order that's given to an outdated picture changes no pin and starts no moult" {
   set_time_limit(300s)
   tab = begin()
-  keys = controls.commands.filter(it => it.id != :open_manual).map(it => "{it.keys}")
+  keys =
+    controls.commands.filter(it => it.id != :open_manual).map(it => it.keys.replace("plus", "+"))
   for seed, order in keys + ["Pull pin", "Tickle"] {
     other = Saved { ..json.decode<Saved>(other_save), seed }
     tab.store(:local, "survey", json.encode(other))
