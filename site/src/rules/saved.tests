@@ -115,6 +115,10 @@ test "a save that makes no sense can still be played" {
   expect survey.skin.pins.size == 5 and survey.places_found.is_empty()
 }
 
+test "a place that's listed twice in a save is found once" {
+  expect Saved { ..Saved(Survey(3)), places_found: [4, 2, 4] }.restore().places_found == [4, 2]
+}
+
 // The page's first version wrote this, and gave all the figures below. People have saves like it,
 // so if one of these tests fails, convert old saves and don't just change the figures.
 const first_save: [u8] = embed "first_save.json"
