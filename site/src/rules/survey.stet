@@ -56,6 +56,10 @@ pub type Survey {
   claim every method {
     every place in old @places_found { @places_found.has(place) }
   }
+  // The places that have been found are real ones, and none is counted twice.
+  claim every n, place in @places_found {
+    place < places.size and every earlier in 0..n { @places_found[earlier] != place }
+  }
   // No mite is still aboard once the gulp has begun, or still inside the gecko once it's over.
   claim if @mite.footing is :riding(_) { @moult.has_hold() }
   claim if @mite.footing == :swallowed { @moult.has_hold() or @moult.phase == :gulping }
