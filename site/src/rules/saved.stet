@@ -4,7 +4,6 @@
 import json { Json }
 import ../country/chart { Chart }
 import ../country/land { Land }
-import ../country/places { places }
 import ../country/sheet
 import ../geometry/space { xy }
 import ./landing { is_interesting, landing_spot }
@@ -111,7 +110,7 @@ pub fn Saved.restore(self) -> Survey {
     skin,
     chart,
     sheet.within_margins(xy(@mite_x, @mite_y)),
-    places_found: @places_found.filter(number => number < places.size),
+    places_found: @places_found,
     times_swallowed: @times_swallowed,
   )
 }

@@ -1,6 +1,7 @@
 import codec
 import sha256
 import ../country/ink { Stroke }
+import ../country/places { places }
 import ./ground { surface }
 import ./helpers { pass, pass_until, tick, walk_to }
 

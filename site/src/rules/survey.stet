@@ -73,7 +73,8 @@ pub fn Survey.new(seed: Int) -> Survey {
   Survey.resume(land, skin, chart, landfall)
 }
 
-// All of the living skin has to be of the chart's revision.
+// All of the living skin has to be of the chart's revision. A place that doesn't exist, or that's
+// listed again, is left out.
 pub fn Survey.resume(
   take land: Land,
   take skin: Skin,
@@ -84,9 +85,14 @@ pub fn Survey.resume(
 ) -> Survey {
   require skin.plots.size == land.scales.size, skin.strip.is_empty()
 
+  var found = List<Size>()
+  for place in places_found {
+    if place < places.size and not found.has(place) { found.push(place) }
+  }
+
   mite = Mite { at: surface(land, skin, spot) }
   next_chart = Chart(land, chart.revision + 1)
-  Survey { land, skin, mite, places_found, times_swallowed, chart, next_chart }
+  Survey { land, skin, mite, places_found: found, times_swallowed, chart, next_chart }
 }
 
 pub fn Survey.revision(self) -> Size { @chart.revision }
