@@ -37,7 +37,7 @@ pub fn Mite.is_in_transit(self) -> Bool { @footing is :swallowed | :spat(_, _, _
 
 // The only way out of the gecko is to be spat. The flight keeps time, and ends right on `spot`.
 pub spec fn goes_toward(spot: Point, before: Mite, after: Mite, seconds: F64) -> Bool {
-  not before.is_in_transit() or match after.footing {
+  before.footing is :walking | :riding(_) | :falling(_) or match after.footing {
     :swallowed => before.footing == :swallowed
     :spat(_, to, progress) => is_over(to, spot)
       and progress < 1.0

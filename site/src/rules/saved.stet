@@ -35,7 +35,7 @@ pub Saved is Json
 // Once the skin has begun to tear, a survey is saved as the end of that moult would leave it.
 pub fn Saved.new(survey: Survey) -> Saved {
   // Leaving doesn't cheat a swallowed mite of its landing.
-  claim if survey.mite.is_in_transit() {
+  claim if survey.mite.footing is :swallowed | :spat(_, _, _) {
     is_interesting(xy(result.mite_x, result.mite_y), survey.places_found)
   }
 
@@ -50,6 +50,10 @@ pub fn Saved.new(survey: Survey) -> Saved {
   }
 
   claim result.places_found == survey.places_found
+
+  // A scrap's ink is drawn again from the seed, and it only comes back onto skin that's newer.
+  claim result.seed == survey.land.seed
+  claim every plot in survey.skin.plots { plot.patch.revision <= result.revision }
 
   revision = survey.skin.plots.map(plot => plot.patch.revision).max() else 0
   var surveyed = List<Size>(), scraps = List<SavedScrap>()

@@ -171,6 +171,11 @@ pub fn Skin.pull_pin(edit self, index: Size) {
 
 // Puts back a scrap from an earlier visit, if it can lie there without hiding anything.
 pub fn Skin.restore_scrap(edit self, take scrap: Patch) {
+  spec ground = old @plots[scrap.cell]
+  claim if @strip.is_empty() and is_blank(ground) and scrap.revision < ground.patch.revision {
+    identical(@plots[scrap.cell].scrap, some(scrap))
+  }
+
   claim identical(@strip, old @strip) and keeps_scraps(old self, self)
 
   if not @strip.is_empty() { return }
@@ -182,6 +187,7 @@ pub fn Skin.restore_scrap(edit self, take scrap: Patch) {
 
 // Puts back a pin from an earlier visit. It can't be newer than the skin that it's in.
 pub fn Skin.restore_pin(edit self, cell: Size, revision: Size) {
+  claim if old @pins.size < pin_count { adds_pin(cell, old self, self) }
   claim identical(@plots, old @plots) and identical(@strip, old @strip)
 
   if @pins.size >= pin_count { return }

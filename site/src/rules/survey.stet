@@ -144,6 +144,7 @@ pub fn Survey.use_pin(edit self) {
 pub fn Survey.hop(edit self) {
   // Only a rider can hop, so there's no hopping out of the gecko's mouth or its spit.
   claim old @mite.footing is :riding(_) or identical(@mite, old @mite)
+  claim if old @mite.footing is :riding(_) { @mite.footing is :falling(_) }
   claim identical(self, Survey { ..old self, mite: @mite })
 
   @mite.hop()
@@ -195,7 +196,7 @@ pub fn Survey.advance(edit self, seconds: F64) {
     has_moved_on(old @moult, @moult, seconds * old @gecko_pace())
   }
 
-  claim if old @mite.is_in_transit() and @mite.footing == :walking {
+  claim if old @mite.footing is :swallowed | :spat(_, _, _) and @mite.footing == :walking {
     is_interesting(@mite.at, old @places_found)
   }
 
