@@ -12,6 +12,20 @@ one has only been tried in Chromium.
     stet prove          # proves the claims
     stet release        # writes the site to site/dist
 
+## Questions for the owner
+
+- **Should an old terrace keep its steps?** Each step stops rising at ten layers, so after 14 moults
+  a terrace is one flat-topped cliff. Thinning the lower layers would keep its steps.
+- **Should leaving in mid-moult cost the rest of the drawing?** It finishes the moult, so strips that
+  hadn't been torn are gone, with no chance to pin or ride them. A rider comes back below where it
+  was, which may be on the paper. Resuming the moult would need a new format for saves.
+- **Should a blank scrap take ink?** No scrap does, so skin that's pinned before it's surveyed stays
+  blank for good. That includes each new ring of a terrace that you didn't revisit.
+- **Should wet ink fly half drawn?** A stroke takes 0.6 seconds to draw itself, and one that's torn
+  off sooner is shown whole on the strip.
+- **Should a save outlast a crash?** A browser that's killed can lose its last minute of saves.
+  Stet's `:unsent` storage is meant for that, but it hasn't been tried with the saves that exist.
+
 ## How to play
 
 | To | Do this |
@@ -27,9 +41,13 @@ one has only been tried in Chromium.
 P, Space, T, M and ? each have a button too. If your device asks for reduced motion, the camera
 begins on the whole sheet, where it keeps still.
 
-The survey is saved in the browser, every two seconds and when you leave. If you leave once the skin
-has begun to tear, you come back to the end of that moult. A mite that was riding or falling comes
-back on the ground below, and one that had been swallowed comes back where it would have landed.
+The survey is saved in the browser every two seconds, when you let go of the keys, and when you
+leave. If a save fails, the page says so and keeps trying. If you leave once the skin has begun to
+tear, you come back to the end of that moult. A mite that was riding or falling comes back on the
+ground below, and one that had been swallowed comes back where it would have landed.
+
+Tabs share one survey, and only the one that you played last saves it. Another catches up when you
+next play in it. If that's by using a pin or tickling, it only catches up, so press again.
 
 ## The rules that it keeps
 
@@ -51,23 +69,27 @@ own code or loading a save. They're about calls that return, and don't rule out 
 **Pinned scraps stay where you saved them.**
 - Proved: a pin holds the scale that it's planted in, and a held scale keeps its markings and gains
   a layer when it's peeled. Nothing that you or the gecko does moves, loses or draws over a scrap.
-  The gecko never moves a pin, and planting or pulling one leaves the others alone. A pin's reach
-  grows for five moults and then stays the same. A save lists every scrap and pin.
-- Only tested: which scales are within that reach, which pin the key picks, how high the terraces
-  stand and are drawn, and that they come back from a save.
+  No skin within two scales of a pin joins the strip. The gecko never moves a pin, and planting or
+  pulling one leaves the others alone. A save has the gecko's seed, and lists every scrap and pin.
+- Only tested: how much further a pin holds from moult to moult, which pin the key picks, how high
+  the terraces stand and are drawn, and that they come back from a save.
 
 **Being swallowed only gets you spat out somewhere interesting.**
 - Proved: it costs no pin, no place that you've found, and no ink but the strip's. No mite is still
   inside once the gulp is over, and the only way out is to be spat. Each step of time moves the gulp
   or the flight on. The flight ends right on a named place, which is a new one for as long as there
-  is one. A save that's made on the way puts the mite on such a place too.
+  is one. A save that's made on the way puts the mite on such a place too. A rider can always
+  hop off.
 - Only tested: that it's all over within seconds, that the place is on the gecko and then counts as
   found, and that a mite that stays aboard is swallowed and one that hops off isn't.
 
 It's proved that the factor by which the picture grows never passes 1.6. That it gets there, and
-that the camera and the paper use it, are only tested, as are the measurements, the controls and the
-panels. It's checked at run time that a rider is on a scale, and that a survey begins with skin for
-each scale and none in the air.
+that the camera and the paper use it, are only tested, as are the measurements, the controls, the
+panels, and saving with several tabs or a full storage. It's proved that no place is found twice.
+
+It's checked at run time that a rider is on a scale, that a survey begins with skin for each scale
+and none in the air, and that its moults and gulps fit a save. A save that's edited to have
+4,294,967,295 of either can't be saved again after one more.
 
 ### What the tests do
 
@@ -81,11 +103,16 @@ each scale and none in the air.
 - rules/saved.tests loads a save from the first version, and holds every scale and place to its
   number. So a change of shape that renumbers the scales fails there, and has to convert old saves.
   Both it and app.tests reload while the mite is riding, falling, swallowed and being spat out.
+- session.tests fills the storage, plays two tabs at once and by turns, and changes the save behind
+  a tab's back. Its browser can't take the focus from a window that stays in sight, so it lets go of
+  a key instead.
 
 ## What the brief left open
 
 - A scrap is for good. Pulling its pin gives you the pin back, and stops the terrace widening.
 - A pin's terrace widens for five moults. It's drawn up to ten layers high.
+- A pin that's planted in fresh skin during a moult holds the old skin beside it too.
+- A mite that's sent to the face of a terrace stops at its top or its foot.
 - The sea is paper, and you can run clear onto it.
 - Each moult adds 3% of the gecko's first length. The figures go on growing, but the picture stops
   at 1.6 times its first size.
