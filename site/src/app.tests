@@ -204,3 +204,13 @@ test "the keys give the same views as the mouse, even with the focus on a button
     expect cross_section(keys) == cross_section(mouse) and cross_section(mouse) != before
   }
 }
+
+test "a reload a second into the first tear keeps the drawing" {
+  set_time_limit(120s)
+  tab = begin()
+  tab.press("t")
+  wait_for_note(tab, "The map is being eaten")
+  wait(1s)
+  tab.reload()
+  expect figure(tab, "revision") == "A" and surveyed(tab) == 4
+}
