@@ -111,16 +111,16 @@ fn use_pin(edit survey: Survey, edit model: Model) {
   }
 }
 
-// Leaving finishes any moult that has begun to tear.
+// Leaving changes nothing, except that once the last gulp is over it skips to the next revision.
+// So the model isn't told of it.
 fn reload(edit survey: Survey, edit model: Model) {
   if survey.moult.has_hold() { model.tally.reloads_in_tear += 1 }
+  left = copy survey.moult
   survey = json.decode<Saved>(json.encode(Saved(survey))).restore()
-  moults = model.ground.map(scale => scale.moults).max() else 0
-  for cell in 0..model.ground.size {
-    if model.ground[cell].moults < moults { model.tear(cell) }
-  }
-
-  model.air.clear()
+  for cell, plot in survey.skin.plots { expect plot.patch.revision == model.ground[cell].moults }
+  model.watch_skin(survey)
+  is_partly_peeled = model.ground.any(scale => scale.moults != model.ground[0].moults)
+  if is_partly_peeled or not model.air.is_empty() { expect survey.moult == left }
 }
 
 fn send(edit survey: Survey, spot: Point) {

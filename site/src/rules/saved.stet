@@ -45,6 +45,15 @@ pub fn Saved.new(survey: Survey) -> Saved {
     }
   }
 
+  // It makes up no scrap, and has the ink of just those scales that have been surveyed.
+  claim every saved in result.scraps {
+    survey.skin.plots.get(saved.cell)?.scrap is some(scrap) and is_record_of(saved, scrap)
+  }
+
+  claim every cell, plot in survey.skin.plots {
+    result.surveyed.has(cell) == (plot.patch.surveyed_at is not none)
+  }
+
   claim result.pins.size == survey.skin.pins.size and every n, pin in survey.skin.pins {
     result.pins[n].cell == pin.cell and result.pins[n].revision == pin.revision
   }
