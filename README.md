@@ -16,9 +16,6 @@ one has only been tried in Chromium.
 
 - **Should an old terrace keep its steps?** Each step stops rising at ten layers, so after 14 moults
   a terrace is one flat-topped cliff. Thinning the lower layers would keep its steps.
-- **Should leaving in mid-moult cost the rest of the drawing?** It finishes the moult, so strips that
-  hadn't been torn are gone, with no chance to pin or ride them. A rider comes back below where it
-  was, which may be on the paper. Resuming the moult would need a new format for saves.
 - **Should a blank scrap take ink?** No scrap does, so skin that's pinned before it's surveyed stays
   blank for good. That includes each new ring of a terrace that you didn't revisit.
 - **Should wet ink fly half drawn?** A stroke takes 0.6 seconds to draw itself, and one that's torn
@@ -42,12 +39,16 @@ P, Space, T, M and ? each have a button too. If your device asks for reduced mot
 begins on the whole sheet, where it keeps still.
 
 The survey is saved in the browser every two seconds, when you let go of the keys, and when you
-leave. If a save fails, the page says so and keeps trying. If you leave once the skin has begun to
-tear, you come back to the end of that moult. A mite that was riding or falling comes back on the
-ground below, and one that had been swallowed comes back where it would have landed.
+leave. If a save fails, the page says so and keeps trying.
+
+If you leave between the start of the first tear and the end of the last gulp, you come back to that
+point of that moult. Everything keeps still until you walk, hop off, or plant or pull a pin. A rider
+comes back aboard, a falling mite on the ground below, and one that had been swallowed where it would
+have landed. Leave earlier and you come back to a sleeping gecko, or later and it's the next
+revision.
 
 Tabs share one survey, and only the one that you played last saves it. Another catches up when you
-next play in it. If that's by using a pin or tickling, it only catches up, so press again.
+next play in it. If that's by using a pin, hopping or tickling, it only catches up, so press again.
 
 ## The rules that it keeps
 

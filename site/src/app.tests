@@ -141,9 +141,14 @@ test "a reload in the air or in the gecko loses no pin, and a swallowed mite sti
   wait_for_note(tab, note)
   tab.reload()
   wait(1s)
-  expect figure(tab, "revision") == "B" and figure(tab, "pins") == "4"
+  expect figure(tab, "revision") == "A" and figure(tab, "pins") == "4"
   expect figure(tab, "swallowed") == swallowed and figure(tab, "places") == found
-  expect heading(tab) == (if found == "0/17" { "Fresh country" } else { "Alleged Backbone" })
+  expect heading(tab) == "The moult is waiting"
+  expect tab.is_visible("Hop off") == (note == "Aerial survey")
+  if found == "1/17" {
+    tab.press("up")
+    expect heading(tab) == "Great Dividing Ridge"
+  }
 }
 
 test "a pinch zooms out without sending the mite anywhere" {

@@ -10,7 +10,7 @@ import ./geometry/curve
 import ./geometry/space { Point, up, xy }
 import ./paint/camera { Camera }
 import ./paint/framing
-import ./rules/helpers { tick }
+import ./rules/helpers { tick, wake }
 import ./rules/saved { Saved, SavedPin, SavedScrap }
 import ./rules/survey { Survey }
 import ./country/seams { Strip }
@@ -366,18 +366,24 @@ test "through two moults, each strip shows the ink that left the ground, and no 
   }
 }
 
-test "after a reload in mid-tear, the scraps show as before, and the next strip has only new ink" {
+test "after a reload in mid-tear, all the ink shows as before, and the next moult has only new ink" {
   set_time_limit(600s)
   var pair = Pair(veteran())
   var earlier = marks_on(pair.twin)
   pair.tickle()
-  pair.play_until(now => now.moult.phase == :peeling and now.moult.progress() > 0.5)
+  pair.play_until(now => now.moult.phase == :peeling and now.moult.progress() > 0.8)
   pair.inked.reload()
   pair.blank.reload()
   pair.twin = Saved(pair.twin).restore()
-  pair.play()
-  pair.check_ground(earlier, Forecast(pair.twin))
+  pair.play(frames: 6)
+  forecast = Forecast(pair.twin)
+  pair.check_ground(earlier, forecast)
+  pair.check_air(earlier, forecast)
 
+  pair.inked.press("up")
+  pair.blank.press("up")
+  wake(edit pair.twin)
+  pair.play_until(now => now.moult.phase == :calm)
   pair.survey_a_swathe()
   earlier.extend(marks_on(pair.twin))
   pair.tickle()

@@ -1,4 +1,5 @@
 // The survey that's under way on this page, and the camera that follows it.
+import json
 import storage
 import ./geometry/space { Point }
 import ./paint/camera { Camera }
@@ -10,7 +11,8 @@ import ./rules/survey { Survey }
 // A slow frame is played as several steps, none longer than this.
 const longest_step = 0.05
 
-live archive = storage.slot<Saved?>("survey", none, on.outside_change: fall_behind())
+live archive =
+  storage.slot<Saved?>("survey", none, from_text: read_save, on.outside_change: fall_behind())
 
 // A tab changes this as it begins to be played, so that the others stop saving at once.
 live turn = storage.slot<Int>("turn", 0, on.outside_change: stand_down())
@@ -29,7 +31,16 @@ pub var lens = Camera {}
 pub var shows_whole_sheet = Window.matches_media("(prefers-reduced-motion: reduce)")
 var zoom = 1.0
 
+// The camera jumps to a survey that it hasn't shown before, and glides after that.
+var edition_shown: Int? = none
+
 pub live is_riding = @current.mite.footing is :riding(_)
+
+// This is none if the text can't be read, and the slot then keeps that text under another key.
+fn read_save(text: Str) -> Saved?? {
+  saved = try json.try_decode<Saved?>(text)
+  if saved?.is_readable() == false { none } else { some(saved) }
+}
 
 fn fresh_survey() -> Survey { Survey(Random.below(9000) + 1000) }
 fn saved_or_new() -> Survey { @archive.value?.restore() else fresh_survey() }
@@ -109,7 +120,10 @@ pub fn tickle() {
   if take_over() { @current.tickle() }
 }
 
-pub fn hop() { @current.hop() }
+pub fn hop() {
+  if take_over() { @current.hop() }
+}
+
 pub fn switch_view() { @shows_whole_sheet = not @shows_whole_sheet }
 
 pub fn zoom_by(factor: F64) {
@@ -118,7 +132,8 @@ pub fn zoom_by(factor: F64) {
 }
 
 pub fn advance(seconds: F64, screen: Point) {
-  is_first_frame = @current.seconds == 0.0
+  is_first_frame = @edition_shown != @edition
+  @edition_shown = @edition
   steps = (seconds / longest_step).ceil().to_int_clamped(0, 100)
   for _ in 0..steps { @current.advance(seconds / F64(steps)) }
   @lens.size = screen

@@ -75,11 +75,8 @@ test "any work outlasts a full storage, and is saved by the clock or on leaving"
   if each(true, false) { wait(2s) } else { tab.hide() }
   expect save_of(tab) != before
   tab.reload()
-  if work == :tear {
-    expect figure(tab, "revision") == "B"
-  } else {
-    expect title_block(tab) == shown
-  }
+  expect title_block(tab) == shown
+  expect (heading(tab) == "The moult is waiting") == (work == :tear)
 }
 
 test "a tab that was frozen while another was played doesn't save over the other's work" {

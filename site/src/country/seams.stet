@@ -1,4 +1,5 @@
 // The skin comes off in three strips. Each has a guide, which is the line that its tear follows.
+import json { Json }
 import ../geometry/curve { nearest, resampled, smoothed }
 import ../geometry/space { Point, xy }
 import ./anatomy
@@ -9,6 +10,7 @@ pub const guide_step = 20.0
 const blur = 110.0
 
 pub type Strip = near_side | back | far_side
+pub Strip is Json
 
 pub fn Strip.next(self) -> Strip { Strip.all[(Int(self) + 1) % Strip.all.size] }
 

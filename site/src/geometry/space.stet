@@ -1,4 +1,5 @@
 // Points on the map and in the air above it. x runs east, y runs south, and z is the height.
+import json { Json }
 import math { pi, tau }
 
 // The sheet is seen from a little to the south, so depth is squashed and height shows as a rise.
@@ -8,6 +9,7 @@ pub const toward_viewer = Point { y: rise, z: squash }
 
 pub data Point { x: F64 = 0.0, y: F64 = 0.0, z: F64 = 0.0 }
 pub Point is vector
+pub Point is Json
 
 pub fn xy(x: F64, y: F64) -> Point { Point { x, y } }
 pub fn up(z: F64) -> Point { Point { z } }

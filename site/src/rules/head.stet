@@ -1,4 +1,5 @@
 // Where the gecko's head is. Each phase of a moult moves it from one pose to the next.
+import json { Json }
 import math { pi }
 import ../country/seams { Strip }
 import ../country/sheet
@@ -9,6 +10,7 @@ pub const skull_to_mouth = 510.0
 
 // `gape` goes from 0 for a mouth that's shut to 1 for one that's wide open.
 pub data Pose { skull: Point, heading: F64, gape: F64 = 0.0 }
+pub Pose is Json
 
 pub const asleep = Pose { skull: Point { x: 1340.0, y: 40.0, z: 25.0 }, heading: -0.25 }
 

@@ -1,4 +1,4 @@
-import ../geometry/space { Point }
+import ../geometry/space { Point, xy }
 import ./ground { surface }
 import ./survey { Survey }
 
@@ -20,4 +20,10 @@ pub fn pass_until(edit survey: Survey, is_time: fn(Survey) -> Bool) {
 pub fn walk_to(edit survey: Survey, spot: Point) {
   survey.steer(:bound_for(surface(survey.land, survey.skin, spot).projected()))
   pass_until(edit survey, now => now.mite.steering == :still)
+}
+
+// A key is pressed and let go, too quickly for the mite to move.
+pub fn wake(edit survey: Survey) {
+  survey.steer(:heading(xy(0.0, -1.0)))
+  survey.steer(:still)
 }

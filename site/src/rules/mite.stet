@@ -32,9 +32,6 @@ pub data Mite {
   distance_walked: F64 = 0.0,
 }
 
-// Whether it has been swallowed, and hasn't yet landed.
-pub fn Mite.is_in_transit(self) -> Bool { @footing is :swallowed | :spat(_, _, _) }
-
 // The only way out of the gecko is to be spat. The flight keeps time, and ends right on `spot`.
 pub spec fn goes_toward(spot: Point, before: Mite, after: Mite, seconds: F64) -> Bool {
   before.footing is :walking | :riding(_) | :falling(_) or match after.footing {

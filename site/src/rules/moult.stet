@@ -1,5 +1,6 @@
 // The gecko's timetable. It goes from reaching to gulping once for each strip.
-import ../country/seams { Strip }
+import json { Json }
+import ../country/seams { Seat, Strip }
 
 const tear_speed = 400.0
 const reel_speed = 430.0
@@ -23,6 +24,9 @@ pub type Moult {
   pub readonly strip: Strip = :near_side,
   pub readonly strips_eaten: Int = 0,
 }
+
+pub Phase is Json
+pub Moult is Json
 
 pub fn Moult.new() -> Moult { Moult {} }
 
@@ -54,6 +58,23 @@ pub fn Moult.cloudiness(self) -> F64 {
 
 // Whether the gecko has a strip in its mouth.
 pub fn Moult.has_hold(self) -> Bool { @phase is :peeling | :sailing | :reeling }
+
+// Whether the first tear has begun, and the last gulp isn't yet over.
+pub fn Moult.is_shedding(self) -> Bool {
+  @has_hold() or @phase == :gulping or (@phase == :reaching and @strips_eaten > 0)
+}
+
+// Whether a shedding gecko could be at this point. One that's read from a save might not.
+pub fn Moult.can_resume(self) -> Bool {
+  @is_shedding() and 0 <= @strips_eaten < Strip.all.size and 0.0 <= @seconds < @duration()
+}
+
+// Whether a shedding gecko's tear has been here, on this strip or on an earlier one.
+pub fn Moult.has_torn(self, seat: Seat) -> Bool {
+  strips_ago = (Int(@strip) - Int(seat.strip)).floor_mod(Strip.all.size)
+  if strips_ago > 0 { return strips_ago <= @strips_eaten }
+  @phase == :gulping or (@has_hold() and seat.along <= @torn())
+}
 
 // How far along the strip the tear has run. It carries on past the end, as that lifts clear.
 pub fn Moult.torn(self) -> F64 {

@@ -16,6 +16,13 @@ pub fn revision_letter(revision: Size) -> Text {
 }
 
 pub fn field_note(survey: Survey) -> Note {
+  if survey.is_waiting {
+    return note(
+      "The moult is waiting",
+      "The country has kept your place. Walk, hop or use a pin to go on.",
+    )
+  }
+
   match survey.mite.footing {
     :walking => if survey.moult.phase == :calm { calm_note(survey) } else { moult_note(survey) }
     :riding(_) if survey.moult.phase == :reeling =>

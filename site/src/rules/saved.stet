@@ -2,22 +2,29 @@
 // enough to draw it again. Changing the gecko's anatomy would renumber the cells, so
 // saved.tests holds them to the numbers that the first version gave them.
 import json { Json }
+import math { tau }
 import ../country/chart { Chart }
 import ../country/land { Land }
 import ../country/sheet
 import ../geometry/space { xy }
-import ./landing { is_interesting, landing_spot }
+import ./landing { is_interesting, is_over, landing_spot }
 import ./skin { Patch, Skin }
-import ./survey { Survey }
+import ./survey { Interruption, Survey }
 
 // Ink that's restored has been dry since before the clock started.
 const long_ago = -60.0
 
+// Play comes nowhere near these, which are in seconds and in the map's units.
+const longest_visit = 1.0e12
+const farthest_head = 10_000.0
+
 pub data SavedScrap { cell: Size, revision: u32, is_surveyed: Bool }
 pub data SavedPin { cell: Size, revision: u32 }
+pub data SavedPatch { cell: Size, is_surveyed: Bool }
 
 pub data Saved {
   seed: Int,
+  // This is the newest skin's revision, so an interrupted moult is shedding the one before it.
   revision: u32,
   surveyed: List<Size>,
   scraps: List<SavedScrap>,
@@ -26,17 +33,23 @@ pub data Saved {
   mite_y: F64,
   places_found: List<Size>,
   times_swallowed: u32,
+  interruption: Interruption? = none,
+  strip: List<SavedPatch> = [],
 }
 
 pub SavedScrap is Json
 pub SavedPin is Json
+pub SavedPatch is Json
 pub Saved is Json
 
-// Once the skin has begun to tear, a survey is saved as the end of that moult would leave it.
 pub fn Saved.new(survey: Survey) -> Saved {
   // Leaving doesn't cheat a swallowed mite of its landing.
   claim if survey.mite.footing is :swallowed | :spat(_, _, _) {
     is_interesting(xy(result.mite_x, result.mite_y), survey.places_found)
+  }
+
+  claim if survey.mite.footing is :riding(seat) {
+    result.interruption?.is_riding == true and is_over(xy(result.mite_x, result.mite_y), seat)
   }
 
   claim every plot in survey.skin.plots {
@@ -54,6 +67,14 @@ pub fn Saved.new(survey: Survey) -> Saved {
     result.surveyed.has(cell) == (plot.patch.surveyed_at is not none)
   }
 
+  // It has just the scales that are in the air, and the moult that they're flying in.
+  claim result.strip.size == survey.skin.strip.size and every n, patch in survey.skin.strip {
+    result.strip[n].cell == patch.cell
+      and result.strip[n].is_surveyed == (patch.surveyed_at is not none)
+      and result.revision == patch.revision + 1
+      and identical(result.interruption?.moult, some(survey.moult))
+  }
+
   claim result.pins.size == survey.skin.pins.size and every n, pin in survey.skin.pins {
     result.pins[n].cell == pin.cell and result.pins[n].revision == pin.revision
   }
@@ -64,25 +85,29 @@ pub fn Saved.new(survey: Survey) -> Saved {
   claim result.seed == survey.land.seed
   claim every plot in survey.skin.plots { plot.patch.revision <= result.revision }
 
-  revision = survey.skin.plots.map(plot => plot.patch.revision).max() else 0
+  interruption = survey.interruption()
+  revision = if interruption is none {
+    survey.skin.plots.map(plot => plot.patch.revision).max() else 0
+  } else {
+    survey.revision() + 1
+  }
+
   var surveyed = List<Size>(), scraps = List<SavedScrap>()
   for cell, plot in survey.skin.plots {
-    if plot.scrap is not none or (plot.patch.revision < revision and survey.skin.is_held(cell)) {
-      kept = survey.skin.top(cell)
+    if plot.patch.surveyed_at is not none { surveyed.push(cell) }
+    if plot.scrap is some(scrap) {
       scraps.push(SavedScrap {
         cell,
-        revision: u32(kept.revision),
-        is_surveyed: kept.surveyed_at is not none,
+        revision: u32(scrap.revision),
+        is_surveyed: scrap.surveyed_at is not none,
       })
-    } else if plot.patch.revision == revision and plot.patch.surveyed_at is not none {
-      surveyed.push(cell)
     }
   }
 
-  spot = if survey.mite.is_in_transit() {
-    landing_spot(survey.places_found, survey.times_swallowed)
-  } else {
-    survey.mite.at
+  spot = match survey.mite.footing {
+    :walking | :falling(_) => survey.mite.at
+    :riding(seat) => seat
+    :swallowed | :spat(_, _, _) => landing_spot(survey.places_found, survey.times_swallowed)
   }
 
   Saved {
@@ -95,6 +120,11 @@ pub fn Saved.new(survey: Survey) -> Saved {
     mite_y: spot.y,
     places_found: survey.places_found,
     times_swallowed: u32(survey.times_swallowed),
+    interruption,
+    strip: survey.skin.strip.map(patch => SavedPatch {
+      cell: patch.cell,
+      is_surveyed: patch.surveyed_at is not none,
+    }),
   }
 }
 
@@ -104,18 +134,38 @@ spec fn is_record_of(saved: SavedScrap, scrap: Patch) -> Bool {
     and saved.is_surveyed == (scrap.surveyed_at is not none)
 }
 
-// Saved text can be changed by hand, so a cell or a place that doesn't exist is left out.
+// Saved text can be changed by hand, and there's no going on from a moult that couldn't happen.
+pub fn Saved.is_readable(self) -> Bool {
+  left = @interruption else return true
+  head = left.head_at_start_of_phase
+  @revision > 0
+    and left.moult.can_resume()
+    and 0.0 <= left.seconds <= longest_visit
+    and head.skull.length() <= farthest_head
+    and head.heading.abs() <= tau
+}
+
+// A cell or a place that doesn't exist is left out, and so is skin that can't be in the air.
 pub fn Saved.restore(self) -> Survey {
+  require @is_readable()
+
   land = Land(@seed)
-  var skin = Skin(land.scales.map(scale => scale.hex), revision: @revision)
-  @restore_scraps(land, edit skin)
+  newest = Chart(land, @revision)
+  chart = if @interruption is none { newest } else { Chart(land, @revision - 1) }
+  flying = @flying(land)
+  var skin = @torn_skin(land, chart, flying)
   for pin in @pins {
     if pin.cell < land.scales.size { skin.restore_pin(pin.cell, pin.revision) }
   }
 
-  chart = Chart(land, @revision)
   for cell in @surveyed {
-    if cell < land.scales.size { skin.survey(cell, chart.ink(land, cell), long_ago) }
+    if cell >= land.scales.size or flying.has(cell) { continue }
+    is_newest = skin.plots[cell].patch.revision == newest.revision
+    skin.survey(
+      cell,
+      if is_newest { newest.ink(land, cell) } else { chart.ink(land, cell) },
+      long_ago,
+    )
   }
 
   Survey.resume(
@@ -125,7 +175,38 @@ pub fn Saved.restore(self) -> Survey {
     sheet.within_margins(xy(@mite_x, @mite_y)),
     places_found: @places_found,
     times_swallowed: @times_swallowed,
+    interruption: @interruption,
   )
+}
+
+// Whether each scale that's in the air has been surveyed, in the order that they were torn.
+fn Saved.flying(self, land: Land) -> Map<Size, Bool> {
+  moult = @interruption?.moult else return Map()
+  in_air = @strip.filter(
+    patch => moult.has_hold() and land.scales.get(patch.cell)?.seat.strip == moult.strip
+  )
+  Map.of(in_air, patch => (patch.cell, patch.is_surveyed))
+}
+
+// The skin with its scraps and its strip. It has no pins yet, since they would turn the tear aside
+// even if they were planted after it had passed.
+fn Saved.torn_skin(self, land: Land, chart: Chart, flying: Map<Size, Bool>) -> Skin {
+  var skin = Skin(land.scales.map(scale => scale.hex), revision: chart.revision)
+  if @interruption is some(left) {
+    for cell, scale in land.scales {
+      if left.moult.has_torn(scale.seat) and not flying.has(cell) { skin.peel(cell) }
+    }
+
+    skin.gulp()
+  }
+
+  @restore_scraps(land, edit skin)
+  for cell, is_surveyed in flying {
+    if is_surveyed { skin.survey(cell, chart.ink(land, cell), long_ago) }
+    skin.peel(cell)
+  }
+
+  skin
 }
 
 fn Saved.restore_scraps(self, land: Land, edit skin: Skin) {

@@ -3,12 +3,13 @@ import sha256
 import ../country/ink { Stroke }
 import ../country/places { places }
 import ./ground { surface }
-import ./helpers { pass, pass_until, tick, walk_to }
+import ./helpers { pass, pass_until, tick, wake, walk_to }
 
 fn reloaded(survey: Survey) -> Survey { json.decode<Saved>(json.encode(Saved(survey))).restore() }
 
 fn expect_same_skin(a: Skin, b: Skin) {
   expect a.pins == b.pins
+  expect a.strip.map(it => (it.cell, it.ink)) == b.strip.map(it => (it.cell, it.ink))
   for cell, plot in a.plots {
     expect plot.layers() == b.plots[cell].layers() and a.top(cell).ink == b.top(cell).ink
   }
@@ -38,7 +39,9 @@ test "leaving in the middle of a moult keeps just what staying would have" {
   walk_to(edit survey, xy(-100.0, sheet.north + 10.0))
   survey.tickle()
   pass_until(edit survey, now => now.moult.phase == :sailing)
-  again = reloaded(survey)
+  var again = reloaded(survey)
+  wake(edit again)
+  pass_until(edit again, now => now.moult.phase == :calm)
   pass_until(edit survey, now => now.moult.phase == :calm)
   expect_same_skin(again.skin, survey.skin)
   expect again.revision() == 2
@@ -55,16 +58,26 @@ fn rider() -> Survey {
   survey
 }
 
-test "a mite that was riding or falling comes back on the ground below, with nothing lost" {
+test "a rider comes back aboard, on the same spot, with nothing lost" {
   var survey = rider()
   pass(edit survey, each(0, 2, 5))
-  if each(false, true) {
-    survey.hop()
-    survey.advance(tick)
-    expect survey.mite.footing is :falling(_)
-  }
+  var again = reloaded(survey)
+  pass(edit again, 60)
+  expect again.mite.footing is :riding(_) and again.mite.footing == survey.mite.footing
+  expect again.mite.at == survey.mite.at
+  expect again.times_swallowed == 0 and again.places_found == [2]
+  expect_pinned_work_kept(again, survey)
+}
 
-  again = reloaded(survey)
+test "a mite that was falling comes back on the ground below, with nothing lost" {
+  var survey = rider()
+  pass(edit survey, each(0, 2, 5))
+  survey.hop()
+  survey.advance(tick)
+  expect survey.mite.footing is :falling(_)
+
+  var again = reloaded(survey)
+  pass(edit again, 60)
   expect again.mite.footing == :walking
   expect again.mite.at == surface(again.land, again.skin, survey.mite.at)
   expect again.times_swallowed == 0 and again.places_found == [2]
@@ -89,7 +102,7 @@ test "a mite that was swallowed or being spat out comes back where it would have
 
 fn expect_pinned_work_kept(again: Survey, survey: Survey) {
   cell = survey.skin.pins[0].cell
-  expect again.revision() == 1 and again.skin.pins == survey.skin.pins
+  expect again.revision() == 0 and again.skin.pins == survey.skin.pins
   expect again.skin.top(cell).ink == survey.skin.top(cell).ink
   expect not again.skin.top(cell).ink.is_empty()
 }

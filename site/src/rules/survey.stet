@@ -1,4 +1,5 @@
 // One whole survey, and what happens in it as time passes. It knows nothing about the page.
+import json { Json }
 import ../country/chart { Chart }
 import ../country/ink { Stroke }
 import ../country/land { Land }
@@ -27,6 +28,10 @@ const boarding_range = 60.0
 // What the mite could do with a pin, where it is now.
 pub type PinChoice = plant(cell: Size) | pull(index: Size) | none_left | nothing_to_pin
 
+// The point at which a moult was left. The clock and the head give the strip its shape in the air.
+pub data Interruption { moult: Moult, seconds: F64, head_at_start_of_phase: Pose, is_riding: Bool }
+pub Interruption is Json
+
 pub type Survey {
   pub readonly land: Land,
   pub readonly skin: Skin,
@@ -36,6 +41,8 @@ pub type Survey {
   pub readonly last_found_at: F64? = none,
   pub readonly times_swallowed: Size = 0,
   pub readonly moult: Moult = Moult(),
+  // A moult that was left keeps still until the player walks, hops or uses a pin.
+  pub readonly is_waiting: Bool = false,
   pub readonly head: Pose = asleep,
   head_at_start_of_phase: Pose = asleep,
   // During a moult, the fresh skin already belongs to the next revision.
@@ -43,6 +50,9 @@ pub type Survey {
   next_chart: Chart,
 }
   claim @skin.plots.size == @land.scales.size
+  // No skin is newer than the next revision.
+  claim @next_chart.revision == @chart.revision + 1
+  claim every plot in @skin.plots { plot.patch.revision <= @next_chart.revision }
   // Skin is only in the air while the gecko has hold of it, which is when it's painted there.
   claim @moult.has_hold() or @skin.strip.is_empty()
   // It all comes from the strip that's being torn, and the ground that it left is still blank.
@@ -66,6 +76,10 @@ pub type Survey {
   claim if @mite.footing is :spat(_, to, _) {
     is_over(to, landing_spot(@places_found, @times_swallowed)) and is_interesting(to, @places_found)
   }
+  // Only a moult waits, and never with the mite falling, swallowed or spat.
+  claim if @is_waiting {
+    @moult.is_shedding() and @mite.footing is :walking | :riding(_)
+  }
 
 pub fn Survey.new(seed: Int) -> Survey {
   land = Land(seed)
@@ -73,8 +87,8 @@ pub fn Survey.new(seed: Int) -> Survey {
   Survey.resume(land, skin, chart, landfall)
 }
 
-// All of the living skin has to be of the chart's revision. A place that doesn't exist, or that's
-// listed again, is left out.
+// The living skin has to be of the chart's revision, except where an interrupted moult has torn it.
+// A place that doesn't exist, or that's listed again, is left out.
 pub fn Survey.resume(
   take land: Land,
   take skin: Skin,
@@ -82,8 +96,21 @@ pub fn Survey.resume(
   spot: Point,
   places_found: List<Size> = [],
   times_swallowed: Size = 0,
+  interruption: Interruption? = none,
 ) -> Survey {
-  require skin.plots.size == land.scales.size, skin.strip.is_empty()
+  require skin.plots.size == land.scales.size
+  require interruption?.moult.is_shedding() else true
+  require skin.plots.all(plot => plot.patch.revision <= chart.revision + 1)
+  require skin.strip.all(patch => {
+    interruption is some(left)
+      and left.moult.has_hold()
+      and land.scales[patch.cell].seat.strip == left.moult.strip
+      and patch.revision == chart.revision
+      and skin.needs_survey(patch.cell)
+  })
+
+  claim identical(result.skin, skin) and result.is_waiting == (interruption is not none)
+  claim if interruption is some(left) { identical(result.moult, left.moult) }
 
   var found = List<Size>()
   for place in places_found {
@@ -92,7 +119,44 @@ pub fn Survey.resume(
 
   mite = Mite { at: surface(land, skin, spot) }
   next_chart = Chart(land, chart.revision + 1)
-  Survey { land, skin, mite, places_found: found, times_swallowed, chart, next_chart }
+  (moult, start) =
+    (interruption?.moult else Moult(), interruption?.head_at_start_of_phase else asleep)
+  var survey = Survey {
+    land,
+    skin,
+    mite,
+    seconds: interruption?.seconds else 0.0,
+    places_found: found,
+    times_swallowed,
+    moult,
+    is_waiting: interruption is not none,
+    head: pose_during(moult, start),
+    head_at_start_of_phase: start,
+    chart,
+    next_chart,
+  }
+
+  if interruption is some(left) and left.is_riding { survey.put_aboard(spot) }
+  survey
+}
+
+// Seats the mite on the skin that lay at this spot, if that's in the air.
+fn Survey.put_aboard(edit self, spot: Point) {
+  cell = @land.cell_under(spot) else return
+  if not @skin.strip.any(patch => patch.cell == cell) { return }
+  seat = @land.relief.grounded(spot)
+  @mite = Mite { at: @ribbon().frame(@land.scales[cell]).carry(seat), footing: :riding(seat) }
+}
+
+// Where the moult would be taken up again, if the player left now.
+pub fn Survey.interruption(self) -> Interruption? {
+  if not @moult.is_shedding() { return none }
+  Interruption {
+    moult: @moult,
+    seconds: @seconds,
+    head_at_start_of_phase: @head_at_start_of_phase,
+    is_riding: @mite.footing is :riding(_),
+  }
 }
 
 pub fn Survey.revision(self) -> Size { @chart.revision }
@@ -107,9 +171,11 @@ pub fn Survey.percent_surveyed(self) -> Int {
 pub fn Survey.ribbon(self) -> Ribbon { Ribbon(@moult, @head.mouth(), @seconds) }
 
 pub fn Survey.steer(edit self, steering: Steering) {
-  claim identical(self, Survey { ..old self, mite: Mite { ..old @mite, steering } })
+  spec is_waiting = old @is_waiting and steering == :still
+  claim identical(self, Survey { ..old self, mite: Mite { ..old @mite, steering }, is_waiting })
 
   @mite.steering = steering
+  if steering != :still { @is_waiting = false }
 }
 
 pub fn Survey.pin_choice(self) -> PinChoice {
@@ -124,7 +190,7 @@ pub fn Survey.pin_choice(self) -> PinChoice {
 }
 
 pub fn Survey.use_pin(edit self) {
-  // It does what the button offers, to one pin, and changes nothing else.
+  // It does what the button offers, to one pin. That ends any wait, and changes nothing else.
   claim match old @pin_choice() {
     :plant(cell) => adds_pin(cell, old @skin, @skin)
     :pull(index) => removes_pin(index, old @skin, @skin)
@@ -132,21 +198,25 @@ pub fn Survey.use_pin(edit self) {
   }
 
   claim identical(@skin.plots, old @skin.plots) and identical(@skin.strip, old @skin.strip)
-  claim identical(self, Survey { ..old self, skin: @skin })
+  spec is_waiting = old @is_waiting and old @pin_choice() is :none_left | :nothing_to_pin
+  claim identical(self, Survey { ..old self, skin: @skin, is_waiting })
 
   match @pin_choice() {
     :plant(cell) => _ = @skin.plant_pin(cell)
     :pull(index) => @skin.pull_pin(index)
     :none_left | :nothing_to_pin => return
   }
+
+  @is_waiting = false
 }
 
 pub fn Survey.hop(edit self) {
   // Only a rider can hop, so there's no hopping out of the gecko's mouth or its spit.
-  claim old @mite.footing is :riding(_) or identical(@mite, old @mite)
-  claim if old @mite.footing is :riding(_) { @mite.footing is :falling(_) }
-  claim identical(self, Survey { ..old self, mite: @mite })
+  claim old @mite.footing is :riding(_) or identical(self, old self)
+  claim if old @mite.footing is :riding(_) { @mite.footing is :falling(_) and not @is_waiting }
+  claim identical(self, Survey { ..old self, mite: @mite, is_waiting: @is_waiting })
 
+  if @mite.footing is :riding(_) { @is_waiting = false }
   @mite.hop()
 }
 
@@ -200,6 +270,20 @@ pub fn Survey.advance(edit self, seconds: F64) {
     is_interesting(@mite.at, old @places_found)
   }
 
+  // While a moult waits, nothing moves and nothing is drawn. A place underfoot is still found.
+  claim if old @is_waiting {
+    identical(self, Survey {
+      ..old self,
+      places_found: @places_found,
+      last_found_at: @last_found_at,
+    })
+  }
+
+  if @is_waiting {
+    if @mite.footing == :walking { @find_places() }
+    return
+  }
+
   @seconds += seconds
   @advance_moult(seconds * @gecko_pace())
   @head = pose_during(@moult, @head_at_start_of_phase)
@@ -212,6 +296,8 @@ pub fn Survey.advance(edit self, seconds: F64) {
 }
 
 fn Survey.move_mite(edit self, seconds: F64) {
+  proved require not @is_waiting
+
   // Being swallowed costs the mite none of its drawing, pins or discoveries.
   claim identical(@skin, old @skin) and identical(@places_found, old @places_found)
   claim goes_toward(
@@ -262,6 +348,8 @@ fn Survey.strip_underfoot(self) -> Strip {
 }
 
 fn Survey.advance_moult(edit self, seconds: F64) {
+  proved require not @is_waiting
+
   if not @moult.advance(seconds, @strip_underfoot()) { return }
   @head_at_start_of_phase = @head
   if @moult.phase == :gulping {
