@@ -210,12 +210,34 @@ test "the keys give the same views as the mouse, even with the focus on a button
   }
 }
 
-test "a reload a second into the first tear keeps the drawing" {
-  set_time_limit(120s)
+test "a reload a second into the first tear keeps the drawing, and the moult waits for a step" {
+  set_time_limit(300s)
   tab = begin()
+  hold(tab, "up", 9s)
   tab.press("t")
   wait_for_note(tab, "The map is being eaten")
   wait(1s)
+  before = tab.texts(css(".title-block"))
   tab.reload()
-  expect figure(tab, "revision") == "A" and surveyed(tab) == 4
+  expect figure(tab, "revision") == "A" and surveyed(tab) > 15
+  wait(1m)
+  expect tab.texts(css(".title-block")) == before
+  expect tab.has_text(css(".field-note"), "Walk, hop or use a pin to go on.")
+  tab.press("up")
+  wait_for_note(tab, "Revised")
+  expect figure(tab, "revision") == "B"
+}
+
+test "a rider who comes back can hop off by Space, and that's saved" {
+  set_time_limit(120s)
+  tab = begin()
+  tab.press("t")
+  wait_for_note(tab, "Aerial survey")
+  wait(2s)
+  tab.reload()
+  wait(1s)
+  tab.press("space")
+  expect heading(tab) == "Descending"
+  tab.reload()
+  expect not tab.is_visible("Hop off") and figure(tab, "swallowed") == "0×"
 }

@@ -1,7 +1,7 @@
 import json
 import test_tabs { BrowserTab, css, wait }
 import ./controls
-import ./helpers { begin, figure, heading, hold, surveyed }
+import ./helpers { begin, figure, heading, hold, surveyed, wait_for_note }
 
 with test_tabs
 
@@ -194,4 +194,40 @@ test "two windows that are played by turns each go on from just where the other 
     next.press("up")
     expect title_block(next) == title_block(tab)
   }
+}
+
+test "a tab that catches up with a moult shows its strip, and waits for a step" {
+  set_time_limit(300s)
+  (first, other) = (begin(), begin())
+  first.press("p")
+  hold(first, "up", 9s)
+  first.press("t")
+  wait(31s)
+  first.close()
+  left = json.decode<Saved>(save_of(other) else "")
+  expect left.interruption?.moult.strips_eaten == 1 and left.strip.any(it => it.is_surveyed)
+
+  // This tab now does the saving, so the save would show any change.
+  other.press("p")
+  wait(5s)
+  expect heading(other) == "The moult is waiting" and figure(other, "pins") == "4"
+  expect json.decode<Saved>(save_of(other) else "") == left
+
+  hold(other, "up", 1s)
+  later = json.decode<Saved>(save_of(other) else "")
+  expect later.strip.size > left.strip.size and later.strip[..left.strip.size] == left.strip
+}
+
+test "hopping off in a tab that's behind only catches up" {
+  set_time_limit(120s)
+  tab = begin()
+  tab.press("t")
+  wait_for_note(tab, "Aerial survey")
+  tab.reload()
+  other = Saved { ..json.decode<Saved>(save_of(tab) else ""), seed: 7 }
+  tab.store(:local, "survey", json.encode(other))
+  tab.press("space")
+  expect tab.texts(css("h1 small")) == ["Sheet 7"] and heading(tab) == "The moult is waiting"
+  tab.press("space")
+  expect heading(tab) == "Descending"
 }

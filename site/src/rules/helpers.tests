@@ -1,5 +1,8 @@
+import json
 import ../geometry/space { Point, xy }
 import ./ground { surface }
+import ./saved { Saved }
+import ./skin { Skin }
 import ./survey { Survey }
 
 pub const tick = 0.05
@@ -26,4 +29,16 @@ pub fn walk_to(edit survey: Survey, spot: Point) {
 pub fn wake(edit survey: Survey) {
   survey.steer(:heading(xy(0.0, -1.0)))
   survey.steer(:still)
+}
+
+pub fn reloaded(survey: Survey) -> Survey {
+  json.decode<Saved>(json.encode(Saved(survey))).restore()
+}
+
+pub fn expect_same_skin(a: Skin, b: Skin) {
+  expect a.pins == b.pins
+  expect a.strip.map(it => (it.cell, it.ink)) == b.strip.map(it => (it.cell, it.ink))
+  for cell, plot in a.plots {
+    expect plot.layers() == b.plots[cell].layers() and a.top(cell).ink == b.top(cell).ink
+  }
 }

@@ -3,17 +3,7 @@ import sha256
 import ../country/ink { Stroke }
 import ../country/places { places }
 import ./ground { surface }
-import ./helpers { pass, pass_until, tick, wake, walk_to }
-
-fn reloaded(survey: Survey) -> Survey { json.decode<Saved>(json.encode(Saved(survey))).restore() }
-
-fn expect_same_skin(a: Skin, b: Skin) {
-  expect a.pins == b.pins
-  expect a.strip.map(it => (it.cell, it.ink)) == b.strip.map(it => (it.cell, it.ink))
-  for cell, plot in a.plots {
-    expect plot.layers() == b.plots[cell].layers() and a.top(cell).ink == b.top(cell).ink
-  }
-}
+import ./helpers { expect_same_skin, pass, pass_until, reloaded, tick, wake, walk_to }
 
 // One pin has been through a moult, and another is new.
 fn twice_pinned() -> Survey {
@@ -98,6 +88,11 @@ test "a mite that was swallowed or being spat out comes back where it would have
   pass_until(edit survey, now => now.mite.footing == :walking)
   expect again.mite.footing == :walking and again.mite.at == survey.mite.at
   expect again.times_swallowed == 1 and again.places_found == [2, 7]
+
+  // The gulp isn't counted again, and two strips are still to come.
+  wake(edit again)
+  pass_until(edit again, now => now.moult.phase == :reaching)
+  expect again.times_swallowed == 1 and again.moult.strips_eaten == 1
 }
 
 fn expect_pinned_work_kept(again: Survey, survey: Survey) {
@@ -127,6 +122,38 @@ test "a save that makes no sense can still be played" {
   var survey = nonsense.restore()
   pass(edit survey, 1)
   expect survey.skin.pins.size == 5 and survey.places_found.is_empty()
+}
+
+test "a strip that makes no sense is put right, and its moult still peels each scale once" {
+  saved = Saved(rider())
+  cells = List.filled_by(6000, cell => Size(cell)).filter(cell => cell % 40 == 0)
+  var survey = Saved {
+    ..saved,
+    surveyed: cells,
+    strip: (cells + cells).map(cell => SavedPatch { cell, is_surveyed: true }),
+    mite_x: each(saved.mite_x, 1.0e300),
+  }.restore()
+
+  wake(edit survey)
+  pass_until(edit survey, now => now.moult.phase == :calm)
+  expect survey.skin.plots.all(plot => plot.patch.revision == 1)
+}
+
+test "a save of a moult that couldn't happen is unreadable" {
+  text = json.encode(Saved(rider()))
+  expect json.decode<Saved>(text).is_readable()
+  for (real, edited) in [
+    (`"revision":1,"surveyed"`, `"revision":0,"surveyed"`),
+    (`"peeling"`, `"licking"`),
+    (`"peeling","seconds":`, `"peeling","seconds":99`),
+    (`"strips_eaten":0`, `"strips_eaten":-1`),
+    (`"strips_eaten":0`, `"strips_eaten":3`),
+    (`},"seconds":`, `},"seconds":-`),
+    (`"skull":{"x":`, `"skull":{"x":99999`),
+    (`"heading":`, `"heading":99`),
+  ] {
+    expect not json.decode<Saved>(text.replace(real, edited)).is_readable()
+  }
 }
 
 test "a place that's listed twice in a save is found once" {
