@@ -1,10 +1,13 @@
 import json
-import ../geometry/space { xy }
-import ./helpers { pass_until, reloaded, walk_to }
+import random
+import ../country/seams { Strip }
+import ../geometry/space { polar, xy }
+import ./helpers { pass_until, reloaded, shed, walk_to }
 import ./saved { Saved }
 import ./survey { Survey }
 
 const middle_of_back = xy(-100.0, -370.0)
+const middle_of_foot = xy(-310.0, 376.0)
 
 // How many layers above the living skin something on this scale stands.
 fn height_at(land: Land, skin: Skin, cell: Size) -> Int {
@@ -58,4 +61,109 @@ const fifteen_moults: [u8] = embed "fifteen_moults.json"
 test "an old terrace has its steps in a save from the first version" {
   survey = json.decode<Saved>(fifteen_moults).restore()
   expect steps_round(survey, survey.skin.pins[0].cell) == [10, 9, 8, 7, 6]
+}
+
+// A pin that's in for a while. Time is counted in strips, so it may come or go during a moult.
+data Stay { cell: Size, from: Int, to: Int }
+
+fn random_stay(land: Land, edit rng: random.Rng, near: Point, range: F64, latest: Int) -> Stay {
+  loop {
+    cell = land.cell_under(near + polar(rng.float() * 6.3, rng.float() * range)) else continue
+    from = rng.below(latest)
+    return Stay { cell, from, to: from + 6 + rng.below(14) }
+  }
+}
+
+fn shed_next(land: Land, edit skin: Skin, stays: [Stay], now: Int) {
+  for stay in stays {
+    if stay.from == now { _ = skin.plant_pin(stay.cell) }
+    if stay.to == now and skin.pins.find_where(pin => pin.cell == stay.cell) is some(index) {
+      skin.pull_pin(index)
+    }
+  }
+
+  shed(land, edit skin, Strip.all[now % 3])
+}
+
+fn bare_skin(land: Land) -> Skin { Skin(land.scales.map(scale => scale.hex)) }
+
+fn heights(land: Land, skin: Skin) -> List<Int> {
+  List.filled_by(skin.plots.size, cell => {
+    if skin.plots[cell].scrap is none { 0 } else { height_at(land, skin, cell) }
+  })
+}
+
+// Checks one pin's terrace after each strip of 24 moults, and returns the shape that it ends with.
+fn watch_lone_terrace(land: Land, stay: Stay) -> List<Int> {
+  var skin = bare_skin(land), shape = List<Int>(), is_grown = false
+  for now in 0..24 * 3 {
+    shed_next(land, edit skin, [stay], now)
+    if not is_grown { shape = skin.plots.map(plot => plot.layers()) }
+    if now % 3 == 2 and shape.has(10) { is_grown = true }
+    expect (stay, heights(land, skin) == shape) == (stay, true)
+  }
+
+  expect is_grown
+  shape
+}
+
+// On a foot, a pin also holds skin on other toes, across the paper.
+test "anywhere, a lone terrace grows until it's ten layers high, and then keeps its shape" {
+  set_time_limit(200s)
+  (near, range) = each((middle_of_foot, 180.0), (xy(0.0, 0.0), 1400.0))
+  land = Land(1)
+  var rng = random.new(1)
+  for _ in 0..30 {
+    _ = watch_lone_terrace(land, random_stay(land, edit rng, near, range, 9))
+  }
+}
+
+test "two terraces that come close but don't touch each have the shape that they would alone" {
+  set_time_limit(200s)
+  land = Land(1)
+  var rng = random.new(2), pairs = 0
+  while pairs < 12 {
+    stays = List.filled_by(2, _ => random_stay(land, edit rng, middle_of_foot, 220.0, 24))
+    (first, second) = (watch_lone_terrace(land, stays[0]), watch_lone_terrace(land, stays[1]))
+    cells = List.filled_by(first.size, cell => cell)
+    touches = cells.any(cell => {
+      first[cell] > 0
+        and land.scales[cell].neighbors.any(it => it is some(other) and second[other] > 0)
+    })
+
+    if touches { continue }
+    pairs += 1
+    var skin = bare_skin(land)
+    for now in 0..24 * 3 { shed_next(land, edit skin, stays, now) }
+    expect heights(land, skin) == cells.map(cell => first[cell] + second[cell])
+  }
+}
+
+test "terraces that run together keep a step for each widening, never sink and never pass ten" {
+  set_time_limit(200s)
+  land = Land(1)
+  var rng = random.new(each(0..10)), skin = bare_skin(land)
+  stays = List.filled_by(9, _ => random_stay(land, edit rng, middle_of_back, 330.0, 60))
+  var before = heights(land, skin)
+  for now in 0..40 * 3 {
+    shed_next(land, edit skin, stays, now)
+    after = heights(land, skin)
+    for cell, plot in skin.plots {
+      expect max(before[cell], min(plot.layers(), 1)) <= after[cell] <= min(plot.layers(), 10)
+    }
+
+    before = after
+  }
+
+  var widenings = Set<Size>(), with_steps = Set<Size>()
+  for cell, plot in skin.plots {
+    scrap = plot.scrap else continue
+    for other in land.scales[cell].neighbors.filter_map(it => it) {
+      if skin.plots[other].layers() != plot.layers() + 1 { continue }
+      widenings.add(scrap.revision)
+      if before[other] != before[cell] { with_steps.add(scrap.revision) }
+    }
+  }
+
+  expect widenings.size > 5 and with_steps == widenings
 }

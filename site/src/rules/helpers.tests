@@ -1,4 +1,6 @@
 import json
+import ../country/land { Land }
+import ../country/seams { Strip }
 import ../geometry/space { Point, xy }
 import ./ground { surface }
 import ./saved { Saved }
@@ -41,4 +43,13 @@ pub fn expect_same_skin(a: Skin, b: Skin) {
   for cell, plot in a.plots {
     expect plot.layers() == b.plots[cell].layers() and a.top(cell).ink == b.top(cell).ink
   }
+}
+
+// Takes one strip off at once. A moult takes them in the order of `Strip.all`.
+pub fn shed(land: Land, edit skin: Skin, strip: Strip) {
+  for cell, scale in land.scales {
+    if scale.seat.strip == strip { skin.peel(cell) }
+  }
+
+  skin.gulp()
 }

@@ -1,4 +1,6 @@
 import random
+import ../country/seams { Strip }
+import ./helpers { shed }
 
 const pin_spot = xy(-100.0, -370.0)
 
@@ -7,8 +9,7 @@ fn terraced(land: Land, moults: Int) -> Skin {
   var skin = Skin(land.scales.map(scale => scale.hex))
   expect skin.plant_pin(land.cell_under(pin_spot) else panic("that pin is at sea"))
   for _ in 0..moults {
-    for cell in 0..land.scales.size { skin.peel(cell) }
-    skin.gulp()
+    for strip in Strip.all { shed(land, edit skin, strip) }
   }
 
   skin
