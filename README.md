@@ -14,8 +14,6 @@ one has only been tried in Chromium.
 
 ## Questions for the owner
 
-- **Should an old terrace keep its steps?** Each step stops rising at ten layers, so after 14 moults
-  a terrace is one flat-topped cliff. Thinning the lower layers would keep its steps.
 - **Should a blank scrap take ink?** No scrap does, so skin that's pinned before it's surveyed stays
   blank for good. That includes each new ring of a terrace that you didn't revisit.
 - **Should wet ink fly half drawn?** A stroke takes 0.6 seconds to draw itself, and one that's torn
@@ -111,7 +109,11 @@ and none in the air, and that its moults and gulps fit a save. A save that's edi
 ## What the brief left open
 
 - A scrap is for good. Pulling its pin gives you the pin back, and stops the terrace widening.
-- A pin's terrace widens for five moults. It's drawn up to ten layers high.
+- A pin's terrace widens for five moults, by a step each time. It rises until its top is ten layers
+  high, and then keeps that shape, along with any pieces of it that lie across the paper.
+- Where terraces run together, each step stops one layer below the newest of the older steps that it
+  touches, or the highest of those if they tie. If there's none, or that one stops at one layer, it
+  rises to ten. So no step ever sinks. A step is a stretch of scraps that one moult left.
 - A pin that's planted in fresh skin during a moult holds the old skin beside it too.
 - A mite that's sent to the face of a terrace stops at its top or its foot.
 - The sea is paper, and you can run clear onto it.

@@ -224,14 +224,14 @@ fn Forecast.add_strip(edit self, twin: Survey) {
 
 fn Forecast.add_terraces(edit self, twin: Survey) {
   for pin in twin.skin.pins {
-    foot = twin.land.scales[pin.cell].center + lift(twin.skin.plots[pin.cell].layers())
+    foot = twin.land.scales[pin.cell].center + lift(twin.skin.height(pin.cell))
     for step in 0..=10 { cover(edit @hidden_ground, foot + up(F64(step) * 10.0), 9) }
   }
 
   var terraces = Set<Pixel>()
-  for layers in reverse 1..=twin.revision() + 1 {
-    for cell, plot in twin.skin.plots {
-      if plot.layers() != layers { continue }
+  for layers in reverse 1..=10 {
+    for cell in 0..twin.skin.plots.size {
+      if twin.skin.height(cell) != layers { continue }
       seen = @add_ink(twin, twin.skin.top(cell).ink, at => at + lift(layers))
       @on_scraps.extend(seen)
       for layer in 0..=layers {
@@ -243,8 +243,7 @@ fn Forecast.add_terraces(edit self, twin: Survey) {
   }
 }
 
-// A terrace is drawn ten layers high at most.
-fn lift(layers: Int) -> Point { up(14.0 * F64(min(layers, 10))) }
+fn lift(layers: Int) -> Point { up(14.0 * F64(layers)) }
 
 fn Pair.expect_ink(self, what: Str, points: [Point]) {
   pixels = sample(points)
@@ -276,7 +275,7 @@ fn Pair.check_ground(self, earlier: [(Size, Point)], forecast: Forecast) {
 
   var misplaced = List<Point>()
   for (cell, at) in marks_on(@twin) {
-    layers = @twin.skin.plots[cell].layers()
+    layers = @twin.skin.height(cell)
     if layers > 0 {
       misplaced.extend([at + lift(layers) - up(14.0), at + lift(layers) + up(14.0)])
     }
@@ -414,6 +413,17 @@ test "the browser puts the first version's save where the rules do" {
   forecast = Forecast(pair.twin)
   pair.expect_ink("the ground", forecast.on_ground)
   pair.expect_ink("the scraps", forecast.on_scraps)
+}
+
+const fifteen_moults: [u8] = embed "rules/fifteen_moults.json"
+
+test "each step of an old terrace is drawn at the height at which the mite would stand on it" {
+  set_time_limit(300s)
+  pair = Pair(Saved { ..json.decode<Saved>(fifteen_moults), mite_y: sheet.north })
+  forecast = Forecast(pair.twin)
+  pair.expect_ink("the steps", forecast.on_scraps)
+  on_scraps = marks_on(pair.twin).filter(((cell, _)) => pair.twin.skin.height(cell) > 0)
+  pair.expect_no_ink("a flat top", on_scraps.map(((_, at)) => at + lift(10)), forecast)
 }
 
 test "the paper's squares stop shrinking beside the gecko at the twentieth moult" {

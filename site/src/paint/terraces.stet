@@ -1,7 +1,8 @@
 // The scraps of old skin, and the pins that hold them.
 import browser
 import ../geometry/space { Point, up, xy }
-import ../rules/ground { layer_thickness, surface, tallest_terrace, terrace_height }
+import ../rules/ground { layer_thickness, surface, terrace_height }
+import ../rules/skin { tallest_terrace }
 import ../rules/survey { Survey }
 import ./pens { Linework, add_polyline, fill, gold, milk, oval, pin_red, polyline, stroke, white }
 
@@ -39,17 +40,17 @@ fn paint_riser(pen: CanvasRenderingContext2D, step: Step) {
 }
 
 fn trace_step(survey: Survey, level: Int) -> Step {
-  (plots, lift) = (survey.skin.plots[..], up(terrace_height(level)))
+  lift = up(terrace_height(level))
   step = Step { top: Path2D(), edge: Path2D(), ink: Linework() }
   for cell, scale in survey.land.scales {
-    if plots[cell].layers() < level { continue }
+    if survey.skin.height(cell) < level { continue }
     add_polyline(step.top, scale.corners.map(corner => corner + lift))
     for side, neighbor in scale.neighbors {
-      if neighbor is some(other) and plots[other].layers() >= level { continue }
+      if neighbor is some(other) and survey.skin.height(other) >= level { continue }
       add_polyline(step.edge, scale.side(side).map(end => end + lift))
     }
 
-    if min(plots[cell].layers(), tallest_terrace) > level { continue }
+    if survey.skin.height(cell) > level { continue }
     for mark in survey.skin.top(cell).ink {
       step.ink.add(mark.nib, mark.from + lift, mark.to + lift)
     }

@@ -5,12 +5,9 @@ import ./skin { Skin }
 
 pub const layer_thickness = 14.0
 
-// Layers beyond this many are pressed flat by the ones above them.
-pub const tallest_terrace = 10
-
-pub fn terrace_height(layers: Int) -> F64 { F64(min(layers, tallest_terrace)) * layer_thickness }
+pub fn terrace_height(layers: Int) -> F64 { F64(layers) * layer_thickness }
 
 pub fn surface(land: Land, skin: Skin, point: Point) -> Point {
   cell = land.cell_under(point) else return point.at_height(0.0)
-  point.at_height(land.relief.grounded(point).z + terrace_height(skin.plots[cell].layers()))
+  point.at_height(land.relief.grounded(point).z + terrace_height(skin.height(cell)))
 }

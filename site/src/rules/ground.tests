@@ -55,6 +55,20 @@ test "an old terrace keeps its five steps" {
   }
 }
 
+test "a terrace keeps its steps without its pin, and a later one far away has its own" {
+  set_time_limit(200s)
+  var survey = Survey(1)
+  first = plant_at(edit survey, middle_of_back)
+  moult_until(edit survey, 2)
+  survey.use_pin()
+  moult_until(edit survey, 12)
+  second = plant_at(edit survey, xy(-850.0, 430.0))
+  moult_until(edit survey, 15)
+  for it in [survey, reloaded(survey)] {
+    expect steps_round(it, first) == [10, 9] and steps_round(it, second) == [3, 2, 1]
+  }
+}
+
 // The page's first version wrote this, after 15 moults with a pin in the middle of the back.
 const fifteen_moults: [u8] = embed "fifteen_moults.json"
 
@@ -118,25 +132,34 @@ test "anywhere, a lone terrace grows until it's ten layers high, and then keeps 
   }
 }
 
+// Returns false, and checks nothing, if the two terraces would touch.
+fn check_if_apart(land: Land, stays: [Stay]) -> Bool {
+  (first, second) = (watch_lone_terrace(land, stays[0]), watch_lone_terrace(land, stays[1]))
+  for cell, scale in land.scales {
+    if first[cell] > 0 and scale.neighbors.any(it => it is some(other) and second[other] > 0) {
+      return false
+    }
+  }
+
+  var skin = bare_skin(land)
+  for now in 0..24 * 3 { shed_next(land, edit skin, stays, now) }
+  expect heights(land, skin) == List.filled_by(first.size, cell => first[cell] + second[cell])
+  true
+}
+
 test "two terraces that come close but don't touch each have the shape that they would alone" {
   set_time_limit(200s)
   land = Land(1)
   var rng = random.new(2), pairs = 0
   while pairs < 12 {
     stays = List.filled_by(2, _ => random_stay(land, edit rng, middle_of_foot, 220.0, 24))
-    (first, second) = (watch_lone_terrace(land, stays[0]), watch_lone_terrace(land, stays[1]))
-    cells = List.filled_by(first.size, cell => cell)
-    touches = cells.any(cell => {
-      first[cell] > 0
-        and land.scales[cell].neighbors.any(it => it is some(other) and second[other] > 0)
-    })
-
-    if touches { continue }
-    pairs += 1
-    var skin = bare_skin(land)
-    for now in 0..24 * 3 { shed_next(land, edit skin, stays, now) }
-    expect heights(land, skin) == cells.map(cell => first[cell] + second[cell])
+    if check_if_apart(land, stays) { pairs += 1 }
   }
+}
+
+test "a scrap on the toe between two terraces rises with the one whose pin saved it" {
+  stays = [Stay { cell: 3118, from: 3, to: 12 }, Stay { cell: 3108, from: 12, to: 15 }]
+  expect check_if_apart(Land(1), stays)
 }
 
 test "terraces that run together keep a step for each widening, never sink and never pass ten" {

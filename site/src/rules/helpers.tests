@@ -42,6 +42,7 @@ pub fn expect_same_skin(a: Skin, b: Skin) {
   expect a.strip.map(it => (it.cell, it.ink)) == b.strip.map(it => (it.cell, it.ink))
   for cell, plot in a.plots {
     expect plot.layers() == b.plots[cell].layers() and a.top(cell).ink == b.top(cell).ink
+    expect a.height(cell) == b.height(cell)
   }
 }
 
@@ -52,4 +53,5 @@ pub fn shed(land: Land, edit skin: Skin, strip: Strip) {
   }
 
   skin.gulp()
+  if strip == Strip.all.last() { skin.settle(land) }
 }

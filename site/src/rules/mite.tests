@@ -42,7 +42,7 @@ test "wherever it's sent, a mite stops there, or else above or below it by a ter
 
     heights = skin.plots
       .filter(plot => plot.hex.center().distance(mite.at) < 30.0)
-      .map(plot => 14.0 * F64(min(plot.layers(), 10)))
+      .map(plot => 14.0 * F64(skin.height(plot.patch.cell)))
     face = (heights.max() else 0.0) - (heights.min() else 0.0)
     expect miss.y.abs() < 9.0 + face * space.rise
   }

@@ -206,6 +206,7 @@ fn Saved.torn_skin(self, land: Land, chart: Chart, flying: Map<Size, Bool>) -> S
     skin.peel(cell)
   }
 
+  skin.settle(land)
   skin
 }
 

@@ -2,9 +2,15 @@
 // it. It lies on the ground, flies in the strip, or stays behind as a scrap. Patches are only ever
 // moved from one of those to another, which is how the strip gets its markings.
 import ../country/ink { Stroke }
+import ../country/land { Land }
 import ../geometry/hex { Hex }
+import ./steps
 
 pub const pin_count = 5
+pub const tallest_terrace = 10
+
+// The number of layers at which a scrap stops rising. Any more beneath it are pressed flat.
+pub type Ceiling = Int where 1 <= it <= tallest_terrace
 
 pub data Patch { cell: Int, revision: Size, ink: List<Stroke> = [], surveyed_at: F64? = none }
 
@@ -20,7 +26,7 @@ pub fn Plot.layers(self) -> Int {
 }
 
 // The square of how far a pin holds, in scales. Each new layer is wider, which makes the terraces.
-table reach_squared(moults_survived: Int) -> Int {
+pub table reach_squared(moults_survived: Int) -> Int {
   0    => 7
   1    => 13
   2    => 21
@@ -44,7 +50,9 @@ pub type Skin {
   pub readonly plots: List<Plot>,
   pub readonly strip: List<Patch> = [],
   pub readonly pins: List<Pin> = [],
+  ceilings: List<Ceiling>,
 }
+  claim @ceilings.size == @plots.size
   claim every cell, plot in @plots { plot.patch.cell == cell }
   claim every plot in @plots {
     plot.patch.surveyed_at is not none or plot.patch.ink.is_empty()
@@ -76,6 +84,7 @@ pub fn Skin.new(hexes: [Hex], revision: Size = 0) -> Skin {
       hex: hexes[cell],
       patch: Patch { cell, revision },
     }),
+    ceilings: List.filled(hexes.size, Ceiling(tallest_terrace)),
   }
 }
 
@@ -86,6 +95,21 @@ pub fn Skin.top(self, cell: Size) -> read Patch {
 
   if @plots[cell].scrap is some(scrap) { return scrap }
   @plots[cell].patch
+}
+
+// How many layers high this scale stands, both in the picture and underfoot.
+pub fn Skin.height(self, cell: Size) -> Int {
+  require cell < @plots.size
+  claim if @plots[cell].scrap is none { result == 0 } else { 1 <= result <= 10 }
+
+  min(@plots[cell].layers(), @ceilings[cell])
+}
+
+// Once after each moult is often enough for this, since a new scrap is only one layer high.
+pub fn Skin.settle(edit self, land: Land) {
+  claim identical(self, Skin { ..old self, ceilings: @ceilings })
+
+  @ceilings = steps.ceilings(land, @plots)
 }
 
 pub fn Skin.needs_survey(self, cell: Size) -> Bool {

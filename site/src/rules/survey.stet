@@ -362,6 +362,7 @@ fn Survey.advance_moult(edit self, seconds: F64) {
   if @moult.phase == :settling {
     following = Chart(@land, @revision() + 2)
     @chart = replace(edit @next_chart, following)
+    @skin.settle(@land)
   }
 }
 
