@@ -231,3 +231,29 @@ test "hopping off in a tab that's behind only catches up" {
   tab.press("space")
   expect heading(tab) == "Descending"
 }
+
+// A tab whose save has had one count edited by hand.
+fn with_count(name: Str, count: Str) -> BrowserTab {
+  tab = begin()
+  edited = json.encode(Saved(Survey(3))).replace("\"{name}\":0", "\"{name}\":{count}")
+  tab.store(:local, "survey", edited)
+  tab.reload()
+  tab
+}
+
+test "a save with 4,294,967,295 moults or gulps counts on, and is saved again" {
+  set_time_limit(300s)
+  name = each("revision", "times_swallowed")
+  tab = with_count(name, "4294967295")
+  tab.press("t")
+  wait_for_note(tab, "Declined")
+
+  // It runs clear of the other two strips.
+  tab.key_down("up")
+  wait_for_note(tab, "Revised")
+  tab.key_up("up")
+  expect (save_of(tab) else "").contains("\"{name}\":4294967296")
+  shown = title_block(tab)
+  tab.reload()
+  expect title_block(tab) == shown
+}
