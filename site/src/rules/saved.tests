@@ -156,6 +156,48 @@ test "a save of a moult that couldn't happen is unreadable" {
   }
 }
 
+// The text once for each number in it, with that number replaced.
+fn with_each_number(text: Str, replacement: Int) -> List<Text> {
+  var edits = List<Text>(), at = 0
+  while at < text.size {
+    end = text.bytes.skip(at, number_characters)
+    if end > at { edits.push("{text[..at]}{replacement}{text[end..]}") }
+    at = end + 1
+  }
+
+  edits
+}
+
+const number_characters = ascii_set("-.0123456789")
+
+test "whichever of a save's numbers is extreme, it's unreadable or else plays on and is saved" {
+  set_time_limit(300s)
+  number = each(-1, 2.pow(31) - 1, 2.pow(32) - 1, 10.pow(12), 2.pow(56), Int.max_value())
+  var left = rider()
+  pass(edit left, 2)
+  full = Saved(left)
+  one_of_each = Saved { ..full, surveyed: [0], scraps: full.scraps[..1], strip: full.strip[..1] }
+  var played = 0
+  for text in with_each_number(json.encode(one_of_each), number) {
+    saved = json.try_decode<Saved>(text) else continue
+    if not saved.is_readable() { continue }
+    var survey = saved.restore()
+    wake(edit survey)
+    pass_until(edit survey, now => now.moult.phase == :calm)
+
+    // It's swallowed in the next moult.
+    walk_to(edit survey, places[8].at)
+    survey.tickle()
+    pass_until(edit survey, now => now.mite.footing is :spat(_, _, _))
+    again = Saved(survey)
+    expect again.revision == Int(saved.revision) + 1
+      and again.times_swallowed > saved.times_swallowed
+    played += 1
+  }
+
+  expect played >= 3
+}
+
 test "a place that's listed twice in a save is found once" {
   expect Saved { ..Saved(Survey(3)), places_found: [4, 2, 4] }.restore().places_found == [4, 2]
 }
