@@ -45,6 +45,9 @@ comes back aboard, a falling mite on the ground below, and one that had been swa
 have landed. Leave earlier and you come back to a sleeping gecko, or later and it's the next
 revision.
 
+A save is unreadable if it has more than 1,000,000,000,000 moults or gulps, or a moult that couldn't
+happen. The page then begins a new gecko, and keeps the old text under "survey.unread".
+
 Tabs share one survey, and only the one that you played last saves it. Another catches up when you
 next play in it. If that's by using a pin, hopping or tickling, it only catches up, so press again.
 
@@ -86,9 +89,9 @@ It's proved that the factor by which the picture grows never passes 1.6. That it
 that the camera and the paper use it, are only tested, as are the measurements, the controls, the
 panels, and saving with several tabs or a full storage. It's proved that no place is found twice.
 
-It's checked at run time that a rider is on a scale, that a survey begins with skin for each scale
-and none in the air, and that its moults and gulps fit a save. A save that's edited to have
-4,294,967,295 of either can't be saved again after one more.
+It's checked at run time that a rider is on a scale, and that a survey begins with skin for each
+scale, none of it newer than the next revision, and none in the air but from the strip that's being
+torn.
 
 ### What the tests do
 

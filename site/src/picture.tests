@@ -39,7 +39,7 @@ fn veteran() -> Saved {
   var surveyed = List<Size>(), scraps = List<SavedScrap>()
   for cell, scale in land.scales {
     if terraces.first_where(((at, _)) => at.distance(scale.center) < 53.0) is some((_, revision)) {
-      scraps.push(SavedScrap { cell, revision: u32(revision), is_surveyed: true })
+      scraps.push(SavedScrap { cell, revision, is_surveyed: true })
     } else if scale.hex.column.floor_mod(9) < 3 {
       surveyed.push(cell)
     }
@@ -429,7 +429,7 @@ test "each step of an old terrace is drawn at the height at which the mite would
 test "the paper's squares stop shrinking beside the gecko at the twentieth moult" {
   set_time_limit(300s)
   rows = [19, 20, 60].map(revision => {
-    tab = open(Saved { ..veteran(), revision: u32(revision) }, "revision {revision}")
+    tab = open(Saved { ..veteran(), revision }, "revision {revision}")
     wait(1s)
     row = List.filled_by(60, n => color_at(tab, Pixel { x: 60 + n, y: 770 }).r)
     tab.close()

@@ -257,3 +257,15 @@ test "a save with 4,294,967,295 moults or gulps counts on, and is saved again" {
   tab.reload()
   expect title_block(tab) == shown
 }
+
+test "a save is read up to a trillion moults or gulps, and beyond that a new gecko is saved" {
+  set_time_limit(300s)
+  name = each("revision", "times_swallowed")
+  (count, is_read) = each(("1000000000000", true), ("1000000000001", false))
+  tab = with_count(name, count)
+  wait(1s)
+  tab.press("p")
+  tab.reload()
+  expect (tab.texts(css("h1 small")) == ["Sheet 3"]) == is_read and figure(tab, "pins") == "4"
+  expect (tab.stored(:local, "survey.unread") is none) == is_read
+}

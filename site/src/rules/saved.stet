@@ -14,25 +14,26 @@ import ./survey { Interruption, Survey }
 // Ink that's restored has been dry since before the clock started.
 const long_ago = -60.0
 
-// Play comes nowhere near these, which are in seconds and in the map's units.
-const longest_visit = 1.0e12
+// Play comes nowhere near these.
+const most_moults_or_gulps = 1_000_000_000_000
+const most_seconds = 1.0e12
 const farthest_head = 10_000.0
 
-pub data SavedScrap { cell: Size, revision: u32, is_surveyed: Bool }
-pub data SavedPin { cell: Size, revision: u32 }
+pub data SavedScrap { cell: Size, revision: Size, is_surveyed: Bool }
+pub data SavedPin { cell: Size, revision: Size }
 pub data SavedPatch { cell: Size, is_surveyed: Bool }
 
 pub data Saved {
   seed: Int,
   // This is the newest skin's revision, so an interrupted moult is shedding the one before it.
-  revision: u32,
+  revision: Size,
   surveyed: List<Size>,
   scraps: List<SavedScrap>,
   pins: List<SavedPin>,
   mite_x: F64,
   mite_y: F64,
   places_found: List<Size>,
-  times_swallowed: u32,
+  times_swallowed: Size,
   interruption: Interruption? = none,
   strip: List<SavedPatch> = [],
 }
@@ -98,7 +99,7 @@ pub fn Saved.new(survey: Survey) -> Saved {
     if plot.scrap is some(scrap) {
       scraps.push(SavedScrap {
         cell,
-        revision: u32(scrap.revision),
+        revision: scrap.revision,
         is_surveyed: scrap.surveyed_at is not none,
       })
     }
@@ -112,14 +113,14 @@ pub fn Saved.new(survey: Survey) -> Saved {
 
   Saved {
     seed: survey.land.seed,
-    revision: u32(revision),
+    revision,
     surveyed,
     scraps,
-    pins: survey.skin.pins.map(pin => SavedPin { cell: pin.cell, revision: u32(pin.revision) }),
+    pins: survey.skin.pins.map(pin => SavedPin { cell: pin.cell, revision: pin.revision }),
     mite_x: spot.x,
     mite_y: spot.y,
     places_found: survey.places_found,
-    times_swallowed: u32(survey.times_swallowed),
+    times_swallowed: survey.times_swallowed,
     interruption,
     strip: survey.skin.strip.map(patch => SavedPatch {
       cell: patch.cell,
@@ -134,13 +135,14 @@ spec fn is_record_of(saved: SavedScrap, scrap: Patch) -> Bool {
     and saved.is_surveyed == (scrap.surveyed_at is not none)
 }
 
-// Saved text can be changed by hand, and there's no going on from a moult that couldn't happen.
+// Saved text can be changed by hand, to something that there's no going on from.
 pub fn Saved.is_readable(self) -> Bool {
+  if max(@revision, @times_swallowed) > most_moults_or_gulps { return false }
   left = @interruption else return true
   head = left.head_at_start_of_phase
   @revision > 0
     and left.moult.can_resume()
-    and 0.0 <= left.seconds <= longest_visit
+    and 0.0 <= left.seconds <= most_seconds
     and head.skull.length() <= farthest_head
     and head.heading.abs() <= tau
 }
