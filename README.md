@@ -115,7 +115,7 @@ torn.
 - A pin's terrace widens for five moults, by a step each time. It rises until its top is ten layers
   high, and then keeps that shape, along with any pieces of it that lie across the paper.
 - Where terraces run together, each step stops one layer below the newest of the older steps that it
-  touches, or the highest of those if they tie. If there's none, or that one stops at one layer, it
+  touches, or the lowest of those if they tie. If there's none, or that one stops at one layer, it
   rises to ten. So no step ever sinks. A step is a stretch of scraps that one moult left.
 - A pin that's planted in fresh skin during a moult holds the old skin beside it too.
 - A mite that's sent to the face of a terrace stops at its top or its foot.

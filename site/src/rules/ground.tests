@@ -183,10 +183,26 @@ test "terraces that run together keep a step for each widening, never sink and n
     scrap = plot.scrap else continue
     for other in land.scales[cell].neighbors.filter_map(it => it) {
       if skin.plots[other].layers() != plot.layers() + 1 { continue }
+      expect before[cell] < before[other] or before[cell] == 10
       widenings.add(scrap.revision)
       if before[other] != before[cell] { with_steps.add(scrap.revision) }
     }
   }
 
   expect widenings.size > 5 and with_steps == widenings
+}
+
+test "a row of terraces steps down to one layer, and then begins again from ten" {
+  land = Land(1)
+  row = List.filled_by(
+    24,
+    n => land.cell_under(xy(-300.0 + 20.0 * F64(n), -381.0)) else panic("that's at sea"),
+  )
+  stays = [0, 1, 2].map(n => Stay { cell: row[n * 8], from: n * 30, to: n * 30 + 15 })
+  var skin = bare_skin(land)
+  for now in 0..40 * 3 { shed_next(land, edit skin, stays, now) }
+  along_row = row.map(cell => height_at(land, skin, cell))
+  expect along_row[..7] == [10, 10, 10, 9, 8, 7, 6]
+  expect along_row[7..15] == [5, 5, 5, 5, 4, 3, 2, 1]
+  expect along_row[15..] == [10, 10, 10, 10, 9, 8, 7, 6, 0]
 }

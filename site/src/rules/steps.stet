@@ -9,8 +9,8 @@ const last_ring = 4
 
 data Scrap { cell: Size, hex: Hex, revision: Size }
 
-// Each step stops a layer below the one that it grew from. After a step of one layer, they begin
-// again from the top. Only older scraps count, so a step's ceiling never changes.
+// Each step stops a layer below the one that it grew from, or the lowest of several. After a step of
+// one layer, they begin again from the top. Newer scraps don't count, so a ceiling never changes.
 pub fn ceilings(land: Land, plots: [Plot]) -> List<Ceiling> {
   claim result.size == plots.size
 
@@ -24,7 +24,7 @@ pub fn ceilings(land: Land, plots: [Plot]) -> List<Ceiling> {
     step = step_round(land, plots, scrap, edit seen)
     older =
       step.flat_map(it => scraps_beside(land, plots, it)).filter(it => it.revision < scrap.revision)
-    count = if older.max_by(it => (it.revision, -steps_down[it.cell])) is some(last) {
+    count = if older.max_by(it => (it.revision, steps_down[it.cell])) is some(last) {
       steps_down[last.cell] + 1
     } else if middle_of(step, plots, oldest_first) is some(middle) {
       steps_down[middle.cell] + scrap.revision - middle.revision
@@ -32,10 +32,10 @@ pub fn ceilings(land: Land, plots: [Plot]) -> List<Ceiling> {
       0
     }
 
-    for part in step { steps_down[part.cell] = count }
+    for part in step { steps_down[part.cell] = count % tallest_terrace }
   }
 
-  steps_down.map(count => Ceiling(tallest_terrace - count % tallest_terrace))
+  steps_down.map(count => Ceiling(tallest_terrace - count))
 }
 
 fn scrap_on(plots: [Plot], cell: Size) -> Scrap? {
