@@ -92,6 +92,13 @@ test "the manual pauses the gecko, and lets go of a key that was held" {
   expect heading(tab) == "The ground has gone cloudy" and surveyed(tab) == 4
 }
 
+test "the manual warns that a blank scrap stays blank" {
+  set_time_limit(120s)
+  tab = begin()
+  tab.click("Field manual")
+  expect tab.is_visible("Survey before you pin. A scrap that's pinned blank stays blank.")
+}
+
 test "the panels fit a phone" {
   set_time_limit(120s)
   tab = begin()

@@ -92,8 +92,9 @@ pub view Manual() {
       "The country moults when it has been walked on for a while, or tickled. Run clear onto the paper, or stay aboard. Being swallowed does no harm."
     </p>
     <p>
-      "The tear goes round a pin. What a pin saves stays for good, and rises on a new layer with each moult."
+      "The tear goes round a pin. What a pin saves stays for good, and rises with each moult until its terrace is ten layers high."
     </p>
+    <p>"Survey before you pin. A scrap that's pinned blank stays blank."</p>
     <shortcuts.Sheet commands={controls.commands}/>
     <footer>
       <button on.click={await offer_new_gecko()}>"New gecko"</button>

@@ -9,8 +9,9 @@ const last_ring = 4
 
 data Scrap { cell: Size, hex: Hex, revision: Size }
 
-// Each step stops a layer below the one that it grew from, or the lowest of several. After a step of
-// one layer, they begin again from the top. Newer scraps don't count, so a ceiling never changes.
+// Each step stops a layer below the one that it grew from, or the lowest of several. After a step
+// of one layer, they begin again from the top. Newer scraps don't count, so a ceiling never
+// changes.
 pub fn ceilings(land: Land, plots: [Plot]) -> List<Ceiling> {
   claim result.size == plots.size
 
