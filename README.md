@@ -12,15 +12,6 @@ one has only been tried in Chromium.
     stet prove          # proves the claims
     stet release        # writes the site to site/dist
 
-## Questions for the owner
-
-- **Should a blank scrap take ink?** No scrap does, so skin that's pinned before it's surveyed stays
-  blank for good. That includes each new ring of a terrace that you didn't revisit.
-- **Should wet ink fly half drawn?** A stroke takes 0.6 seconds to draw itself, and one that's torn
-  off sooner is shown whole on the strip.
-- **Should a save outlast a crash?** A browser that's killed can lose its last minute of saves.
-  Stet's `:unsent` storage is meant for that, but it hasn't been tried with the saves that exist.
-
 ## How to play
 
 | To | Do this |
@@ -41,8 +32,8 @@ leave. If a save fails, the page says so and keeps trying.
 
 If you leave between the start of the first tear and the end of the last gulp, you come back to that
 point of that moult. Everything keeps still until you walk, hop off, or plant or pull a pin. A rider
-comes back aboard, a falling mite on the ground below, and one that had been swallowed where it would
-have landed. Leave earlier and you come back to a sleeping gecko, or later and it's the next
+comes back aboard, a falling mite on the ground below, and one that had been swallowed where it
+would have landed. Leave earlier and you come back to a sleeping gecko, or later and it's the next
 revision.
 
 A save is unreadable if it has more than 1,000,000,000,000 moults or gulps, or a moult that couldn't
@@ -64,24 +55,28 @@ own code or loading a save. They're about calls that return, and don't rule out 
 **The strip carries exactly the markings that vanished from the ground.**
 - Proved: ink leaves the ground only to join the strip, stroke for stroke. The strip gains nothing
   else, never a scrap or the ground that a pin holds, and no scale twice. It keeps all that it has
-  until the gulp, and the ground that it left stays blank until then.
+  until the gulp, and the ground that it left stays blank until then. A save lists a scale as
+  surveyed just when it is, and has just the scales that are in the air, each inked or blank as it
+  is there. While a moult waits, nothing moves and nothing is drawn.
 - Only tested: that a moult does peel every scale, that the ribbon starts where the skin lay and
-  ends in the mouth, and that the canvas shows what the ledger says.
+  ends in the mouth, that the canvas shows what the ledger says, and that loading a save draws the
+  same strokes again, at the same point of the moult.
 
 **Pinned scraps stay where you saved them.**
 - Proved: a pin holds the scale that it's planted in, and a held scale keeps its markings and gains
   a layer when it's peeled. Nothing that you or the gecko does moves, loses or draws over a scrap.
   No skin within two scales of a pin joins the strip. The gecko never moves a pin, and planting or
-  pulling one leaves the others alone. A save has the gecko's seed, and lists every scrap and pin.
-- Only tested: how much further a pin holds from moult to moult, which pin the key picks, how high
-  the terraces stand and are drawn, and that they come back from a save.
+  pulling one leaves the others alone. A save has the gecko's seed, and lists every scrap and pin
+  and no others. Every scrap stands from one to ten layers high.
+- Only tested: how much further a pin holds from moult to moult, which pin the key picks, that
+  terraces keep their steps and are drawn as they stand, and that they come back from a save.
 
 **Being swallowed only gets you spat out somewhere interesting.**
 - Proved: it costs no pin, no place that you've found, and no ink but the strip's. No mite is still
   inside once the gulp is over, and the only way out is to be spat. Each step of time moves the gulp
   or the flight on. The flight ends right on a named place, which is a new one for as long as there
   is one. A save that's made on the way puts the mite on such a place too. A rider can always
-  hop off.
+  hop off, and is saved aboard on its own spot.
 - Only tested: that it's all over within seconds, that the place is on the gecko and then counts as
   found, and that a mite that stays aboard is swallowed and one that hops off isn't.
 
@@ -97,23 +92,31 @@ torn.
 
 - rules/plays.tests plays 20 seeded random games of three moults, in which pins are planted and
   pulled and the survey is reloaded while the skin tears. After every step it compares each scale,
-  the strip, the pins and any landing with a plain model.
+  the strip, the pins and any landing with a plain model, which a reload doesn't change.
+- rules/returning.tests leaves in each phase of a moult, and compares what comes back.
+- rules/ground.tests builds seeded random terraces, alone, close together and overlapping, and
+  measures them after every strip. Its pins come and go between strips, but not during a tear.
 - picture.tests plays one survey in two browsers, with and without its ink, and compares their
   pixels. It looks at each strip of two moults, and again after a reload and after another tab's
   save. Each look takes up to 60 pixels of each kind of spot where ink should or shouldn't be, so a
   few wrong strokes could get past it. It only looks at the whole sheet, and skips what's hidden.
 - rules/saved.tests loads a save from the first version, and holds every scale and place to its
   number. So a change of shape that renumbers the scales fails there, and has to convert old saves.
-  Both it and app.tests reload while the mite is riding, falling, swallowed and being spat out.
+  Both it and app.tests reload while the mite is riding, falling, swallowed and being spat out. It
+  also sets each number in a save to six extremes, and plays on from each that can be read.
 - session.tests fills the storage, plays two tabs at once and by turns, and changes the save behind
   a tab's back. Its browser can't take the focus from a window that stays in sight, so it lets go of
   a key instead.
 
-## What the brief left open
+## Other rules and limits
 
 - A scrap is for good. Pulling its pin gives you the pin back, and stops the terrace widening.
+- No scrap takes ink, so one that's pinned blank stays blank. That includes each new step of a
+  terrace that you didn't revisit.
 - A pin's terrace widens for five moults, by a step each time. It rises until its top is ten layers
-  high, and then keeps that shape, along with any pieces of it that lie across the paper.
+  high, and then keeps that shape, along with any pieces of it that lie across the paper. Those
+  are matched to their terrace by where they lie. That can go wrong for a pin that's planted just as
+  the tear crosses its ground: at about one spot in fifty, some steps then stop at other heights.
 - Where terraces run together, each step stops one layer below the newest of the older steps that it
   touches, or the lowest of those if they tie. If there's none, or that one stops at one layer, it
   rises to ten. So no step ever sinks. A step is a stretch of scraps that one moult left.
@@ -123,6 +126,9 @@ torn.
 - Each moult adds 3% of the gecko's first length. The figures go on growing, but the picture stops
   at 1.6 times its first size.
 - Fresh skin takes no ink until its strip has been eaten.
+- Wet ink flies whole. A stroke takes 0.6 seconds to draw itself, and one that's torn off sooner is
+  shown finished on the strip.
+- A browser that's killed may lose its last minute of saves.
 
 ## Where things are
 
@@ -130,7 +136,7 @@ torn.
 |-|-|
 | geometry/ | Points, curves and the grid of scales |
 | country/ | The gecko's shape, its seeded hills, and the contours, names and figures of each revision |
-| rules/ | The skin, the moult, the ribbon, the head, the mite and saving, with no page in them |
+| rules/ | The skin, its terraces, the moult, the ribbon, the head, the mite and saving, with no page in them |
 | paint/ | The camera, and everything that's drawn on the canvas |
 | the rest | The page: its state (session), input (controls), canvas (stage) and panels |
 
