@@ -21,10 +21,11 @@ one has only been tried in Chromium.
 | Hop off before the gulp | Space |
 | Start a moult now | T. Otherwise one comes 40 seconds after you begin to walk |
 | See the whole sheet | M |
+| Pause, and open the field book | B |
 | Zoom | + and -, or scroll or pinch |
 | Pause, read the manual, or get a new gecko | ? |
 
-P, Space, T, M and ? each have a button too. If your device asks for reduced motion, the camera
+P, Space, T, M, B and ? each have a button too. If your device asks for reduced motion, the camera
 begins on the whole sheet, where it keeps still.
 
 The survey is saved in the browser every two seconds, when you let go of the keys, and when you
@@ -33,14 +34,47 @@ leave. If a save fails, the page says so and keeps trying.
 If you leave between the start of the first tear and the end of the last gulp, you come back to that
 point of that moult. Everything keeps still until you walk, hop off, or plant or pull a pin. A rider
 comes back aboard, a falling mite on the ground below, and one that had been swallowed where it
-would have landed. Leave earlier and you come back to a sleeping gecko, or later and it's the next
-revision.
+would have landed. Leave later and it's the next revision, with the last one stamped and filed.
+
+Leave before the first tear and you come back with the same time left. Everything keeps still until
+you walk, plant or pull a pin, or tickle. If the 40 seconds hadn't begun, the gecko is still asleep.
 
 A save is unreadable if it has more than 1,000,000,000,000 moults or gulps, or a moult that couldn't
 happen. The page then begins a new gecko, and keeps the old text under "survey.unread".
 
 Tabs share one survey, and only the one that you played last saves it. Another catches up when you
 next play in it. If that's by using a pin, hopping or tickling, it only catches up, so press again.
+
+### The score
+
+A revision's score is the percentage of its scales that were ever inked in that revision's skin,
+rounded down, whether they've since been pinned or eaten. Scales under earlier revisions' scraps are
+left out, and if none remain it's 100. During a moult, ink on old skin still counts, and ink on fresh
+skin belongs to the next revision. Surveyed, in the title block, is the score so far.
+
+The stamp adds the score and a verdict: CURSORY from 0, ADEQUATE from 25, THOROUGH from 70 and
+DELICIOUS from 95. The field note gives both, and says when the score beats every earlier one.
+
+### The field book
+
+Each stamped revision is filed once as a plate, which never changes. It shows the gecko's outline
+with that revision's markings where they lay, white if eaten and yellow if pinned, and gives the
+letter, length, score and verdict. Choose a plate to enlarge it. The book keeps the latest twelve,
+newest first, and also the best ever, which it marks. The earlier plate wins a tie.
+
+The gazetteer has a key map of the mite and all 17 places. A found place is listed with its remark,
+under its name in the revision whose skin or scrap lies on top there. An unfound one is only a
+question mark on the map, even if its lettering has been drawn.
+
+The book is saved and shared between tabs with the rest of the survey, and a new gecko empties it.
+A save from before there was a book loads with an empty one. If it was left in mid-moult, it scores
+and files only the markings that it still has.
+
+### Lookouts
+
+A mite that stands on a scrap surveys a tenth further for each layer of that step's height as drawn,
+so twice as far from ten layers up. The field note says so. Places are still found only at close
+range, scraps and damp skin take no ink, and a mite in the air draws nothing.
 
 ## The rules that it keeps
 
