@@ -36,6 +36,8 @@ pub data Saved {
   times_swallowed: Size,
   interruption: Interruption? = none,
   strip: List<SavedPatch> = [],
+  // The scales whose ink an interrupted moult has taken, whether or not it's been swallowed yet.
+  carried_off: List<Size> = [],
 }
 
 pub SavedScrap is Json
@@ -93,9 +95,13 @@ pub fn Saved.new(survey: Survey) -> Saved {
     survey.revision() + 1
   }
 
-  var surveyed = List<Size>(), scraps = List<SavedScrap>()
+  var surveyed = List<Size>(), carried_off = List<Size>(), scraps = List<SavedScrap>()
   for cell, plot in survey.skin.plots {
     if plot.patch.surveyed_at is not none { surveyed.push(cell) }
+    if interruption is not none and plot.lost_ink and not survey.is_old(cell) {
+      carried_off.push(cell)
+    }
+
     if plot.scrap is some(scrap) {
       scraps.push(SavedScrap {
         cell,
@@ -126,6 +132,7 @@ pub fn Saved.new(survey: Survey) -> Saved {
       cell: patch.cell,
       is_surveyed: patch.surveyed_at is not none,
     }),
+    carried_off,
   }
 }
 
@@ -195,8 +202,13 @@ fn Saved.flying(self, land: Land) -> Map<Size, Bool> {
 fn Saved.torn_skin(self, land: Land, chart: Chart, flying: Map<Size, Bool>) -> Skin {
   var skin = Skin(land.scales.map(scale => scale.hex), revision: chart.revision)
   if @interruption is some(left) {
+    carried_off = Set.of(@carried_off)
     for cell, scale in land.scales {
-      if left.moult.has_torn(scale.seat) and not flying.has(cell) { skin.peel(cell) }
+      if not left.moult.has_torn(scale.seat) or flying.has(cell) { continue }
+
+      // Eaten ink still counts, but its strokes aren't needed.
+      if carried_off.has(cell) { skin.survey(cell, [], long_ago) }
+      skin.peel(cell)
     }
 
     skin.gulp()

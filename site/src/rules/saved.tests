@@ -130,6 +130,7 @@ test "a strip that makes no sense is put right, and its moult still peels each s
   var survey = Saved {
     ..saved,
     surveyed: cells,
+    carried_off: cells,
     strip: (cells + cells).map(cell => SavedPatch { cell, is_surveyed: true }),
     mite_x: each(saved.mite_x, 1.0e300),
   }.restore()
@@ -176,7 +177,14 @@ test "whichever of a save's numbers is extreme, it's unreadable or else plays on
   var left = rider()
   pass(edit left, 2)
   full = Saved(left)
-  one_of_each = Saved { ..full, surveyed: [0], scraps: full.scraps[..1], strip: full.strip[..1] }
+  one_of_each = Saved {
+    ..full,
+    surveyed: [0],
+    scraps: full.scraps[..1],
+    strip: full.strip[..1],
+    carried_off: full.carried_off[..1],
+  }
+
   var played = 0
   for text in with_each_number(json.encode(one_of_each), number) {
     saved = json.try_decode<Saved>(text) else continue

@@ -4,6 +4,7 @@
 import ../country/ink { Stroke }
 import ../country/land { Land }
 import ../geometry/hex { Hex }
+import ./score { Fate }
 import ./steps
 
 pub const pin_count = 5
@@ -15,7 +16,8 @@ pub type Ceiling = Int where 1 <= it <= tallest_terrace
 pub data Patch { cell: Int, revision: Size, ink: List<Stroke> = [], surveyed_at: F64? = none }
 
 // One scale of the gecko. Each moult leaves another blank layer between a scrap and the live patch.
-pub data Plot { hex: Hex, patch: Patch, scrap: Patch? = none }
+// `lost_ink` is whether the last tear to come by carried off skin that had been surveyed.
+pub data Plot { hex: Hex, patch: Patch, scrap: Patch? = none, lost_ink: Bool = false }
 
 pub data Pin { cell: Int, hex: Hex, revision: Size }
 
@@ -23,6 +25,17 @@ pub data Pin { cell: Int, hex: Hex, revision: Size }
 pub fn Plot.layers(self) -> Int {
   scrap = @scrap else return 0
   @patch.revision - scrap.revision
+}
+
+// What has become of this scale in the current revision, whose skin it has or else has just shed.
+pub fn Plot.fate(self, revision: Size) -> Fate {
+  if @scrap is some(scrap) {
+    if scrap.revision < revision { return :covered }
+    return if scrap.surveyed_at is none { :blank } else { :pinned }
+  }
+
+  is_inked = if @patch.revision == revision { @patch.surveyed_at is not none } else { @lost_ink }
+  if is_inked { :loose } else { :blank }
 }
 
 // The square of how far a pin holds, in scales. Each new layer is wider, which makes the terraces.
@@ -162,6 +175,7 @@ pub fn Skin.peel(edit self, cell: Size) {
   edit plot = @plots[cell]
   fresh = Patch { cell, revision: plot.patch.revision + 1 }
   shed = replace(edit plot.patch, fresh)
+  plot.lost_ink = not is_held and shed.surveyed_at is not none
   if not is_held { @strip.push(shed) } else if plot.scrap is none { plot.scrap = shed }
 }
 

@@ -12,6 +12,7 @@ import ./landing { is_interesting, is_over, landing_spot }
 import ./mite { Mite, Steering, cell_ridden, goes_toward }
 import ./moult { Moult, has_moved_on }
 import ./ribbon { Ribbon }
+import ./score { Fate, Score, score_of }
 import ./skin {
   Skin, adds_pin, ink_leaves_only_for_strip, is_blank, keeps_scraps, pin_count, removes_pin,
   strip_gains_only_from_ground,
@@ -161,12 +162,10 @@ pub fn Survey.interruption(self) -> Interruption? {
 
 pub fn Survey.revision(self) -> Size { @chart.revision }
 
-// This is rounded down, so 100 means that no open ground is left to survey.
-pub fn Survey.percent_surveyed(self) -> Int {
-  open = @skin.plots.count(plot => plot.scrap is none)
-  if open == 0 { return 100 }
-  @skin.plots.count(plot => plot.patch.surveyed_at is not none) * 100 / open
-}
+// What has become of each scale in this revision, so far.
+pub fn Survey.fates(self) -> List<Fate> { @skin.plots.map(plot => plot.fate(@revision())) }
+
+pub fn Survey.percent_surveyed(self) -> Score { score_of(@fates()) }
 
 pub fn Survey.ribbon(self) -> Ribbon { Ribbon(@moult, @head.mouth(), @seconds) }
 
