@@ -68,6 +68,7 @@ h1, h2, .title-block dt, .field-note strong { text-transform: uppercase; letter-
 
 .field-note strong { color: var(--gold); font-size: 0.75rem; }
 .field-note span { font: italic 1.1rem/1.3 Georgia, "Liberation Serif", serif; }
+.field-note small { color: var(--faint-ink); font-size: 0.75rem; }
 
 .toolbar { display: flex; gap: 0.4rem; }
 

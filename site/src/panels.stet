@@ -5,7 +5,7 @@ import widgets/shortcuts
 import ./controls { Order }
 import ./country/anatomy
 import ./country/places { places }
-import ./rules/notes { field_note, revision_letter }
+import ./rules/notes { field_note, lookout_note, revision_letter }
 import ./rules/skin { pin_count }
 import ./session
 
@@ -35,7 +35,11 @@ pub view TitleBlock() {
 pub view FieldNote() {
   live note = field_note(session.current)
 
-  <p class="field-note" role="status"><strong>{@note.heading}</strong><span>{@note.text}</span></p>
+  <p class="field-note" role="status">
+    <strong>{@note.heading}</strong>
+    <span>{@note.text}</span>
+    if lookout_note(session.current) is some(lookout) { <small>{lookout}</small> }
+  </p>
 }
 
 pub view Toolbar() {

@@ -34,6 +34,14 @@ pub fn field_note(survey: Survey) -> Note {
   }
 }
 
+// This goes beneath the note, whatever that says.
+pub fn lookout_note(survey: Survey) -> Text? {
+  layers = survey.lookout()
+  if layers == 0 { return none }
+  gain = if layers == 10 { "twice as far" } else { "{layers * 10}% further" }
+  "Lookout: from {layers.with_noun("layer", "layers")} up, you survey {gain}."
+}
+
 fn calm_note(survey: Survey) -> Note {
   if discovery(survey) is some(found) { return found }
   seconds = survey.moult.seconds

@@ -33,3 +33,14 @@ test "a place is announced by the name that's written on it" {
   walk_to(edit survey, places[4].at)
   expect field_note(survey).heading == "Fifth Toe?"
 }
+
+test "the note points out a lookout for as long as the mite stands on it" {
+  var survey = Survey(1)
+  survey.use_pin()
+  survey.tickle()
+  expect lookout_note(survey) is none
+  pass_until(edit survey, now => now.moult.phase == :gulping)
+  expect lookout_note(survey) == "Lookout: from 1 layer up, you survey 10% further."
+  walk_to(edit survey, places[2].at)
+  expect lookout_note(survey) is none
+}

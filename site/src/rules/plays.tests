@@ -59,7 +59,9 @@ fn Model.watch_skin(edit self, survey: Survey) {
     edit scale = @ground[cell]
     if plot.patch.surveyed_at == survey.seconds {
       expect scale.ink.is_empty() and scale.layers == 0 and @air.all(flying => flying.0 != cell)
-      expect scale.center.distance(survey.mite.at) < sight
+      underfoot = survey.land.cell_under(survey.mite.at).map(it => survey.skin.height(it)) else 0
+      expect survey.mite.footing == :walking
+      expect scale.center.distance(survey.mite.at) < sight + 20.0 * F64(underfoot)
       scale.ink = plot.patch.ink
     }
 

@@ -167,6 +167,12 @@ pub fn Survey.fates(self) -> List<Fate> { @skin.plots.map(plot => plot.fate(@rev
 
 pub fn Survey.percent_surveyed(self) -> Score { score_of(@fates()) }
 
+// The height in layers of the step that the mite stands on, which is 0 if it isn't on a scrap.
+pub fn Survey.lookout(self) -> Int {
+  if @mite.footing != :walking { return 0 }
+  @skin.height(@land.cell_under(@mite.at) else return 0)
+}
+
 pub fn Survey.ribbon(self) -> Ribbon { Ribbon(@moult, @head.mouth(), @seconds) }
 
 pub fn Survey.steer(edit self, steering: Steering) {
@@ -393,8 +399,8 @@ fn Survey.survey_the_view(edit self) {
 
   claim identical(@skin.strip, old @skin.strip) and identical(@skin.pins, old @skin.pins)
 
-  // At landfall, the drawing spreads outward from the mite.
-  range = min(@seconds * 110.0, sight)
+  // At landfall, the drawing spreads outward from the mite. Each layer underfoot adds a tenth.
+  range = min(@seconds * 110.0, sight) * F64(10 + @lookout()) / 10.0
   for cell, scale in @land.scales {
     if scale.center.distance(@mite.at) < range and @skin.needs_survey(cell) and not @is_damp(cell) {
       @skin.survey(cell, @ink(cell), @seconds)

@@ -1,5 +1,5 @@
 import ../country/sheet
-import ./helpers { pass, pass_until, tick, walk_to }
+import ./helpers { pass, pass_until, shed, tick, walk_to }
 
 test "the ground is drawn round the mite, and nowhere else" {
   var survey = Survey(1)
@@ -222,4 +222,40 @@ test "a pin that's planted in fresh skin saves the old drawing beside it" {
   pass_until(edit survey, now => now.moult.phase == :calm)
   expect beside.all(cell => survey.skin.plots[cell].layers() == 1)
   expect beside.flat_map(cell => survey.skin.top(cell).ink) == before
+}
+
+// A blank survey, with the mite somewhere east of a pin that has been through this many moults.
+fn by_terrace(moults: Size, east_of_pin: F64) -> Survey {
+  land = Land(1)
+  pin = land.cell_under(xy(-200.0, -330.0)) else panic("that pin is at sea")
+  spot = land.scales[pin].center + xy(east_of_pin, 0.0)
+  var skin = Skin(land.scales.map(scale => scale.hex))
+  expect skin.plant_pin(pin)
+  for _ in 0..moults {
+    for strip in Strip.all { shed(land, edit skin, strip) }
+  }
+
+  Survey.resume(land, skin, Chart(land, moults), spot)
+}
+
+// After fifteen moults the outer step has eleven layers, but it's drawn six high.
+test "a mite surveys a tenth further for each layer that its step is drawn at, and inks no scrap" {
+  (moults, east_of_pin, range) = each(
+    (1, 3.0, 220.0),
+    (3, 3.0, 260.0),
+    (3, 83.0, 220.0),
+    (3, 103.0, 200.0),
+    (10, 3.0, 400.0),
+    (15, 3.0, 400.0),
+    (15, 123.0, 320.0),
+  )
+
+  var survey = by_terrace(moults, east_of_pin)
+  pass(edit survey, 3)
+  for cell, plot in survey.skin.plots {
+    is_in_sight = survey.land.scales[cell].center.distance(survey.mite.at) < range
+    expect (survey.skin.top(cell).surveyed_at is not none) == (is_in_sight and plot.scrap is none)
+  }
+
+  expect places[7].at.distance(survey.mite.at) < range and survey.places_found.is_empty()
 }
