@@ -1,6 +1,7 @@
 import json
 import ../country/land { Land }
 import ../country/seams { Strip }
+import ../country/sheet
 import ../geometry/space { Point, xy }
 import ./ground { surface }
 import ./saved { Saved }
@@ -20,6 +21,17 @@ pub fn pass_until(edit survey: Survey, is_time: fn(Survey) -> Bool) {
   }
 
   panic("it didn't happen in five minutes")
+}
+
+pub fn moult_now(edit survey: Survey) {
+  survey.tickle()
+  pass_until(edit survey, now => now.moult.phase == :calm)
+}
+
+// The same survey with just its first so many scales inked, and the mite out of sight of land.
+pub fn with_ink(survey: Survey, scales: Size) -> Survey {
+  surveyed = List.filled_by(scales, cell => Size(cell))
+  Saved { ..Saved(survey), surveyed, mite_x: 30.0, mite_y: sheet.north }.restore()
 }
 
 pub fn walk_to(edit survey: Survey, spot: Point) {

@@ -7,7 +7,9 @@ import ../country/chart { Chart }
 import ../country/land { Land }
 import ../country/sheet
 import ../geometry/space { xy }
+import ./book { Book, Plate }
 import ./landing { is_interesting, is_over, landing_spot }
+import ./score { Fate }
 import ./skin { Patch, Skin }
 import ./survey { Interruption, Survey }
 
@@ -22,6 +24,9 @@ const farthest_head = 10_000.0
 pub data SavedScrap { cell: Size, revision: Size, is_surveyed: Bool }
 pub data SavedPin { cell: Size, revision: Size }
 pub data SavedPatch { cell: Size, is_surveyed: Bool }
+
+// `fates` has a letter for each scale, since lists of cells would make a full book five times as big.
+pub data SavedPlate { revision: Size, fates: Text }
 
 pub data Saved {
   seed: Int,
@@ -38,11 +43,13 @@ pub data Saved {
   strip: List<SavedPatch> = [],
   // The scales whose ink an interrupted moult has taken, whether or not it's been swallowed yet.
   carried_off: List<Size> = [],
+  plates: List<SavedPlate> = [],
 }
 
 pub SavedScrap is Json
 pub SavedPin is Json
 pub SavedPatch is Json
+pub SavedPlate is Json
 pub Saved is Json
 
 pub fn Saved.new(survey: Survey) -> Saved {
@@ -111,6 +118,10 @@ pub fn Saved.new(survey: Survey) -> Saved {
     }
   }
 
+  // Leaving between the last gulp and the stamp skips to the next revision, so the plate is due.
+  var book = copy survey.book
+  if interruption is none and revision > survey.revision() { book.file(survey.plate()) }
+
   spot = match survey.mite.footing {
     :walking | :falling(_) => survey.mite.at
     :riding(seat) => seat
@@ -133,7 +144,29 @@ pub fn Saved.new(survey: Survey) -> Saved {
       is_surveyed: patch.surveyed_at is not none,
     }),
     carried_off,
+    plates: book.plates().map(plate => SavedPlate(plate)),
   }
+}
+
+table letter_for(fate: Fate) -> u8 {
+  :covered => 'c'
+  :blank   => 'b'
+  :loose   => 'l'
+  :pinned  => 'p'
+}
+
+table fate_for(letter: u8) -> Fate? {
+  'c'  => :covered
+  'b'  => :blank
+  'l'  => :loose
+  'p'  => :pinned
+  else => none
+}
+
+claim every fate: Fate { fate_for(letter_for(fate)) == fate }
+
+pub fn SavedPlate.new(plate: Plate) -> SavedPlate {
+  SavedPlate { revision: plate.revision, fates: plate.fates.map(letter_for).utf8_lossy() }
 }
 
 spec fn is_record_of(saved: SavedScrap, scrap: Patch) -> Bool {
@@ -154,7 +187,8 @@ pub fn Saved.is_readable(self) -> Bool {
     and head.heading.abs() <= tau
 }
 
-// A cell or a place that doesn't exist is left out, and so is skin that can't be in the air.
+// A cell or a place that doesn't exist is left out, and so are skin that can't be in the air and a
+// plate that can't have been filed.
 pub fn Saved.restore(self) -> Survey {
   require @is_readable()
 
@@ -185,7 +219,21 @@ pub fn Saved.restore(self) -> Survey {
     places_found: @places_found,
     times_swallowed: @times_swallowed,
     interruption: @interruption,
+    book: @book(land, chart.revision),
   )
+}
+
+fn Saved.book(self, land: Land, current_revision: Size) -> Book {
+  var book = Book()
+  for plate in @plates.sorted_by(plate => plate.revision) {
+    fates = plate.fates.bytes.filter_map(fate_for)
+    is_whole = fates.size == plate.fates.size and fates.size == land.scales.size
+    if is_whole and plate.revision < current_revision and book.can_file(plate.revision) {
+      book.file(Plate(plate.revision, fates))
+    }
+  }
+
+  book
 }
 
 // Whether each scale that's in the air has been surveyed, in the order that they were torn.

@@ -6,6 +6,7 @@ import ../country/land { Land }
 import ../country/places { places }
 import ../country/seams { Strip }
 import ../geometry/space { Point, xy }
+import ./book { Book, Plate }
 import ./ground { surface }
 import ./head { Pose, asleep, pose_during }
 import ./landing { is_interesting, is_over, landing_spot }
@@ -41,6 +42,7 @@ pub type Survey {
   pub readonly places_found: List<Size> = [],
   pub readonly last_found_at: F64? = none,
   pub readonly times_swallowed: Size = 0,
+  pub readonly book: Book = Book(),
   pub readonly moult: Moult = Moult(),
   // A moult that was left keeps still until the player walks, hops or uses a pin.
   pub readonly is_waiting: Bool = false,
@@ -98,7 +100,9 @@ pub fn Survey.resume(
   places_found: List<Size> = [],
   times_swallowed: Size = 0,
   interruption: Interruption? = none,
+  book: Book = Book(),
 ) -> Survey {
+  require book.can_file(chart.revision)
   require skin.plots.size == land.scales.size
   require interruption?.moult.is_shedding() else true
   require skin.plots.all(plot => plot.patch.revision <= chart.revision + 1)
@@ -129,6 +133,7 @@ pub fn Survey.resume(
     seconds: interruption?.seconds else 0.0,
     places_found: found,
     times_swallowed,
+    book,
     moult,
     is_waiting: interruption is not none,
     head: pose_during(moult, start),
@@ -166,6 +171,9 @@ pub fn Survey.revision(self) -> Size { @chart.revision }
 pub fn Survey.fates(self) -> List<Fate> { @skin.plots.map(plot => plot.fate(@revision())) }
 
 pub fn Survey.percent_surveyed(self) -> Score { score_of(@fates()) }
+
+// This revision's plate, as it would be if it were filed now.
+pub fn Survey.plate(self) -> Plate { Plate(@revision(), @fates()) }
 
 // The height in layers of the step that the mite stands on, which is 0 if it isn't on a scrap.
 pub fn Survey.lookout(self) -> Int {
@@ -365,6 +373,7 @@ fn Survey.advance_moult(edit self, seconds: F64) {
   }
 
   if @moult.phase == :settling {
+    @book.file(@plate())
     following = Chart(@land, @revision() + 2)
     @chart = replace(edit @next_chart, following)
     @skin.settle(@land)
