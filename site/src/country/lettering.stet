@@ -47,6 +47,7 @@ table glyph(letter: Char) -> Str {
   '9'        => "16364541301001021343"
   '.'        => "2526"
   '?'        => "011030414224 2526"
+  '%'        => "0010120200 4006 3444463634"
   else       => ""
 }
 
@@ -79,7 +80,7 @@ expect write("L", xy(10.0, 10.0), 0.0, 6.0) == [
 ]
 
 test "every letter and digit can be written, and stays in its box" {
-  for letter in "ABCDEFGHIJKLMNOPQRSTUVWXYZ0123456789.?".chars {
+  for letter in "ABCDEFGHIJKLMNOPQRSTUVWXYZ0123456789.?%".chars {
     lines = write("{letter}", xy(0.0, 0.0), 0.0, 6.0)
     expect not lines.is_empty()
     expect lines.all(line => line.to.x.abs() <= 2.0 and line.to.y.abs() <= 3.0)

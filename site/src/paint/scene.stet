@@ -50,7 +50,7 @@ fn Scene.paint_map(edit self, pen: CanvasRenderingContext2D, survey: Survey, cam
   paint_swerves(pen, survey, camera.scale)
   @terraces.paint(pen, survey, camera.scale)
   pen.line_cap = :round
-  paint_stamp_marks(pen, survey.revision())
+  paint_stamp_marks(pen, survey.book, survey.revision())
   paint_pins(pen, survey, camera.scale)
 }
 

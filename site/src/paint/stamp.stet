@@ -2,29 +2,39 @@
 import browser
 import ../country/sheet { stamp_height, stamp_pad, stamping_spot }
 import ../geometry/space { Point, up, xy }
+import ../rules/book { Book }
 import ../rules/notes { revision_letter }
 import ../rules/survey { Survey }
 import ./pens { blue, fill, inscription, oval, pin_red, polygon, stroke, white }
 
+// `drop` is how far below the middle of the mark a line lies, and `size` is its letters' height.
+data Wording { text: Text, drop: F64, size: F64 }
+
+// The mark that began this revision. It has no score if it's older than the book.
+fn wording(book: Book, revision: Size) -> List<Wording> {
+  small_print = "SEE REVISION {revision_letter(revision)}"
+  judged = book.plate_of(Int(revision) - 1) else return [
+    Wording { text: "REVISED", drop: -24.0, size: 78.0 },
+    Wording { text: small_print, drop: 58.0, size: 26.0 },
+  ]
+
+  [
+    Wording { text: "REVISED", drop: -47.0, size: 64.0 },
+    Wording { text: judged.judgment(), drop: 25.0, size: 38.0 },
+    Wording { text: small_print, drop: 72.0, size: 20.0 },
+  ]
+}
+
 // The newest mark is bright, and the two before it have faded.
-pub fn paint_stamp_marks(pen: CanvasRenderingContext2D, revision: Size) {
+pub fn paint_stamp_marks(pen: CanvasRenderingContext2D, book: Book, revision: Size) {
   for number in max(Int(revision) - 2, 1)..=revision {
     angle = -0.16 * (F64(number - 1) * 2.2).cos()
     pen.global_alpha = if number == revision { 0.95 } else { 0.16 }
     stroke(pen, plate(stamping_spot, 1.0, angle), pin_red, 9.0)
-    stroke(
-      pen,
-      inscription("REVISED", stamping_spot + xy(0.0, -24.0).turned(angle), angle, 78.0),
-      pin_red,
-      14.0,
-    )
-    small_print = "SEE REVISION {revision_letter(number)}"
-    stroke(
-      pen,
-      inscription(small_print, stamping_spot + xy(0.0, 58.0).turned(angle), angle, 26.0),
-      pin_red,
-      5.0,
-    )
+    for line in wording(book, number) {
+      center = stamping_spot + xy(0.0, line.drop).turned(angle)
+      stroke(pen, inscription(line.text, center, angle, line.size), pin_red, line.size * 0.18)
+    }
   }
 
   pen.global_alpha = 1

@@ -1,5 +1,5 @@
 // The field book's plates. A plate has no strokes, since its revision's chart can draw them again.
-import ./score { Fate, Score, score_of }
+import ./score { Fate, Score, score_of, verdict }
 
 // There's a fate for each scale. By the time that a plate is filed, its loose ink has been eaten.
 pub type Plate {
@@ -15,6 +15,8 @@ pub fn Plate.new(revision: Size, take fates: List<Fate>) -> Plate {
   score = score_of(fates)
   Plate { revision, fates, score }
 }
+
+pub fn Plate.judgment(self) -> Text { "{@score}% {verdict(@score)}" }
 
 const latest_count = 12
 
@@ -63,3 +65,11 @@ pub fn Book.plates(self) -> List<Plate> {
 }
 
 pub fn Book.is_best(self, plate: Plate) -> Bool { @best?.revision == plate.revision }
+
+pub fn Book.plate_of(self, revision: Int) -> read Plate? {
+  for plate in @latest {
+    if plate.revision == revision { return plate }
+  }
+
+  none
+}

@@ -53,7 +53,7 @@ fn calm_note(survey: Survey) -> Note {
     length = anatomy.length_in_millimeters(survey.revision()).to_fixed(1)
     return note(
       "Fresh country",
-      "It is now {length} mm long, and every figure is wrong. Begin again.",
+      "{last_result(survey)}The country is now {length} mm long, and every figure is wrong. Begin again.",
     )
   }
 
@@ -84,11 +84,23 @@ fn moult_note(survey: Survey) -> Note {
       note("A headland approaches", "Run clear onto the paper, or stay where you are for the ride.")
     :licking => note("Inspection", "The country licks its eye, the better to review your work.")
     :fetching | :stamping => note("Inspection", "It has reached a decision.")
-    :settling => note("Revised", "All earlier editions have been eaten.")
+    :settling => note("Revised", "{last_result(survey)}All earlier editions have been eaten.")
     else => discovery(survey) else note(
       "The map is being eaten",
       "Stand on cloudy ground to catch a ride. Pinned ground stays put.",
     )
+  }
+}
+
+// The sentences that lead a note, if the last revision was scored. An old save's wasn't.
+fn last_result(survey: Survey) -> Text {
+  plate = survey.book.plate_of(Int(survey.revision()) - 1) else return ""
+  scored = "Revision {revision_letter(plate.revision)} scores {plate.judgment()}"
+  if not survey.book.is_best(plate) { return "{scored}. " }
+  if survey.book.latest.size == 1 {
+    "{scored}, the best so far. "
+  } else {
+    "{scored}, a new best. "
   }
 }
 

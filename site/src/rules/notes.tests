@@ -1,4 +1,4 @@
-import ./helpers { pass_until, tick, walk_to }
+import ./helpers { pass_until, reloaded, tick, walk_to, with_ink }
 
 test "the notes tell the story of a mite that never moves" {
   var survey = Survey(1), headings = List<Text>()
@@ -43,4 +43,20 @@ test "the note points out a lookout for as long as the mite stands on it" {
   expect lookout_note(survey) == "Lookout: from 1 layer up, you survey 10% further."
   walk_to(edit survey, places[2].at)
   expect lookout_note(survey) is none
+}
+
+test "the note gives the score and the verdict, and a tie isn't a new best" {
+  var survey = Survey(1)
+  for (scales, said) in [
+    (3260, "Revision A scores 60% ADEQUATE, the best so far. "),
+    (300, "Revision B scores 5% CURSORY. "),
+    (3314, "Revision C scores 60% ADEQUATE. "),
+    (3315, "Revision D scores 61% ADEQUATE, a new best. "),
+  ] {
+    survey = with_ink(survey, scales)
+    survey.tickle()
+    pass_until(edit survey, now => now.moult.phase == :settling)
+    expect field_note(survey).text.starts_with(said)
+    expect field_note(reloaded(survey)).text.starts_with(said)
+  }
 }
