@@ -229,7 +229,7 @@ test "a reload a second into the first tear keeps the drawing, and the moult wai
   expect figure(tab, "revision") == "A" and surveyed(tab) > 15
   wait(1m)
   expect tab.texts(css(".title-block")) == before
-  expect tab.has_text(css(".field-note"), "Walk, hop or use a pin to go on.")
+  expect tab.has_text(css(".field-note"), "Walk to go on.")
   tab.press("up")
   wait_for_note(tab, "Revised")
   expect figure(tab, "revision") == "B"
@@ -247,4 +247,23 @@ test "a rider who comes back can hop off by Space, and that's saved" {
   expect heading(tab) == "Descending"
   tab.reload()
   expect not tab.is_visible("Hop off") and figure(tab, "swallowed") == "0×"
+}
+
+test "after 30 seconds' walk and a reload, no moult comes until there have been 10 more" {
+  set_time_limit(300s)
+  tab = begin()
+  hold(tab, "left", 30s)
+  tab.reload()
+  wait(1m)
+  expect heading(tab) == "Welcome back"
+  hold(tab, "left", 9s)
+  expect heading(tab) == "Tremors"
+  wait(2s)
+  expect heading(tab) == "The ground has gone cloudy"
+
+  tab.reload()
+  expect heading(tab) == "The moult is waiting"
+  tab.click("Tickle")
+  expect heading(tab) == "The ground has gone cloudy"
+  expect tab.attribute("Tickle", "aria-disabled") == "true"
 }

@@ -62,7 +62,7 @@ pub view Toolbar() {
       </button>
       <button
         aria-label="Tickle"
-        aria-disabled={session.current.moult.phase != :calm}
+        aria-disabled={not session.current.is_ticklish()}
         on.click={controls.obey(:tickle)}
       >
         <Icon name={icons.feather}/>"Tickle"<kbd>"T"</kbd>

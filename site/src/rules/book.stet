@@ -34,7 +34,7 @@ pub fn Book.can_file(self, revision: Size) -> Bool {
 }
 
 pub fn Book.file(edit self, take plate: Plate) {
-  require @can_file(plate.revision)
+  proved require @can_file(plate.revision)
   claim files(plate, old self, self)
 
   // No score that was ever filed is above the best plate's.

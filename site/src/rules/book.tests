@@ -2,7 +2,6 @@ import json
 import ../country/sheet
 import ../geometry/space { xy }
 import ./helpers { moult_now, pass, pass_until, reloaded, tick, wake, walk_to, with_ink }
-import ./moult { Phase }
 import ./notes { revision_letter }
 import ./saved { Saved, SavedPlate }
 import ./survey { Survey }

@@ -64,9 +64,24 @@ pub fn Moult.is_shedding(self) -> Bool {
   @has_hold() or @phase == :gulping or (@phase == :reaching and @strips_eaten > 0)
 }
 
-// Whether a shedding gecko could be at this point. One that's read from a save might not.
+// Whether the time before the first tear has begun to run out.
+pub fn Moult.is_coming(self) -> Bool {
+  match @phase {
+    :calm => @seconds > 0.0
+    :clouding => true
+    :reaching => @strips_eaten == 0
+    else => false
+  }
+}
+
+// Whether a player who left now would come back to this point.
+pub fn Moult.is_under_way(self) -> Bool { @is_coming() or @is_shedding() }
+
+// Whether a gecko could have been left at this point. One that's read from a save might not.
 pub fn Moult.can_resume(self) -> Bool {
-  @is_shedding() and 0 <= @strips_eaten < Strip.all.size and 0.0 <= @seconds < @duration()
+  // The last moult's count stands until the next one reaches for its first strip.
+  most_eaten = if @is_shedding() { Strip.all.size - 1 } else { Strip.all.size }
+  @is_under_way() and 0 <= @strips_eaten <= most_eaten and 0.0 <= @seconds < @duration()
 }
 
 // Whether a shedding gecko's tear has been here, on this strip or on an earlier one.

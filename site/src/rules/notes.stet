@@ -16,13 +16,7 @@ pub fn revision_letter(revision: Size) -> Text {
 }
 
 pub fn field_note(survey: Survey) -> Note {
-  if survey.is_waiting {
-    return note(
-      "The moult is waiting",
-      "The country has kept your place. Walk, hop or use a pin to go on.",
-    )
-  }
-
+  if survey.is_waiting { return waiting_note(survey) }
   match survey.mite.footing {
     :walking => if survey.moult.phase == :calm { calm_note(survey) } else { moult_note(survey) }
     :riding(_) if survey.moult.phase == :reeling =>
@@ -40,6 +34,22 @@ pub fn lookout_note(survey: Survey) -> Text? {
   if layers == 0 { return none }
   gain = if layers == 10 { "twice as far" } else { "{layers * 10}% further" }
   "Lookout: from {layers.with_noun("layer", "layers")} up, you survey {gain}."
+}
+
+fn waiting_note(survey: Survey) -> Note {
+  var ways: List<Text> = ["Walk"]
+  if survey.mite.footing is :riding(_) { ways.push("hop off") }
+  if survey.pin_choice() is :plant(_) | :pull(_) { ways.push("use a pin") }
+  if survey.is_ticklish() { ways.push("tickle") }
+  note(
+    if survey.moult.phase == :calm { "Welcome back" } else { "The moult is waiting" },
+    "The country has kept your place. {any_of(ways)} to go on.",
+  )
+}
+
+fn any_of(choices: [Text]) -> Text {
+  last = choices.size - 1
+  if last == 0 { choices[0] } else { "{choices[..last].join(", ")} or {choices[last]}" }
 }
 
 fn calm_note(survey: Survey) -> Note {

@@ -1,3 +1,5 @@
+import ../geometry/space { xy }
+import ./moult { Phase }
 import ./helpers { pass_until, reloaded, tick, walk_to, with_ink }
 
 test "the notes tell the story of a mite that never moves" {
@@ -59,4 +61,28 @@ test "the note gives the score and the verdict, and a tie isn't a new best" {
     expect field_note(survey).text.starts_with(said)
     expect field_note(reloaded(survey)).text.starts_with(said)
   }
+}
+
+test "a waiting note offers just what would end the wait" {
+  (on_gecko, on_paper) = (xy(-330.0, 330.0), xy(0.0, 300.0))
+  (spot, phase, offer) = each(
+    (on_gecko, Phase.calm, "Walk, use a pin or tickle"),
+    (on_paper, Phase.clouding, "Walk or tickle"),
+    (on_gecko, Phase.peeling, "Walk or use a pin"),
+    (on_paper, Phase.peeling, "Walk"),
+    (on_gecko, Phase.sailing, "Walk or hop off"),
+  )
+
+  var survey = Survey(1)
+  walk_to(edit survey, spot)
+  pass_until(edit survey, now => now.moult.phase == phase)
+  survey = reloaded(survey)
+  expect field_note(survey).text == "The country has kept your place. {offer} to go on."
+
+  var hopped = copy survey, pinned = copy survey, tickled = copy survey
+  hopped.hop()
+  pinned.use_pin()
+  tickled.tickle()
+  expect [hopped, pinned, tickled].map(it => not it.is_waiting)
+    == ["hop", "pin", "tickle"].map(word => offer.contains(word))
 }

@@ -2,7 +2,7 @@
 import ../country/seams { Strip }
 import ../country/sheet
 import ../geometry/space { Point, xy }
-import ./helpers { expect_same_skin, pass, pass_until, reloaded, tick, wake, walk_to }
+import ./helpers { expect_same_skin, moult_now, pass, pass_until, reloaded, tick, wake, walk_to }
 import ./moult { Phase }
 import ./saved { Saved }
 import ./survey { Survey }
@@ -109,7 +109,7 @@ test "a pin that the tear hadn't reached has no scrap, and can still be pulled" 
   expect again.skin.plots.count(plot => plot.scrap is not none) == 31
 }
 
-test "leaving in each phase comes back to a sleeping gecko, to that moment or to the next revision" {
+test "leaving in each phase comes back to that moment, or else to the next revision" {
   set_time_limit(120s)
   var survey = run_clear(true)
 
@@ -124,14 +124,14 @@ test "leaving in each phase comes back to a sleeping gecko, to that moment or to
       expect Saved(again) == Saved(survey)
     } else {
       expect_same_skin(again.skin, survey.skin)
-      expect again.moult.phase == :calm and again.revision() == min(phases_left.size, 1)
+      expect again.moult.phase == :calm and again.revision() == 1
     }
 
     pass_until(edit survey, now => now.moult.phase != phase)
   }
 
-  strip: List<Phase> = [:peeling, :sailing, :reeling, :gulping]
-  expect phases_left == strip + [:reaching] + strip + [:reaching] + strip
+  strip: List<Phase> = [:reaching, :peeling, :sailing, :reeling, :gulping]
+  expect phases_left == strip + strip + strip
 }
 
 test "only walking, hopping off or using a pin ends the wait" {
@@ -151,4 +151,37 @@ test "only walking, hopping off or using a pin ends the wait" {
   on_foot.use_pin()
   on_paper.steer(:bound_for(xy(0.0, 0.0)))
   expect not aboard.is_waiting and not on_foot.is_waiting and not on_paper.is_waiting
+}
+
+test "however often it's left before the first tear, that comes after just as much play" {
+  var survey = Survey(3)
+  if each(false, true) { moult_now(edit survey) }
+  survey.steer(:heading(xy(0.0, -1.0)))
+  var left = copy survey
+  while survey.moult.phase != :peeling {
+    left.steer(:heading(xy(0.0, -1.0)))
+    pass(edit left, 3)
+    left = reloaded(left)
+    pass(edit left, 60)
+    pass(edit survey, 3)
+    expect_same_moment(left, survey)
+  }
+}
+
+test "a tickle ends a wait before the first tear, and only a calm gecko is hurried by it" {
+  var survey = Survey(3)
+  survey.steer(:heading(xy(0.0, -1.0)))
+  pass(edit survey, each(30, 42, 46))
+  var again = reloaded(survey)
+  again.tickle()
+  survey.tickle()
+  expect not again.is_waiting and again.moult == survey.moult
+}
+
+test "a gecko that hadn't been walked on comes back asleep, and not waiting" {
+  var survey = Survey(3)
+  survey.use_pin()
+  survey = reloaded(survey)
+  pass(edit survey, 60)
+  expect survey.moult.phase == :calm and survey.percent_surveyed() == 4
 }

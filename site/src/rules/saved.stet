@@ -25,7 +25,8 @@ pub data SavedScrap { cell: Size, revision: Size, is_surveyed: Bool }
 pub data SavedPin { cell: Size, revision: Size }
 pub data SavedPatch { cell: Size, is_surveyed: Bool }
 
-// `fates` has a letter for each scale, since lists of cells would make a full book five times as big.
+// `fates` has a letter for each scale, since lists of cells would make a full book five times as
+// big.
 pub data SavedPlate { revision: Size, fates: Text }
 
 pub data Saved {
@@ -40,6 +41,9 @@ pub data Saved {
   places_found: List<Size>,
   times_swallowed: Size,
   interruption: Interruption? = none,
+  // A moult that was left before its first tear goes here instead. An older page can still read
+  // that.
+  countdown: Interruption? = none,
   strip: List<SavedPatch> = [],
   // The scales whose ink an interrupted moult has taken, whether or not it's been swallowed yet.
   carried_off: List<Size> = [],
@@ -89,13 +93,17 @@ pub fn Saved.new(survey: Survey) -> Saved {
     result.pins[n].cell == pin.cell and result.pins[n].revision == pin.revision
   }
 
+  // Leaving before the first tear buys no time.
+  claim if survey.moult.is_coming() { identical(result.countdown?.moult, some(survey.moult)) }
+
   claim result.places_found == survey.places_found
 
   // A scrap's ink is drawn again from the seed, and it only comes back onto skin that's newer.
   claim result.seed == survey.land.seed
   claim every plot in survey.skin.plots { plot.patch.revision <= result.revision }
 
-  interruption = survey.interruption()
+  interruption = if survey.moult.is_shedding() { survey.interruption() } else { none }
+  countdown = if survey.moult.is_coming() { survey.interruption() } else { none }
   revision = if interruption is none {
     survey.skin.plots.map(plot => plot.patch.revision).max() else 0
   } else {
@@ -139,6 +147,7 @@ pub fn Saved.new(survey: Survey) -> Saved {
     places_found: survey.places_found,
     times_swallowed: survey.times_swallowed,
     interruption,
+    countdown,
     strip: survey.skin.strip.map(patch => SavedPatch {
       cell: patch.cell,
       is_surveyed: patch.surveyed_at is not none,
@@ -175,12 +184,22 @@ spec fn is_record_of(saved: SavedScrap, scrap: Patch) -> Bool {
     and saved.is_surveyed == (scrap.surveyed_at is not none)
 }
 
+fn Saved.point_left(self) -> Interruption? {
+  if @interruption is none { @countdown } else { @interruption }
+}
+
 // Saved text can be changed by hand, to something that there's no going on from.
 pub fn Saved.is_readable(self) -> Bool {
   if max(@revision, @times_swallowed) > most_moults_or_gulps { return false }
-  left = @interruption else return true
+  left = @point_left() else return true
   head = left.head_at_start_of_phase
-  @revision > 0
+  is_in_its_field = if @interruption is none {
+    left.moult.is_coming()
+  } else {
+    left.moult.is_shedding() and @revision > 0
+  }
+
+  is_in_its_field
     and left.moult.can_resume()
     and 0.0 <= left.seconds <= most_seconds
     and head.skull.length() <= farthest_head
@@ -218,7 +237,7 @@ pub fn Saved.restore(self) -> Survey {
     sheet.within_margins(xy(@mite_x, @mite_y)),
     places_found: @places_found,
     times_swallowed: @times_swallowed,
-    interruption: @interruption,
+    interruption: @point_left(),
     book: @book(land, chart.revision),
   )
 }

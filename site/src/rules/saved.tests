@@ -157,6 +157,23 @@ test "a save of a moult that couldn't happen is unreadable" {
   }
 }
 
+test "a save of a countdown that couldn't happen is unreadable" {
+  var survey = Survey(3)
+  walk_to(edit survey, places[2].at)
+  text = json.encode(Saved(survey))
+  expect json.decode<Saved>(text).is_readable()
+  for (real, edited) in [
+    (`"calm"`, `"peeling"`),
+    (`"calm"`, `"licking"`),
+    (`"calm","seconds":`, `"calm","seconds":4`),
+    (`"calm","seconds":`, `"calm","seconds":-`),
+    (`"strips_eaten":0`, `"strips_eaten":4`),
+    (`"skull":{"x":`, `"skull":{"x":99999`),
+  ] {
+    expect not json.decode<Saved>(text.replace(real, edited)).is_readable()
+  }
+}
+
 // The text once for each number in it, with that number replaced.
 fn with_each_number(text: Str, replacement: Int) -> List<Text> {
   var edits = List<Text>(), at = 0

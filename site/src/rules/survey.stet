@@ -44,7 +44,8 @@ pub type Survey {
   pub readonly times_swallowed: Size = 0,
   pub readonly book: Book = Book(),
   pub readonly moult: Moult = Moult(),
-  // A moult that was left keeps still until the player walks, hops or uses a pin.
+  // A moult that was left keeps still until the player walks, hops or uses a pin. Before the
+  // first tear, tickling will do too.
   pub readonly is_waiting: Bool = false,
   pub readonly head: Pose = asleep,
   head_at_start_of_phase: Pose = asleep,
@@ -56,6 +57,8 @@ pub type Survey {
   // No skin is newer than the next revision.
   claim @next_chart.revision == @chart.revision + 1
   claim every plot in @skin.plots { plot.patch.revision <= @next_chart.revision }
+  // Only revisions that are over have been filed.
+  claim every plate in @book.latest { plate.revision < @chart.revision }
   // Skin is only in the air while the gecko has hold of it, which is when it's painted there.
   claim @moult.has_hold() or @skin.strip.is_empty()
   // It all comes from the strip that's being torn, and the ground that it left is still blank.
@@ -81,7 +84,7 @@ pub type Survey {
   }
   // Only a moult waits, and never with the mite falling, swallowed or spat.
   claim if @is_waiting {
-    @moult.is_shedding() and @mite.footing is :walking | :riding(_)
+    @moult.is_under_way() and @mite.footing is :walking | :riding(_)
   }
 
 pub fn Survey.new(seed: Int) -> Survey {
@@ -104,7 +107,7 @@ pub fn Survey.resume(
 ) -> Survey {
   require book.can_file(chart.revision)
   require skin.plots.size == land.scales.size
-  require interruption?.moult.is_shedding() else true
+  require interruption?.moult.is_under_way() else true
   require skin.plots.all(plot => plot.patch.revision <= chart.revision + 1)
   require skin.strip.all(patch => {
     interruption is some(left)
@@ -156,7 +159,7 @@ fn Survey.put_aboard(edit self, spot: Point) {
 
 // Where the moult would be taken up again, if the player left now.
 pub fn Survey.interruption(self) -> Interruption? {
-  if not @moult.is_shedding() { return none }
+  if not @moult.is_under_way() { return none }
   Interruption {
     moult: @moult,
     seconds: @seconds,
@@ -233,10 +236,18 @@ pub fn Survey.hop(edit self) {
   @mite.hop()
 }
 
+pub fn Survey.is_ticklish(self) -> Bool { @moult.phase == :calm or (@is_waiting and @moult.is_coming()) }
+
 pub fn Survey.tickle(edit self) {
   claim identical(@skin, old @skin) and identical(@mite, old @mite)
-  claim old @moult.phase == :calm or identical(self, old self)
 
+  // It ends a wait before the first tear. Unless the gecko is calm, that's all that it does.
+  spec is_waiting = old @is_waiting and old @moult.is_shedding()
+  claim @is_waiting == is_waiting
+  claim old @moult.phase == :calm or identical(self, Survey { ..old self, is_waiting })
+
+  if not @is_ticklish() { return }
+  @is_waiting = false
   if @moult.phase != :calm { return }
   @moult.tickle()
   @head_at_start_of_phase = @head
