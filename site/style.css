@@ -17,7 +17,7 @@
 body { background: var(--paper); }
 main { position: fixed; inset: 0; overflow: hidden; color: var(--ink); outline: none; }
 
-canvas {
+main > canvas {
   position: absolute;
   inset: 0;
   width: 100%;
@@ -91,6 +91,35 @@ kbd { border-color: currentColor; background: none; color: inherit; opacity: 0.7
 
 dialog p { color: inherit; }
 dialog { border: var(--rule); background: var(--paper); color: var(--ink); }
+
+.field-book, .enlargement { width: calc(100vw - 1rem); max-height: calc(100dvh - 1rem); padding: 1rem; }
+.field-book { max-width: 64rem; margin-block: 0.5rem auto; }
+.field-book header { display: flex; justify-content: space-between; align-items: center; gap: 1rem; }
+.field-book h2 { margin: 0; }
+.field-book em { color: var(--gold); font-style: normal; }
+.field-book canvas { display: block; width: 100%; aspect-ratio: 34 / 19; }
+.field-book canvas[aria-busy="true"] { opacity: 0.5; cursor: progress; }
+
+.plates {
+  display: grid;
+  grid-template-columns: repeat(auto-fill, minmax(min(18rem, 100%), 1fr));
+  gap: 0.75rem;
+  margin: 0;
+  padding: 0;
+  list-style: none;
+}
+
+.plates li { margin: 0; }
+.plates button { display: grid; grid-template-columns: 100%; align-content: start; width: 100%; height: 100%; padding: 0; }
+.plates .caption { padding: 0.5rem; }
+
+.caption { display: flex; flex-wrap: wrap; gap: 0.1rem 0.7rem; font-size: 0.75rem; }
+.caption mark { padding: 0 0.3rem; background: var(--gold); color: var(--paper); font-weight: 700; }
+
+.enlargement { margin: auto; max-width: none; height: 100%; grid-template-rows: minmax(0, 1fr) auto auto; gap: 0.5rem; }
+.enlargement[open] { display: grid; }
+.enlargement > * { margin: 0; }
+.enlargement canvas { width: min(100vw - 3.25rem, (100dvh - 9rem) * 34 / 19); }
 
 @media (max-width: 50rem) {
   .desk { inset: auto 0.5rem 0.5rem; flex-direction: column; align-items: stretch; }

@@ -2,6 +2,7 @@
 import widgets/dialog
 import widgets/tooltips
 import ./controls
+import ./field_book { FieldBook }
 import ./panels { FieldNote, Manual, TitleBlock, Toolbar }
 import ./session
 import ./stage { Stage }
@@ -14,7 +15,8 @@ view Page() {
       <FieldNote/>
       <Toolbar/>
     </footer>
-    if controls.is_manual_open { <Manual/> }
+    if controls.reading == :manual { <Manual/> }
+    if controls.reading == :book { <FieldBook/> }
     <dialog.ConfirmDialog/>
     <tooltips.Tooltips/>
   </main>

@@ -6,7 +6,7 @@ import ./session
 
 const zoom_step = 2.0.sqrt()
 
-pub type Order = use_pin | hop | tickle | switch_view | zoom_in | zoom_out | open_manual
+pub type Order = use_pin | hop | tickle | switch_view | zoom_in | zoom_out | open_book | open_manual
 
 pub const commands = [
   shortcuts.Command { id: Order.use_pin, label: "Plant or pull a pin", keys: "p" },
@@ -15,6 +15,7 @@ pub const commands = [
   shortcuts.Command { id: Order.switch_view, label: "See the whole sheet", keys: "m" },
   shortcuts.Command { id: Order.zoom_in, label: "Zoom in", keys: "plus" },
   shortcuts.Command { id: Order.zoom_out, label: "Zoom out", keys: "-" },
+  shortcuts.Command { id: Order.open_book, label: "Open the field book", keys: "b" },
   shortcuts.Command { id: Order.open_manual, label: "Pause, and read this", keys: "?" },
 ]
 
@@ -24,7 +25,10 @@ const aliases = [
   shortcuts.Command { id: Order.zoom_in, label: "Zoom in", keys: "=" },
 ]
 
-pub var is_manual_open = false
+// Play is paused while either of these is open.
+pub type Reading = manual | book
+pub var reading: Reading? = none
+
 var listener = shortcuts.Listener()
 var held_keys = Set<Text>()
 var pointers = gestures.Pointers.new()
@@ -40,14 +44,29 @@ pub fn obey(order: Order) {
     :switch_view => session.switch_view()
     :zoom_in => session.zoom_by(zoom_step)
     :zoom_out => session.zoom_by(1.0 / zoom_step)
-    :open_manual => {
-      @is_manual_open = true
-      let_go()
+    :open_book => {
+      open(:book)
+      session.catch_up()
     }
+    :open_manual => open(:manual)
   }
 }
 
-pub fn close_manual() { @is_manual_open = false }
+fn open(wanted: Reading) {
+  @reading = wanted
+  let_go()
+}
+
+pub fn close_reading() { @reading = none }
+
+// The book's key works from the manual too, and closes the book if that's open.
+pub fn press_key_while_reading(event: KeyEvent) {
+  if @listener.press(event, commands.filter(it => it.id == :open_book)) is none or event.repeat {
+    return
+  }
+
+  if @reading == :book { close_reading() } else { obey(:open_book) }
+}
 
 // These are physical keys, so the four letters are in the same place on any keyboard.
 fn direction_of(code: Str) -> Point? {

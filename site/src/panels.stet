@@ -78,6 +78,14 @@ pub view Toolbar() {
       <Icon name={icons.map}/>
     </button>
     <button
+      aria-label="Field book"
+      data-tip="Field book"
+      data-tip-keys="B"
+      on.click={controls.obey(:open_book)}
+    >
+      <Icon name={icons.book_image}/>
+    </button>
+    <button
       aria-label="Field manual"
       data-tip="Field manual"
       data-tip-keys="?"
@@ -89,7 +97,11 @@ pub view Toolbar() {
 }
 
 pub view Manual() {
-  <dialog.Dialog aria-label="Field manual" on.close={controls.close_manual()}>
+  <dialog.Dialog
+    aria-label="Field manual"
+    on.close={controls.close_reading()}
+    on.keydown={controls.press_key_while_reading(event)}
+  >
     <h2>"Field manual"</h2>
     <p>"Walk with the arrow keys or WASD, or click, tap or drag. Scroll or pinch to zoom."</p>
     <p>
@@ -102,13 +114,13 @@ pub view Manual() {
     <shortcuts.Sheet commands={controls.commands}/>
     <footer>
       <button on.click={await offer_new_gecko()}>"New gecko"</button>
-      <button autofocus on.click={controls.close_manual()}>"Back to the survey"</button>
+      <button autofocus on.click={controls.close_reading()}>"Back to the survey"</button>
     </footer>
   </dialog.Dialog>
 }
 
 fn offer_new_gecko() {
-  detail = "This one's drawing, pins and terraces will be lost."
+  detail = "This one's drawing, pins and terraces will be lost, and the field book will be emptied."
   if await dialog.confirm(
     "Survey a new gecko?",
     detail: detail,
@@ -116,6 +128,6 @@ fn offer_new_gecko() {
     is_destructive: true,
   ) {
     session.start_again()
-    controls.close_manual()
+    controls.close_reading()
   }
 }

@@ -64,16 +64,20 @@ fn look_for_other_tabs() {
   @turn.read_again()
 }
 
-// Playing in a tab first brings it up to date with any other. Returns false if that replaced the
-// survey, since an order that was meant for the old one could do harm in the new.
-fn take_over() -> ignorable Bool {
+// Brings this tab up to date with any other. Returns whether it already was.
+pub fn catch_up() -> ignorable Bool {
   look_for_other_tabs()
-  was_up_to_date = @standing != :overtaken
-  if not was_up_to_date {
-    @current = saved_or_new()
-    @edition += 1
-  }
+  if @standing != :overtaken { return true }
+  @current = saved_or_new()
+  @edition += 1
+  @standing = :idle
+  false
+}
 
+// Playing in a tab first catches it up. Returns false if that replaced the survey, since an order
+// that was meant for the old one could do harm in the new.
+fn take_over() -> ignorable Bool {
+  was_up_to_date = catch_up()
   if @standing != :playing { @turn.set(@turn.value +% 1) }
   @standing = :playing
   was_up_to_date

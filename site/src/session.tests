@@ -135,6 +135,7 @@ test "an order that's given to an outdated picture changes no pin and starts no 
     other = Saved { ..json.decode<Saved>(other_save), seed }
     tab.store(:local, "survey", json.encode(other))
     if keys.has(order) { tab.press(order) } else { tab.click(order) }
+    if order == "b" { tab.click("Close") }
     wait(2s)
     expect json.decode<Saved>(save_of(tab) else "").pins == other.pins
     expect figure(tab, "pins") == "3" and heading(tab) == "Fresh country"

@@ -25,11 +25,17 @@ fn animate(canvas: HTMLCanvasElement) {
   pen = canvas.get_context("2d") else return
   var picture = Scene(session.current)
   var last_frame = await Window.next_frame()
+  var size_while_paused: (Int, Int)? = none
   loop {
     now = await Window.next_frame()
     seconds = ((now - last_frame) / 1000.0).clamp(0.0, longest_frame)
-    session.advance(if controls.is_manual_open { 0.0 } else { seconds }, fit_to_screen(canvas))
+    session.advance(if controls.reading is none { seconds } else { 0.0 }, fit_to_screen(canvas))
     last_frame = now
+
+    // A paused picture is only painted once at each size, which leaves time for the book's plates.
+    size = (Int(canvas.width), Int(canvas.height))
+    if controls.reading is not none and size_while_paused == size { continue }
+    size_while_paused = if controls.reading is none { none } else { size }
     picture.paint(pen, session.current, session.lens)
   }
 }

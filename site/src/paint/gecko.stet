@@ -25,13 +25,22 @@ const outline = smoothed(
   smoothed(smoothed(right_side.map(at => at) + right_side.reversed().map(at => xy(at.x, -at.y))))
 )
 
-pub fn paint_neck(pen: CanvasRenderingContext2D, pose: Pose, moult: Moult, scale: F64) {
+pub const neck_width = 1.85 * nape.z
+
+pub fn head_outline(pose: Pose) -> List<Point> { outline.map(at => on_head(pose, at)) }
+
+// The middle of the neck, from the nape to the skull.
+pub fn neck_line(pose: Pose) -> List<Point> {
   root = nape.at_height(0.0)
   bend = (root + polar(0.54, 330.0)).toward(pose.skull - polar(pose.heading, 260.0), 0.5)
-  spine = List.filled_by(13, n => {
+  List.filled_by(13, n => {
     share = F64(n) / 12.0
     root.toward(bend, share).toward(bend.toward(pose.skull, share), share)
   })
+}
+
+pub fn paint_neck(pen: CanvasRenderingContext2D, pose: Pose, moult: Moult, scale: F64) {
+  spine = neck_line(pose)
 
   // The gulp goes down the neck as a lump.
   swallowed = if moult.phase == :gulping { moult.progress() } else { 0.0 }

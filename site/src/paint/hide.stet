@@ -18,10 +18,8 @@ pub fn Hide.new(land: Land) -> Hide {
   picture = OffscreenCanvas(width, height)
   pen = picture.get_context("2d") else return Hide { picture }
   pen.translate(-west, -north)
-  body = Path2D()
-  for scale in land.scales { add_polyline(body, scale.corners) }
   pen.fill_style = blue(0.2)
-  pen.fill(body, :nonzero)
+  pen.fill(body_path(land), :nonzero)
 
   pen.global_composite_operation = :source_atop
   pen.image_smoothing_quality = :high
@@ -65,7 +63,13 @@ fn paint_beads(pen: OffscreenCanvasRenderingContext2D, land: Land) {
   }
 }
 
-fn paint_shallows(pen: OffscreenCanvasRenderingContext2D, land: Land) {
+pub fn body_path(land: Land) -> Path2D {
+  body = Path2D()
+  for scale in land.scales { add_polyline(body, scale.corners) }
+  body
+}
+
+pub fn coast_path(land: Land) -> Path2D {
   coast = Path2D()
   for scale in land.scales {
     for side, neighbor in scale.neighbors {
@@ -73,6 +77,11 @@ fn paint_shallows(pen: OffscreenCanvasRenderingContext2D, land: Land) {
     }
   }
 
+  coast
+}
+
+fn paint_shallows(pen: OffscreenCanvasRenderingContext2D, land: Land) {
+  coast = coast_path(land)
   pen.line_cap = :round
   pen.stroke_style = "rgb(3 16 50 / 0.1)"
   for line_width in [12, 28, 48, 72] {

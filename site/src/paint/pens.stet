@@ -33,12 +33,12 @@ pub fn Linework.new() -> Linework { Linework { paths: Nib.all.map(_ => Path2D())
 
 pub fn Linework.add(self, nib: Nib, from: Point, to: Point) { add_line(@paths[Int(nib)], from, to) }
 
-pub fn Linework.paint(self, pen: CanvasRenderingContext2D, scale: F64) {
+pub fn Linework.paint(self, pen: CanvasRenderingContext2D, scale: F64, color: Text? = none) {
   for nib in Nib.all {
     (width, opacity) = nib_style(nib)
 
     // Lines thin more slowly than the picture shrinks, so that they still show from far off.
-    stroke(pen, @paths[Int(nib)], white(opacity), width / scale.sqrt())
+    stroke(pen, @paths[Int(nib)], color else white(opacity), width / scale.sqrt())
   }
 }
 

@@ -236,7 +236,9 @@ pub fn Survey.hop(edit self) {
   @mite.hop()
 }
 
-pub fn Survey.is_ticklish(self) -> Bool { @moult.phase == :calm or (@is_waiting and @moult.is_coming()) }
+pub fn Survey.is_ticklish(self) -> Bool {
+  @moult.phase == :calm or (@is_waiting and @moult.is_coming())
+}
 
 pub fn Survey.tickle(edit self) {
   claim identical(@skin, old @skin) and identical(@mite, old @mite)

@@ -1,0 +1,149 @@
+// The field book, which lies open over the page.
+import browser
+import extra/zoomable { Zoom, Zoomable }
+import widgets/dialog
+import ./controls
+import ./country/anatomy
+import ./paint/plates { Tracing, begin_picture, frame_size, paint_outline }
+import ./rules/book { Plate }
+import ./rules/notes { revision_letter }
+import ./session
+
+// Phones refuse much larger canvases. At this width a plate's smallest figures are 13 pixels high.
+const most_pixels = 5000
+
+// They're kept by edition and revision, so that the book opens quickly the next time.
+var tracings = Map<(Int, Size), Tracing>()
+var frame_last_traced: F64? = none
+
+pub view FieldBook() {
+  <dialog.Dialog
+    class="field-book"
+    aria-label="Field book"
+    on.close={controls.close_reading()}
+    on.keydown={controls.press_key_while_reading(event)}
+  >
+    <header>
+      <h2>"Field book"</h2>
+      <button autofocus on.click={controls.close_reading()}>"Close"</button>
+    </header>
+    <Plates/>
+  </dialog.Dialog>
+}
+
+view Plates() {
+  var enlarged: Plate? = none
+  live filed = session.current.book.plates()
+
+  if @filed.is_empty() {
+    <p>"No plates yet. Survey what you can, and see a moult through to its stamp to earn one."</p>
+  } else {
+    <p>
+      "White ink was eaten, and " <em>"yellow"</em> " was pinned. Choose a plate to enlarge it."
+    </p>
+    <ul class="plates">
+      for plate in @filed key plate.revision {
+        <li>
+          <button class="plain" on.click={@enlarged = plate}>
+            <Picture plate={plate}/>
+            <Caption plate={plate}/>
+          </button>
+        </li>
+      }
+    </ul>
+  }
+  if @enlarged is some(plate) { <Enlargement plate={plate} on.close={@enlarged = none}/> }
+}
+
+view Caption(plate: Plate) {
+  <span class="caption">
+    <strong>"Plate {revision_letter(plate.revision)}"</strong>
+    <span>"{anatomy.length_in_millimeters(plate.revision).to_fixed(1)} mm"</span>
+    <span>{plate.judgment()}</span>
+    if session.current.book.is_best(plate) { <mark>"Best"</mark> }
+  </span>
+}
+
+view Enlargement(plate: Plate, on.close) {
+  var zoom = Zoom.new()
+
+  <dialog.Dialog
+    class="enlargement"
+    aria-label="Plate {revision_letter(plate.revision)}"
+    on.close={on.close()}
+  >
+    // This comes first, so that it has the focus.
+    <Zoomable label="Enlarged plate" zoom={edit @zoom} most={16.0} fills wheel_zooms>
+      <Picture plate={plate} zoom={@zoom.scale}/>
+    </Zoomable>
+    <small>
+      "Pinch, scroll or press + and - to zoom. Drag or use the arrow keys to look around."
+    </small>
+    <header>
+      <Caption plate={plate}/>
+      <button on.click={on.close()}>"Back"</button>
+    </header>
+  </dialog.Dialog>
+}
+
+// Only an enlarged picture has a `zoom`.
+view Picture(plate: Plate, zoom: F64? = none) {
+  var is_finished = false
+
+  fn keep_painted(canvas: HTMLCanvasElement) {
+    pen = canvas.get_context("2d") else return
+    var width = 0, batches_painted = 0
+    loop {
+      now = await Window.next_frame()
+
+      // The small pictures take turns, so that a full book doesn't hold up the page.
+      if zoom is not none or @frame_last_traced != now { trace_further(plate, now) }
+      if width != pixels_across(canvas, zoom else 1.0) {
+        width = pixels_across(canvas, zoom else 1.0)
+        resize(canvas, width)
+        begin_picture(pen)
+        paint_outline(pen, session.current.land)
+        batches_painted = 0
+      }
+
+      tracing = @tracings.get((session.edition, plate.revision)) else continue
+      for batch in tracing.batches[batches_painted..] { batch.paint(pen) }
+      batches_painted = tracing.batches.size
+      @is_finished = tracing.is_finished()
+    }
+  }
+
+  <canvas
+    role="img"
+    aria-busy={not @is_finished}
+    aria-label="The markings of revision {revision_letter(plate.revision)}"
+    on.mount={await keep_painted(element)}
+  ></canvas>
+}
+
+// It goes up in doublings as the picture is enlarged, so that a pinch seldom has to repaint it.
+fn pixels_across(canvas: HTMLCanvasElement, zoom: F64) -> Int {
+  doublings = zoom.log2().ceil()
+  (F64(canvas.client_width) * window.device_pixel_ratio * 2.0.pow(doublings)).to_int_clamped(
+    1,
+    most_pixels,
+  )
+}
+
+fn resize(canvas: HTMLCanvasElement, width: Int) {
+  canvas.width = width
+  canvas.height = (F64(width) * frame_size.y / frame_size.x).round().to_int_clamped()
+}
+
+fn trace_further(plate: Plate, frame: F64) {
+  key = (session.edition, plate.revision)
+  if @tracings.get(key)?.is_finished() == true { return }
+  if not @tracings.has(key) {
+    filed = session.current.book.plates().map(it => (session.edition, it.revision))
+    @tracings.retain((other, _) => filed.has(other))
+    @tracings[key] = Tracing(session.current.land, plate)
+  }
+
+  if edit @tracings.get(key) is some(tracing) { tracing.add_batch(session.current.land) }
+  @frame_last_traced = frame
+}

@@ -1,0 +1,146 @@
+import json
+import test_tabs { BrowserTab, TestColor, css, wait }
+import ./country/chart { Chart }
+import ./geometry/space { Point }
+import ./helpers { begin, figure, heading, surveyed, wait_for_note }
+import ./paint/plates { place_in_frame }
+import ./rules/helpers as rules
+import ./rules/saved { Saved, SavedPlate }
+import ./rules/score { Fate }
+import ./rules/survey { Survey }
+
+with test_tabs
+
+fn captions(tab: BrowserTab) -> Text { tab.texts(css(".plates .caption > *")).join(", ") }
+
+fn open_saved(saved: Saved) -> BrowserTab {
+  tab = begin()
+  tab.store(:local, "survey", json.encode(saved))
+  tab.reload()
+  tab
+}
+
+test "an empty book says how to earn a plate, and every tab has the plate until there's a new gecko" {
+  set_time_limit(400s)
+  (tab, other) = (begin(), begin())
+  other.press("?")
+  tab.press("b")
+  expect tab.has_text(css(".field-book"), "see a moult through to its stamp")
+    and captions(tab) == ""
+  tab.press("b")
+  tab.press("p")
+  tab.press("t")
+  wait_for_note(tab, "Inspection")
+
+  // The new scrap was a lookout over old skin, which took the score past 5%.
+  expect surveyed(tab) == 5
+  tab.reload()
+  expect figure(tab, "revision") == "B"
+  expect tab.has_text(css(".field-note"), "Revision A scores 5% CURSORY")
+  expect tab.is_visible("Lookout: from 1 layer up, you survey 10% further.")
+
+  tab.click("Field book")
+  other.press("b")
+  expect [tab, other].all(it => captions(it) == "Plate A, 152.0 mm, 5% CURSORY, Best")
+
+  tab.click("Close")
+  tab.click("Field manual")
+  tab.click("New gecko")
+  expect tab.has_text(css("dialog.confirm"), "the field book will be emptied")
+  tab.click("Start again")
+  other.press("escape")
+  for it in [tab, other] {
+    it.press("b")
+    expect it.has_text(css(".field-book"), "No plates yet.")
+  }
+}
+
+test "the book pauses a ride for as long as it's open" {
+  set_time_limit(200s)
+  tab = begin()
+  tab.press("t")
+  wait_for_note(tab, "Aerial survey")
+  tab.press("b")
+
+  // A save has the mite's seat and the strip's clock.
+  before = tab.stored(:local, "survey")
+  wait(1m)
+  tab.press("escape")
+  tab.press("up")
+  expect tab.stored(:local, "survey") == before and heading(tab) == "Aerial survey"
+  wait(2s)
+  expect tab.stored(:local, "survey") != before
+}
+
+test "a full book lists its plates newest first with the best last, and fits a phone" {
+  set_time_limit(200s)
+  plates = List.filled_by(15, revision => {
+    inked = if revision is 0 | 2 { 3260 } else { revision * 55 }
+    SavedPlate { revision, fates: "l".repeat(inked) + "b".repeat(5433 - inked) }
+  })
+
+  tab = open_saved(Saved { ..Saved(Survey(1)), revision: 15, plates })
+  tab.resize(360, 700)
+  tab.tap("Field book")
+  expect tab.texts(css(".plates strong")).join("").replace("Plate ", "") == "ONMLKJIHGFEDA"
+  expect captions(tab).starts_with("Plate O, 215.8 mm, 14% CURSORY, Plate N")
+  expect captions(tab).ends_with("Plate A, 152.0 mm, 60% ADEQUATE, Best")
+  expect tab.count(css("mark")) == 1
+
+  tab.tap(css(".plates li:last-child button"))
+  wait(1s)
+  expect tab.texts(css(".enlargement strong")) == ["Plate A"]
+  for part in [".field-book", ".enlargement", ".enlargement canvas"] {
+    box = tab.bounding_box(css(part))
+    expect box.x >= 0.0 and box.x + box.width <= 360.0 and box.y + box.height <= 700.0
+    expect not tab.overflows_horizontally(css(part))
+  }
+
+  tab.tap("Back")
+  expect tab.count(css(".enlargement")) == 0 and tab.is_visible("Close")
+}
+
+const enlarged_picture = css(".enlargement canvas")
+
+fn ink_of(color: TestColor) -> Fate {
+  if color.r < 110 { :blank } else if color.r > color.b { :pinned } else { :loose }
+}
+
+test "an enlarged plate has its own revision's markings, in white and yellow, and no others" {
+  set_time_limit(300s)
+  var survey = Survey(1)
+  rules.moult_now(edit survey)
+  rules.walk_to(edit survey, Point { x: -100.0, y: -370.0 })
+  survey.use_pin()
+  rules.moult_now(edit survey)
+  tab = open_saved(Saved(survey))
+
+  // Only the keys are used.
+  for key in ["b", "tab", "enter"] { tab.press(key) }
+  tab.resize(3000, 1800)
+  wait(10s)
+  expect tab.attribute(enlarged_picture, "aria-busy") == "false"
+  box = tab.bounding_box(enlarged_picture)
+  chart = Chart(survey.land, 1)
+  for fate in [Fate.loose, :pinned, :blank] {
+    var marks = List<Point>()
+    for cell, it in survey.book.latest[0].fates {
+      if it != fate { continue }
+      bold = chart.ink(survey.land, cell)
+        .filter(mark => mark.nib == :index_contour and mark.from.distance(mark.to) > 4.0)
+      marks.extend(bold.map(mark => place_in_frame(mark.from.toward(mark.to, 0.5))))
+    }
+
+    for n in 0..30 {
+      at = marks[n * marks.size / 30]
+      expect ink_of(tab.color_at(enlarged_picture, at.x * box.width, at.y * box.height)) == fate
+    }
+  }
+
+  // Even on a phone, its figures can be made more than twelve pixels high.
+  tab.resize(360, 700)
+  for _ in 0..8 { tab.press("+") }
+  wait(1s)
+  expect tab.bounding_box(enlarged_picture).width * 9.0 / frame_size.x > 12.0
+  expect (tab.attribute(enlarged_picture, "width")?.to_int() else 0) > 4500
+}
