@@ -82,7 +82,7 @@ button {
 }
 
 button:hover { background: #1d4d9c; }
-button[aria-pressed="true"] { background: var(--ink); color: var(--paper); }
+button:is([aria-pressed="true"], [aria-selected="true"]) { background: var(--ink); color: var(--paper); }
 button.urgent { padding-inline: 2rem; background: var(--gold); color: var(--paper); font-weight: 700; }
 button[aria-disabled="true"] { background: var(--panel); color: #6480ad; opacity: 1; }
 button svg { color: inherit; }
@@ -100,7 +100,7 @@ dialog { border: var(--rule); background: var(--paper); color: var(--ink); }
 .field-book canvas { display: block; width: 100%; aspect-ratio: 34 / 19; }
 .field-book canvas[aria-busy="true"] { opacity: 0.5; cursor: progress; }
 
-.plates {
+.plates, .gazetteer {
   display: grid;
   grid-template-columns: repeat(auto-fill, minmax(min(18rem, 100%), 1fr));
   gap: 0.75rem;
@@ -109,12 +109,37 @@ dialog { border: var(--rule); background: var(--paper); color: var(--ink); }
   list-style: none;
 }
 
-.plates li { margin: 0; }
+.field-book li { margin: 0; }
 .plates button { display: grid; grid-template-columns: 100%; align-content: start; width: 100%; height: 100%; padding: 0; }
 .plates .caption { padding: 0.5rem; }
 
 .caption { display: flex; flex-wrap: wrap; gap: 0.1rem 0.7rem; font-size: 0.75rem; }
 .caption mark { padding: 0 0.3rem; background: var(--gold); color: var(--paper); font-weight: 700; }
+
+.field-book [role="tablist"] { gap: 0.4rem; }
+.field-book [role="tab"] { padding-inline: 1rem; }
+.field-book [role="tabpanel"] > p { margin-block: 0 0.75rem; }
+
+.key-map { position: relative; max-width: 46rem; margin-inline: auto; border: var(--rule); }
+.key-map b, .key-map .mite { position: absolute; translate: -50% -50%; }
+
+.key-map b, .gazetteer b {
+  display: grid;
+  place-content: center;
+  width: 1.65em;
+  height: 1.65em;
+  border: var(--rule);
+  border-radius: 50%;
+  background: var(--paper);
+  font-size: clamp(0.625rem, 2vw, 0.8rem);
+}
+
+b.found { border-color: var(--ink); background: var(--ink); color: var(--paper); }
+.mite { width: 0.65rem; height: 0.65rem; border: 1px solid #4a1410; border-radius: 50%; background: #ff6b57; }
+
+.gazetteer { margin-top: 1rem; }
+.gazetteer li { display: grid; grid-template-columns: auto 1fr; align-content: start; column-gap: 0.5rem; }
+.gazetteer span { grid-column: 2; font: italic 1rem/1.3 Georgia, "Liberation Serif", serif; }
 
 .enlargement { margin: auto; max-width: none; height: 100%; grid-template-rows: minmax(0, 1fr) auto auto; gap: 0.5rem; }
 .enlargement[open] { display: grid; }

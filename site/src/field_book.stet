@@ -2,10 +2,13 @@
 import browser
 import extra/zoomable { Zoom, Zoomable }
 import widgets/dialog
+import widgets/tabs
 import ./controls
 import ./country/anatomy
+import ./paint/key_map { label_in_frame, mite_in_frame, paint_key_map }
 import ./paint/plates { Tracing, begin_picture, frame_size, paint_outline }
 import ./rules/book { Plate }
+import ./rules/gazetteer
 import ./rules/notes { revision_letter }
 import ./session
 
@@ -16,7 +19,14 @@ const most_pixels = 5000
 var tracings = Map<(Int, Size), Tracing>()
 var frame_last_traced: F64? = none
 
+table Part  | title: Str {
+  plates    | "Plates"
+  gazetteer | "Gazetteer"
+}
+
 pub view FieldBook() {
+  var part = Part.plates
+
   <dialog.Dialog
     class="field-book"
     aria-label="Field book"
@@ -27,8 +37,53 @@ pub view FieldBook() {
       <h2>"Field book"</h2>
       <button autofocus on.click={controls.close_reading()}>"Close"</button>
     </header>
-    <Plates/>
+    <tabs.Tabs
+      id="book"
+      aria-label="Parts of the book"
+      items={Part.all}
+      selected={@part}
+      on.select={@part = value}
+    >
+      view label(it) { {it.title} }
+    </tabs.Tabs>
+    <tabs.Panel id="book">
+      match @part {
+        :plates => <Plates/>
+        :gazetteer => <Gazetteer/>
+      }
+    </tabs.Panel>
   </dialog.Dialog>
+}
+
+view Gazetteer() {
+  live entries = gazetteer.entries(session.current)
+  live mite = mite_in_frame(session.current)
+
+  fn paint(canvas: HTMLCanvasElement) {
+    _ = await Window.next_frame()
+    resize(canvas, pixels_across(canvas, 2.0))
+    paint_key_map(canvas.get_context("2d") else return, session.current)
+  }
+
+  <p>"You are the red dot. Walk to a question mark to have it listed here."</p>
+  <div class="key-map" role="img" aria-label="A key map of you and all the places">
+    <canvas on.mount={await paint(element)}></canvas>
+    for number, entry in @entries key number {
+      at = label_in_frame(number)
+      <b class.found={entry is not none} style.left="{at.x * 100.0}%" style.top="{at.y * 100.0}%">
+        if entry is none { "?" } else { "{number + 1}" }
+      </b>
+    }
+    <i class="mite" style.left="{@mite.x * 100.0}%" style.top="{@mite.y * 100.0}%"></i>
+  </div>
+  <ul class="gazetteer">
+    for number, entry in @entries key number {
+      found = entry else continue
+      <li>
+        <b class="found">"{number + 1}"</b><strong>{found.name}</strong><span>{found.remark}</span>
+      </li>
+    }
+  </ul>
 }
 
 view Plates() {

@@ -1,6 +1,7 @@
 import json
 import test_tabs { BrowserTab, TestColor, css, wait }
 import ./country/chart { Chart }
+import ./country/places { places }
 import ./geometry/space { Point }
 import ./helpers { begin, figure, heading, surveyed, wait_for_note }
 import ./paint/plates { place_in_frame }
@@ -100,6 +101,55 @@ test "a full book lists its plates newest first with the best last, and fits a p
   expect tab.count(css(".enlargement")) == 0 and tab.is_visible("Close")
 }
 
+test "the gazetteer lists as many places as the title block, and maps them all with the mite" {
+  set_time_limit(200s)
+  var survey = Survey(1)
+  rules.walk_to(edit survey, places[8].at)
+  rules.walk_to(edit survey, places[5].at)
+  survey.use_pin()
+  rules.moult_now(edit survey)
+  tab = open_saved(Saved(survey))
+  tab.resize(360, 700)
+  for key in ["b", "tab", "right"] { tab.press(key) }
+  wait(1s)
+  expect figure(tab, "places") == "2/17"
+    and tab.texts(css(".gazetteer li > *")) == [
+      "6",
+      "Knee Deep",
+      "The name is traditional, and means nothing.",
+      "9",
+      "Rib Country",
+      "It rises and falls. Tides are suspected.",
+    ]
+
+  expect tab.texts(css(".key-map b")).join("") == "?????6??9????????"
+  expect not tab.overflows_horizontally(css(".field-book"))
+  (mite, label) = (tab.bounding_box(css(".mite")), tab.bounding_box(css(".key-map b", text: "6")))
+  expect label.x < mite.x < label.x + label.width and label.y < mite.y < label.y + label.height
+}
+
+test "the key map doesn't show a gecko until the head has come" {
+  set_time_limit(200s)
+  (tab, map, back) =
+    (begin(), css(".key-map canvas"), place_in_frame(Point { x: 250.0, y: -330.0 }))
+  var colors = List<TestColor>()
+  for _ in 0..2 {
+    tab.press("b")
+    tab.click("Gazetteer")
+    wait(1s)
+    box = tab.bounding_box(map)
+    colors.extend([
+      tab.color_at(map, 5.0, 5.0),
+      tab.color_at(map, back.x * box.width, back.y * box.height),
+    ])
+    tab.press("escape")
+    tab.press("t")
+    wait(5s)
+  }
+
+  expect colors[0] == colors[1] and colors[2] != colors[3]
+}
+
 const enlarged_picture = css(".enlargement canvas")
 
 fn ink_of(color: TestColor) -> Fate {
@@ -116,7 +166,7 @@ test "an enlarged plate has its own revision's markings, in white and yellow, an
   tab = open_saved(Saved(survey))
 
   // Only the keys are used.
-  for key in ["b", "tab", "enter"] { tab.press(key) }
+  for key in ["b", "tab", "tab", "tab", "enter"] { tab.press(key) }
   tab.resize(3000, 1800)
   wait(10s)
   expect tab.attribute(enlarged_picture, "aria-busy") == "false"

@@ -29,7 +29,7 @@ pub fn Scene.paint(edit self, pen: CanvasRenderingContext2D, survey: Survey, cam
   @hide.paint(pen)
 
   // Until the first moult, haze hides what kind of country this is.
-  is_secret = survey.revision() == 0 and survey.moult.phase is :calm | :clouding
+  is_secret = survey.is_secret()
   if is_secret {
     paint_head_and_stamp(pen, survey, camera)
     paint_haze(pen, camera, survey.mite.at, sight, 1.0 - survey.moult.cloudiness())

@@ -1,6 +1,7 @@
 // The surveyor's running commentary, which also says what can be done next.
 import ../country/anatomy
 import ../country/places { places }
+import ./gazetteer { entry_for }
 import ./survey { Survey }
 
 const seconds_of_interest = 5.0
@@ -116,9 +117,8 @@ fn last_result(survey: Survey) -> Text {
 
 fn discovery(survey: Survey) -> Note? {
   if survey.seconds - (try survey.last_found_at) > seconds_of_interest { return none }
-  place = places[try survey.places_found.last()]
-  cell = try survey.land.cell_under(place.at)
-  note(place.name(survey.skin.top(cell).revision), place.remark)
+  entry = entry_for(survey, places[try survey.places_found.last()])
+  note(entry.name, entry.remark)
 }
 
 expect [0, 1, 25, 26, 27].map(n => revision_letter(n)) == ["A", "B", "Z", "AA", "AB"]

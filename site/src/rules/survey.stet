@@ -170,6 +170,9 @@ pub fn Survey.interruption(self) -> Interruption? {
 
 pub fn Survey.revision(self) -> Size { @chart.revision }
 
+// Until the first moult, nothing gives away what kind of country this is.
+pub fn Survey.is_secret(self) -> Bool { @revision() == 0 and @moult.phase is :calm | :clouding }
+
 // What has become of each scale in this revision, so far.
 pub fn Survey.fates(self) -> List<Fate> { @skin.plots.map(plot => plot.fate(@revision())) }
 

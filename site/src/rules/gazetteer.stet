@@ -1,0 +1,24 @@
+// What the field book says of the places.
+import ../country/places { Place, places }
+import ./survey { Survey }
+
+pub data Entry { name: Text, remark: Text }
+
+// A place has its name in the revision whose skin or scrap lies on top there.
+pub fn entry_for(survey: Survey, place: Place) -> Entry {
+  cell = survey.land.cell_under(place.at) else panic("every place is on the gecko")
+  Entry { name: place.name(survey.skin.top(cell).revision), remark: place.remark }
+}
+
+// There's an item for each place, which gives nothing away until that place has been found.
+pub fn entries(survey: Survey) -> List<Entry?> {
+  claim result.size == places.size
+  claim every number, entry in result { (entry is not none) == survey.places_found.has(number) }
+
+  var listed = List<Entry?>()
+  for number, place in places {
+    listed.push(if survey.places_found.has(number) { entry_for(survey, place) } else { none })
+  }
+
+  listed
+}
