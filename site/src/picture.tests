@@ -438,3 +438,29 @@ test "the paper's squares stop shrinking beside the gecko at the twentieth moult
 
   expect rows[0] != rows[1] and rows[1] == rows[2]
 }
+
+test "a pin, its outline and a terrace stay bright while the ground is dimmed" {
+  set_time_limit(300s)
+  (tab, twin) = (open(without_ink(veteran()), "blank"), veteran().restore())
+  pin = twin.land.scales[twin.skin.pins[1].cell].center
+  head = pixel_at(pin + (up(62.0) + xy(6.0, 0.0)) * (0.6 / still_view.scale) + xy(4.0, 4.0))
+  terrace = pixel_at(twin.land.relief.grounded(xy(-880.0, 400.0)) + lift(2))
+  ground = pixel_at(twin.land.relief.grounded(xy(-780.0, 600.0)))
+  var outline = List<Point>()
+  for cell, scale in twin.land.scales {
+    if not twin.skin.pins[1].holds(twin.skin.plots[cell]) { continue }
+    for side, neighbor in scale.neighbors {
+      if neighbor is some(other) and not twin.skin.is_held(other) {
+        outline.push(scale.corners[side])
+      }
+    }
+  }
+
+  tab.press("t")
+  wait(6s)
+  before = [head, terrace, ground].map(it => color_at(tab, it).r)
+  wait(5s)
+  after = [head, terrace, ground].map(it => color_at(tab, it).r)
+  expect before[0] == 255 and after[..2] == before[..2] and after[2] < before[2] - 30
+  expect sample(outline).any(it => color_at(tab, it).r > 180)
+}

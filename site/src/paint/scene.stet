@@ -37,6 +37,7 @@ pub fn Scene.paint(edit self, pen: CanvasRenderingContext2D, survey: Survey, cam
 
   @paint_map(pen, survey, camera)
   dim_the_ground(pen, survey, camera)
+  @paint_pinned(pen, survey, camera.scale)
   paint_strip(pen, survey, camera.scale)
   if not is_secret { paint_head_and_stamp(pen, survey, camera) }
   paint_mite(pen, survey.mite, anatomy.visible_growth(survey.revision()), camera.scale)
@@ -47,11 +48,17 @@ fn Scene.paint_map(edit self, pen: CanvasRenderingContext2D, survey: Survey, cam
   pen.line_cap = :butt
   paint_paper(pen, camera, anatomy.visible_growth(survey.revision()))
   @tiles.paint(pen, survey, camera)
-  paint_swerves(pen, survey, camera.scale)
-  @terraces.paint(pen, survey, camera.scale)
   pen.line_cap = :round
   paint_stamp_marks(pen, survey.book, survey.revision())
-  paint_pins(pen, survey, camera.scale)
+}
+
+// These come after the ground is dimmed, so that they stay bright while the tear goes round them.
+fn Scene.paint_pinned(edit self, pen: CanvasRenderingContext2D, survey: Survey, scale: F64) {
+  pen.line_cap = :butt
+  paint_swerves(pen, survey, scale)
+  @terraces.paint(pen, survey, scale)
+  pen.line_cap = :round
+  paint_pins(pen, survey, scale)
 }
 
 // A cloudy strip would be lost against cloudy ground.
