@@ -2,6 +2,7 @@
 // their canvases is therefore ink, and it has to be just where a twin of the survey says.
 import json
 import test_tabs { BrowserTab, TestColor, css, open_blank_tab, wait }
+import ./country/anatomy
 import ./country/chart { Chart }
 import ./country/ink { Stroke }
 import ./country/land { Land }
@@ -463,4 +464,27 @@ test "a pin, its outline and a terrace stay bright while the ground is dimmed" {
   after = [head, terrace, ground].map(it => color_at(tab, it).r)
   expect before[0] == 255 and after[..2] == before[..2] and after[2] < before[2] - 30
   expect sample(outline).any(it => color_at(tab, it).r > 180)
+}
+
+// The redness of the neck at every tenth unit from the nape, averaged across it to hide the beads.
+fn along_neck(tab: BrowserTab) -> List<Int> {
+  List.filled_by(22, step => {
+    arc = List.filled_by(9, n => {
+      out = space.polar(anatomy.neck_heading + F64(n - 4) * 0.12, 60.0 + F64(step) * 10.0)
+      color_at(tab, pixel_at(anatomy.nape.at_height(0.0) + out)).r
+    })
+
+    arc.sum() / arc.size
+  })
+}
+
+test "no edge or shadow shows where the body meets the neck, whether it's clear or cloudy" {
+  set_time_limit(300s)
+  tab = open(without_ink(veteran()), "blank")
+  for _ in 0..2 {
+    wait(4s)
+    reds = along_neck(tab)
+    for n in 2..reds.size { expect (reds[n] - reds[n - 2]).abs() * 5 < reds[n] }
+    tab.press("t")
+  }
 }

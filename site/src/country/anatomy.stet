@@ -24,6 +24,12 @@ type Limb { part: Part, joints: List<Point>, reach: F64 }
 fn joint(x: F64, y: F64, radius: F64) -> Point { Point { x, y, z: radius } }
 
 pub const nape = joint(760.0, -150.0, 165.0)
+pub const neck_heading = 0.54
+
+// Whether this is in the round end of the scales, beyond the nape, which lies within the neck.
+pub fn is_in_neck(point: Point) -> Bool {
+  point.distance(nape) < nape.z + 30.0 and (point - nape).dot(polar(neck_heading, 1.0)) > 20.0
+}
 
 pub const spine = smoothed(smoothed([
   nape,

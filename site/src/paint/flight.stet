@@ -95,9 +95,7 @@ fn Band.add(edit self, patch: Patch, scale: Scale, frame: Frame, is_flying: [Boo
     }
   }
 
-  for mark in patch.ink {
-    @ink.add(mark.nib, frame.carry(mark.from), frame.carry(mark.to))
-  }
+  for mark in patch.ink { @ink.add(mark, frame.carry(mark.from), frame.carry(mark.to)) }
 }
 
 // A scale overlaps its neighbors, to close the cracks that open where the strip is stretched.

@@ -1,7 +1,6 @@
-// The gecko's neck and head, built up in slices like an architect's contour model.
+// The gecko's head, built up in slices like an architect's contour model.
 import browser
 import math { pi }
-import ../country/anatomy { nape }
 import ../geometry/curve { smoothed }
 import ../geometry/space { Point, ease, polar, squash, up, xy }
 import ../rules/head { Pose, skull_to_mouth }
@@ -25,56 +24,11 @@ const outline = smoothed(
   smoothed(smoothed(right_side.map(at => at) + right_side.reversed().map(at => xy(at.x, -at.y))))
 )
 
-pub const neck_width = 1.85 * nape.z
-
 pub fn head_outline(pose: Pose) -> List<Point> { outline.map(at => on_head(pose, at)) }
 
-// The middle of the neck, from the nape to the skull.
-pub fn neck_line(pose: Pose) -> List<Point> {
-  root = nape.at_height(0.0)
-  bend = (root + polar(0.54, 330.0)).toward(pose.skull - polar(pose.heading, 260.0), 0.5)
-  List.filled_by(13, n => {
-    share = F64(n) / 12.0
-    root.toward(bend, share).toward(bend.toward(pose.skull, share), share)
-  })
-}
+pub fn slice_color(slice: Int) -> Text { blue(0.18 + F64(slice) * 0.015) }
 
-pub fn paint_neck(pen: CanvasRenderingContext2D, pose: Pose, moult: Moult, scale: F64) {
-  spine = neck_line(pose)
-
-  // The gulp goes down the neck as a lump.
-  swallowed = if moult.phase == :gulping { moult.progress() } else { 0.0 }
-  lump = [spine[11].toward(spine[3], swallowed), spine[12].toward(spine[4], swallowed)]
-  for slice in 0..9 {
-    paint_neck_slice(pen, spine, nape.z, slice, scale)
-    if swallowed > 0.0 {
-      paint_neck_slice(pen, lump, 230.0 * (pi * swallowed).sin(), slice, scale)
-    }
-  }
-
-  for n in 4..26 {
-    at = spine[n / 2] + polar(F64(n) * 2.4, 45.0 + F64(n * 37 % 70)) + up(40.0)
-    paint_spot(pen, at, n)
-  }
-}
-
-// A slice is one wide line on top of a slightly wider one, which shows as its edge.
-fn paint_neck_slice(
-  pen: CanvasRenderingContext2D,
-  spine: [Point],
-  radius: F64,
-  slice: Int,
-  scale: F64,
-) {
-  line = polyline(spine.map(at => at + up(F64(slice) * 7.5)))
-  width = 1.85 * radius * (1.0 - F64(slice) / 9.0).sqrt()
-  stroke(pen, line, slice_edge(slice), width + 2.0 / scale.sqrt())
-  stroke(pen, line, slice_color(slice), width)
-}
-
-fn slice_color(slice: Int) -> Text { blue(0.18 + F64(slice) * 0.015) }
-
-fn slice_edge(slice: Int) -> Text {
+pub fn slice_edge(slice: Int) -> Text {
   white(if slice % 4 == 0 { 0.7 } else { 0.3 })
 }
 

@@ -1,7 +1,8 @@
 // The colors of the blueprint, and the few ways in which everything on it is drawn.
 import browser
 import math { tau }
-import ../country/ink { Nib }
+import ../country/anatomy { is_in_neck }
+import ../country/ink { Nib, Stroke }
 import ../country/lettering
 import ../geometry/space { Point }
 
@@ -17,6 +18,8 @@ pub fn blue(light: F64) -> Text {
 // The color of shed skin, which is grayer.
 pub fn milk(light: F64) -> Text { "hsl(211 66% {(36.0 + light * 42.0).to_fixed(1)}%)" }
 
+pub fn cloud(cloudiness: F64) -> Text { "rgb(200 222 245 / {(cloudiness * 0.4).to_fixed(3)})" }
+
 pub fn white(opacity: F64) -> Text { "rgb(240 248 255 / {opacity.to_fixed(3)})" }
 
 table nib_style(nib: Nib) -> (F64, F64) {
@@ -27,11 +30,18 @@ table nib_style(nib: Nib) -> (F64, F64) {
 }
 
 // Strokes that are gathered into a path for each nib, which is far quicker than drawing each one.
-pub type Linework { paths: List<Path2D> }
+// The contours that curl across the neck are kept `faint`, or they would seem to cut the head off.
+pub type Linework { paths: List<Path2D>, faint: Path2D }
 
-pub fn Linework.new() -> Linework { Linework { paths: Nib.all.map(_ => Path2D()) } }
+pub fn Linework.new() -> Linework {
+  Linework { paths: Nib.all.map(_ => Path2D()), faint: Path2D() }
+}
 
-pub fn Linework.add(self, nib: Nib, from: Point, to: Point) { add_line(@paths[Int(nib)], from, to) }
+// `from` and `to` are where the mark's ends are now.
+pub fn Linework.add(self, mark: Stroke, from: Point, to: Point) {
+  is_faint = mark.nib != :lettering and is_in_neck(mark.from)
+  add_line(if is_faint { @faint } else { @paths[Int(mark.nib)] }, from, to)
+}
 
 pub fn Linework.paint(self, pen: CanvasRenderingContext2D, scale: F64, color: Text? = none) {
   for nib in Nib.all {
@@ -40,6 +50,8 @@ pub fn Linework.paint(self, pen: CanvasRenderingContext2D, scale: F64, color: Te
     // Lines thin more slowly than the picture shrinks, so that they still show from far off.
     stroke(pen, @paths[Int(nib)], color else white(opacity), width / scale.sqrt())
   }
+
+  stroke(pen, @faint, color else white(0.3), 0.8 / scale.sqrt())
 }
 
 pub fn add_line(path: Path2D, from: Point, to: Point) {

@@ -5,8 +5,9 @@ import ../country/land { Land }
 import ../geometry/space { Point, xy }
 import ../rules/book { Plate }
 import ../rules/head { asleep }
-import ./gecko { head_outline, neck_line, neck_width }
+import ./gecko { head_outline }
 import ./hide { body_path, coast_path }
+import ./neck { neck_line, neck_width }
 import ./pens { Linework, blue, fill, gold, polygon, polyline, stroke }
 
 const frame_corner = xy(-1450.0, -950.0)
@@ -76,7 +77,7 @@ pub fn Tracing.add_batch(edit self, land: Land) {
     fate = @plate.fates[@next_cell]
     if fate is :loose | :pinned {
       lines = if fate == :pinned { batch.pinned } else { batch.eaten }
-      for mark in @chart.ink(land, @next_cell) { lines.add(mark.nib, mark.from, mark.to) }
+      for mark in @chart.ink(land, @next_cell) { lines.add(mark, mark.from, mark.to) }
       traced += 1
     }
 

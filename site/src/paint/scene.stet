@@ -5,8 +5,9 @@ import ../geometry/space { Point }
 import ../rules/survey { Survey, sight }
 import ./camera { Camera }
 import ./flight { paint_strip }
-import ./gecko { paint_head, paint_neck }
+import ./gecko { paint_head }
 import ./hide { Hide }
+import ./neck { Neck, paint_neck }
 import ./paper { paint_paper }
 import ./pens { paper_blue }
 import ./stamp { paint_stamp, paint_stamp_marks }
@@ -15,18 +16,20 @@ import ./terraces { Terraces, paint_pins, paint_swerves }
 import ./tiles { Tiles }
 
 // The parts of the picture that are kept from one frame to the next. They suit just one survey.
-pub type Scene { hide: Hide, tiles: Tiles, terraces: Terraces = Terraces() }
+pub type Scene { hide: Hide, neck: Neck, tiles: Tiles, terraces: Terraces = Terraces() }
 
 pub fn Scene.new(survey: Survey) -> Scene {
-  Scene { hide: Hide(survey.land), tiles: Tiles(survey.land) }
+  Scene { hide: Hide(survey.land), neck: Neck(survey.land), tiles: Tiles(survey.land) }
 }
 
 pub fn Scene.paint(edit self, pen: CanvasRenderingContext2D, survey: Survey, camera: Camera) {
   look_through(pen, camera)
   pen.fill_style = "rgb({paper_blue})"
   fill_screen(pen, camera)
-  paint_neck(pen, survey.head, survey.moult, camera.scale)
+  is_neck_in_view = can_see_head(survey, camera)
+  if is_neck_in_view { paint_neck(pen, survey, camera.scale) }
   @hide.paint(pen)
+  if is_neck_in_view { @neck.paint_cloud(pen, survey) }
 
   // Until the first moult, haze hides what kind of country this is.
   is_secret = survey.is_secret()
@@ -74,8 +77,13 @@ fn dim_the_ground(pen: CanvasRenderingContext2D, survey: Survey, camera: Camera)
   paint_haze(pen, camera, survey.head.skull, 430.0, depth * 0.5)
 }
 
+// The margin is wide enough for the neck and the stamp too.
+fn can_see_head(survey: Survey, camera: Camera) -> Bool {
+  camera.can_see(survey.head.skull.projected(), 1100.0)
+}
+
 fn paint_head_and_stamp(pen: CanvasRenderingContext2D, survey: Survey, camera: Camera) {
-  if not camera.can_see(survey.head.skull.projected(), 1100.0) { return }
+  if not can_see_head(survey, camera) { return }
   paint_stamp(pen, survey, camera.scale)
   paint_head(pen, survey.head, survey.moult, survey.mite.at, camera.scale)
 }

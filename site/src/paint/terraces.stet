@@ -51,9 +51,7 @@ fn trace_step(survey: Survey, level: Int) -> Step {
     }
 
     if survey.skin.height(cell) > level { continue }
-    for mark in survey.skin.top(cell).ink {
-      step.ink.add(mark.nib, mark.from + lift, mark.to + lift)
-    }
+    for mark in survey.skin.top(cell).ink { step.ink.add(mark, mark.from + lift, mark.to + lift) }
   }
 
   step

@@ -5,7 +5,7 @@ import ../country/land { Land }
 import ../geometry/space { Point }
 import ../rules/survey { Survey }
 import ./camera { Camera }
-import ./pens { Linework, add_polyline, fill }
+import ./pens { Linework, add_polyline, cloud, fill }
 
 const tile_size = 160.0
 
@@ -50,9 +50,7 @@ pub fn Tiles.paint(edit self, pen: CanvasRenderingContext2D, survey: Survey, cam
   for edit tile in @tiles {
     if not camera.can_see(tile.center, tile_size) { continue }
     if tile.changes != tile.count_changes(survey) { tile.retrace(survey) }
-    if cloudiness > 0.0 {
-      fill(pen, tile.old_skin, "rgb(200 222 245 / {(cloudiness * 0.4).to_fixed(3)})")
-    }
+    if cloudiness > 0.0 { fill(pen, tile.old_skin, cloud(cloudiness)) }
 
     tile.ink.paint(pen, camera.scale)
   }
@@ -78,7 +76,7 @@ fn Tile.retrace(edit self, survey: Survey) {
     drawn = min((survey.seconds - surveyed_at) / inking_seconds, 1.0)
     if drawn < 1.0 { @changes = none }
     for stroke in patch.ink {
-      @ink.add(stroke.nib, stroke.from, stroke.from.toward(stroke.to, drawn))
+      @ink.add(stroke, stroke.from, stroke.from.toward(stroke.to, drawn))
     }
   }
 }
