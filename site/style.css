@@ -92,6 +92,9 @@ kbd { border-color: currentColor; background: none; color: inherit; opacity: 0.7
 dialog p { color: inherit; }
 dialog { border: var(--rule); background: var(--paper); color: var(--ink); }
 
+/* Otherwise a small screen would scroll past the manual, to the button that has the focus. */
+dialog footer { position: sticky; bottom: 0; background: var(--paper); box-shadow: 0 0.75rem 0 1.25rem var(--paper); }
+
 .field-book, .enlargement { width: calc(100vw - 1rem); max-height: calc(100dvh - 1rem); padding: 1rem; }
 .field-book { max-width: 64rem; margin-block: 0.5rem auto; }
 .field-book header { display: flex; justify-content: space-between; align-items: center; gap: 1rem; }

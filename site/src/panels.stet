@@ -111,6 +111,13 @@ pub view Manual() {
       "The tear goes round a pin. What a pin saves stays for good, and rises with each moult until its terrace is ten layers high."
     </p>
     <p>"Survey before you pin. A scrap that's pinned blank stays blank."</p>
+    <p>"A scrap is a lookout. You survey a tenth further for each layer that you stand on."</p>
+    <p>
+      "Each revision is scored by the share of its skin that you inked, eaten or not, leaving out older scraps: CURSORY from 0%, ADEQUATE from 25%, THOROUGH from 70% and DELICIOUS from 95%. Leaving buys no time."
+    </p>
+    <p>
+      "The field book keeps plates of your latest twelve revisions and your best, and lists the places that you've found."
+    </p>
     <shortcuts.Sheet commands={controls.commands}/>
     <footer>
       <button on.click={await offer_new_gecko()}>"New gecko"</button>
