@@ -2,6 +2,7 @@
 // which is written from README.md and is told only when the tear or the mite's pen reaches a scale.
 import json
 import random
+import ../country/chart { Chart }
 import ../country/ink { Stroke }
 import ../country/places { places }
 import ../geometry/space { Point, polar }
@@ -15,6 +16,16 @@ const reaches = [53.0, 73.0, 92.0, 112.0, 132.0]
 
 data ModelScale { center: Point, ink: List<Stroke> = [], moults: Int = 0, layers: Int = 0 }
 data ModelPin { cell: Int, center: Point, moults: Int }
+
+// One revision's work. `covered` counts the scales that earlier revisions left scraps on.
+data ModelPlate {
+  inked: Int = 0,
+  covered: Int = 0,
+  eaten: Map<Int, List<Stroke>> = Map(),
+  pinned: Map<Int, List<Stroke>> = Map(),
+}
+
+fn ModelPlate.score(self) -> Int { @inked * 100 / (5433 - @covered) }
 
 // How often the things that are hard to get right have happened.
 data Tally {
@@ -30,6 +41,7 @@ type Model {
   ground: List<ModelScale>,
   air: List<(Int, List<Stroke>)> = [],
   pins: List<ModelPin> = [],
+  plates: List<ModelPlate> = List.filled(4, ModelPlate {}),
   found: List<Size> = [],
   swallowed_at: F64? = none,
   tally: Tally = Tally {},
@@ -41,6 +53,13 @@ fn Model.tear(edit self, cell: Int) {
     age = scale.moults - pin.moults
     pin.center.distance(scale.center) < reaches[age.clamp(0, 4)]
   })
+
+  if scale.layers == 0 and is_pinned {
+    @plates[scale.moults].pinned[cell] = scale.ink
+    for later in scale.moults + 1..@plates.size { @plates[later].covered += 1 }
+  } else if scale.layers == 0 {
+    @plates[scale.moults].eaten[cell] = scale.ink
+  }
 
   scale.moults += 1
   if is_pinned or scale.layers > 0 {
@@ -63,6 +82,7 @@ fn Model.watch_skin(edit self, survey: Survey) {
       expect survey.mite.footing == :walking
       expect scale.center.distance(survey.mite.at) < sight + 20.0 * F64(underfoot)
       scale.ink = plot.patch.ink
+      @plates[scale.moults].inked += 1
     }
 
     expect survey.skin.top(cell).ink == scale.ink and plot.layers() == scale.layers
@@ -75,6 +95,24 @@ fn Model.watch_skin(edit self, survey: Survey) {
   // Each moult has peeled each scale just once.
   if survey.moult.phase == :calm {
     expect @air.is_empty() and @ground.all(scale => scale.moults == survey.revision())
+  }
+}
+
+fn Model.watch_scores(self, survey: Survey) {
+  scores = @plates.map(plate => plate.score())
+  expect survey.percent_surveyed() == scores[survey.revision()]
+  expect survey.book.latest.map(plate => Int(plate.score)) == scores[..survey.revision()].reversed()
+}
+
+// Drawing a plate again has to give the very strokes that flew, and those that were pinned.
+fn Model.check_plates(self, survey: Survey) {
+  for plate in survey.book.plates() {
+    (chart, expected) = (Chart(survey.land, plate.revision), @plates[plate.revision])
+    for cell, fate in plate.fates {
+      ink = chart.ink(survey.land, cell)
+      expect (expected.eaten.get(cell) else []) == (if fate == :loose { ink } else { [] })
+      expect (expected.pinned.get(cell) else []) == (if fate == :pinned { ink } else { [] })
+    }
   }
 }
 
@@ -170,14 +208,16 @@ fn play(seed: Int) -> Tally {
     take_turn(edit survey, edit model, edit rng)
     survey.advance(if rng.below(10) == 0 { tick * (1.0 - rng.float()) } else { tick })
     model.watch_skin(survey)
+    model.watch_scores(survey)
     model.watch_mite(survey)
   }
 
+  model.check_plates(survey)
   model.tally
 }
 
 // A play takes seconds, so the seeds are fixed. Widen the range to try more.
-test "the three rules hold all through three moults, however they're played" {
+test "the rules hold all through three moults, however they're played" {
   set_time_limit(300s)
   batch = each(0..4)
   tallies = List.filled_by(5, n => play(batch * 5 + n))
