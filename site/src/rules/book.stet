@@ -36,6 +36,7 @@ pub fn Book.can_file(self, revision: Size) -> Bool {
 pub fn Book.file(edit self, take plate: Plate) {
   proved require @can_file(plate.revision)
   claim files(plate, old self, self)
+  claim every filed in @latest { filed.revision <= plate.revision }
 
   // No score that was ever filed is above the best plate's.
   claim @best is some(best) and best.score >= max(plate.score, (old @best)?.score else 0)

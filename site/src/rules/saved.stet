@@ -89,6 +89,12 @@ pub fn Saved.new(survey: Survey) -> Saved {
       and identical(result.interruption?.moult, some(survey.moult))
   }
 
+  // In mid-moult, it has every scale whose ink has been carried off, and no other.
+  claim every cell, plot in survey.skin.plots {
+    result.carried_off.has(cell)
+      == (survey.moult.is_shedding() and plot.patch.revision != survey.revision() and plot.lost_ink)
+  }
+
   claim result.pins.size == survey.skin.pins.size and every n, pin in survey.skin.pins {
     result.pins[n].cell == pin.cell and result.pins[n].revision == pin.revision
   }

@@ -29,6 +29,8 @@ pub fn Plot.layers(self) -> Int {
 
 // What has become of this scale in the current revision, whose skin it has or else has just shed.
 pub fn Plot.fate(self, revision: Size) -> Fate {
+  claim (result == :covered) == (@scrap is some(earlier) and earlier.revision < revision)
+
   if @scrap is some(scrap) {
     if scrap.revision < revision { return :covered }
     return if scrap.surveyed_at is none { :blank } else { :pinned }
@@ -271,6 +273,35 @@ pub spec fn strip_gains_only_from_ground(before: Skin, after: Skin) -> Bool {
         and is_blank(after.plots[cell])
         and every earlier in 0..n { after.strip[earlier].cell != cell }
     }
+}
+
+// A scale's fate agrees with what shows there until it's peeled. It's then fixed for good, as
+// pinned if that ink stayed as a scrap, and as loose if it joined the strip.
+pub spec fn fates_follow_ink(revision: Size, before: Skin, after: Skin) -> Bool {
+  before.plots.size == after.plots.size and every cell, was in before.plots {
+    now = after.plots[cell]
+    fate = now.fate(revision)
+    if was.scrap is not none or was.patch.revision != revision {
+      fate == was.fate(revision)
+    } else if now.patch.revision == revision {
+      fate == (if now.patch.surveyed_at is none { Fate.blank } else { Fate.loose })
+    } else if was.patch.surveyed_at is none {
+      fate == :blank
+    } else if now.scrap is some(scrap) {
+      fate == :pinned and identical(scrap, was.patch)
+    } else {
+      fate == :loose
+        and any n in before.strip.size..after.strip.size { identical(after.strip[n], was.patch) }
+    }
+  }
+}
+
+// No ink stops counting toward the score, and the same scales are left out of it.
+pub spec fn loses_no_credit(revision: Size, before: Skin, after: Skin) -> Bool {
+  before.plots.size == after.plots.size and every cell, plot in before.plots {
+    (was, now) = (plot.fate(revision), after.plots[cell].fate(revision))
+    (now == :covered) == (was == :covered) and (now != :blank or was == :blank)
+  }
 }
 
 // There's one more pin, in this scale, and the others are as they were.

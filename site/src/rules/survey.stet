@@ -6,7 +6,7 @@ import ../country/land { Land }
 import ../country/places { places }
 import ../country/seams { Strip }
 import ../geometry/space { Point, xy }
-import ./book { Book, Plate }
+import ./book { Book, Plate, files }
 import ./ground { surface }
 import ./head { Pose, asleep, pose_during }
 import ./landing { is_interesting, is_over, landing_spot }
@@ -15,8 +15,8 @@ import ./moult { Moult, has_moved_on }
 import ./ribbon { Ribbon }
 import ./score { Fate, Score, score_of }
 import ./skin {
-  Skin, adds_pin, ink_leaves_only_for_strip, is_blank, keeps_scraps, pin_count, removes_pin,
-  strip_gains_only_from_ground,
+  Plot, Skin, adds_pin, fates_follow_ink, loses_no_credit, ink_leaves_only_for_strip, is_blank,
+  keeps_scraps, pin_count, removes_pin, strip_gains_only_from_ground,
 }
 
 pub const sight = 200.0
@@ -245,6 +245,7 @@ pub fn Survey.is_ticklish(self) -> Bool {
 
 pub fn Survey.tickle(edit self) {
   claim identical(@skin, old @skin) and identical(@mite, old @mite)
+  claim identical(@book, old @book) and @revision() == old @revision()
 
   // It ends a wait before the first tear. Unless the gecko is calm, that's all that it does.
   spec is_waiting = old @is_waiting and old @moult.is_shedding()
@@ -269,6 +270,21 @@ pub fn Survey.advance(edit self, seconds: F64) {
     @skin.strip.is_empty()
   } else {
     strip_gains_only_from_ground(old @skin, @skin)
+  }
+
+  claim fates_follow_ink(old @revision(), old @skin, @skin)
+  claim loses_no_credit(old @revision(), old @skin, @skin)
+
+  // The stamp ends a revision and files its plate. Nothing else changes the book.
+  claim if old @moult.phase == :stamping and @moult.phase == :settling {
+    is_revised(old self, self)
+  } else {
+    @revision() == old @revision() and identical(@book, old @book)
+  }
+
+  // A mite that's off the ground draws nothing.
+  claim @mite.footing == :walking or every cell, plot in @skin.plots {
+    plot.patch.surveyed_at is none or identical(plot, (old @skin).plots[cell])
   }
 
   // The ground that a pin stands in never flies.
@@ -322,6 +338,16 @@ pub fn Survey.advance(edit self, seconds: F64) {
     @survey_the_view()
     @find_places()
   }
+}
+
+// It's the next revision, and the last one's plate has been filed with the fate of each scale.
+spec fn is_revised(before: Survey, after: Survey) -> Bool {
+  after.revision() == before.revision() + 1
+    and after.book.latest.first() is some(plate)
+    and files(plate, before.book, after.book)
+    and plate.revision == before.revision()
+    and plate.fates.size == before.skin.plots.size
+    and every cell, plot in before.skin.plots { plate.fates[cell] == plot.fate(plate.revision) }
 }
 
 fn Survey.move_mite(edit self, seconds: F64) {
@@ -388,18 +414,29 @@ fn Survey.advance_moult(edit self, seconds: F64) {
     @mite.become(:spat(@head.mouth(), landing_spot(@places_found, @times_swallowed), 0.0))
   }
 
-  if @moult.phase == :settling {
-    @book.file(@plate())
-    following = Chart(@land, @revision() + 2)
-    @chart = replace(edit @next_chart, following)
-    @skin.settle(@land)
-  }
+  if @moult.phase == :settling { @revise() }
+}
+
+fn Survey.revise(edit self) {
+  proved require @skin.strip.is_empty()
+  claim is_revised(old self, self)
+
+  (plate, following) = (@plate(), Chart(@land, @revision() + 2))
+  @chart = replace(edit @next_chart, following)
+  @book.file(plate)
+  @skin.settle(@land)
 }
 
 fn Survey.tear(edit self) {
   proved require @moult.has_hold()
   claim ink_leaves_only_for_strip(old @skin, @skin)
   claim strip_gains_only_from_ground(old @skin, @skin)
+  claim fates_follow_ink(@revision(), old @skin, @skin)
+  claim every cell, plot in old @skin.plots {
+    identical(@skin.plots[cell], plot)
+      or (plot.patch.revision == @revision() and @skin.plots[cell].patch.surveyed_at is none)
+  }
+
   claim identical(@skin.pins, old @skin.pins)
     and identical(self, Survey { ..old self, skin: @skin })
 
@@ -421,6 +458,10 @@ fn Survey.ink(self, cell: Size) -> List<Stroke> {
 
 fn Survey.survey_the_view(edit self) {
   claim every cell, plot in old @skin.plots { is_blank(plot) or identical(@skin.plots[cell], plot) }
+  claim every cell, was in old @skin.plots {
+    now = @skin.plots[cell]
+    identical(now, Plot { ..was, patch: now.patch }) and now.patch.revision == was.patch.revision
+  }
 
   claim identical(@skin.strip, old @skin.strip) and identical(@skin.pins, old @skin.pins)
 
