@@ -53,7 +53,9 @@ pub type Batch { eaten: Linework, pinned: Linework }
 pub fn Batch.paint(self, pen: CanvasRenderingContext2D) {
   scale = min(F64(pen.canvas.width) / frame_size.x, 1.0)
   @eaten.paint(pen, scale)
-  @pinned.paint(pen, scale, color: gold)
+
+  // There's little pinned ink, so its lines don't thin at all in a small picture.
+  @pinned.paint(pen, scale * scale, color: gold)
 }
 
 // A plate's markings, as far as they've been traced.
