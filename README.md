@@ -43,17 +43,19 @@ A save is unreadable if it has more than 1,000,000,000,000 moults or gulps, or a
 happen. The page then begins a new gecko, and keeps the old text under "survey.unread".
 
 Tabs share one survey, and only the one that you played last saves it. Another catches up when you
-next play in it. If that's by using a pin, hopping or tickling, it only catches up, so press again.
+next play in it, or open its field book. If that's by using a pin, hopping or tickling, it only
+catches up, so press again.
 
 ### The score
 
 A revision's score is the percentage of its scales that were ever inked in that revision's skin,
 rounded down, whether they've since been pinned or eaten. Scales under earlier revisions' scraps are
-left out, and if none remain it's 100. During a moult, ink on old skin still counts, and ink on fresh
-skin belongs to the next revision. Surveyed, in the title block, is the score so far.
+left out, and if none remain it's 100. During a moult, ink on old skin still counts, and ink on
+fresh skin belongs to the next revision. Surveyed, in the title block, is the score so far.
 
 The stamp adds the score and a verdict: CURSORY from 0, ADEQUATE from 25, THOROUGH from 70 and
-DELICIOUS from 95. The field note gives both, and says when the score beats every earlier one.
+DELICIOUS from 95. The field note gives both, and says when the score beats every earlier one. It
+calls the first plate the best so far.
 
 ### The field book
 
@@ -64,11 +66,13 @@ newest first, and also the best ever, which it marks. The earlier plate wins a t
 
 The gazetteer has a key map of the mite and all 17 places. A found place is listed with its remark,
 under its name in the revision whose skin or scrap lies on top there. An unfound one is only a
-question mark on the map, even if its lettering has been drawn.
+question mark on the map, even if its lettering has been drawn. Until the head first comes, the map
+shows only the ground that you've surveyed, so as not to give the gecko away.
 
 The book is saved and shared between tabs with the rest of the survey, and a new gecko empties it.
 A save from before there was a book loads with an empty one. If it was left in mid-moult, it scores
-and files only the markings that it still has.
+and files only the markings that it still has. A plate that can't have been filed, as in a save
+that's been edited, is left out.
 
 ### Lookouts
 
@@ -105,6 +109,27 @@ own code or loading a save. They're about calls that return, and don't rule out 
 - Only tested: how much further a pin holds from moult to moult, which pin the key picks, that
   terraces keep their steps and are drawn as they stand, and that they come back from a save.
 
+**A plate has exactly the markings that its strips carried off and its pins saved, and never
+changes.**
+- Proved: as the tear reaches a scale, its ink is put down as eaten just if it joins the strip, and
+  as pinned just if it stays as a scrap. Nothing later in that revision alters that, including ink
+  on the fresh skin. The stamp files one plate, with that record of every scale, and nothing else
+  changes the book. Filing keeps the eleven plates before it as they were, and the best too unless
+  it's beaten. No revision is among the latest twelve twice. A save of a moult lists just the scales
+  whose ink it has carried off.
+- Only tested: that drawing a plate again gives the strokes that flew or were pinned, that its
+  canvas shows them in the right colors, that the book lists the best after the twelve, and that the
+  book comes back from a save, with the plate that was due if you left just before the stamp.
+
+**A score counts all of a revision's ink.**
+- Proved: a score is the inked share of the scales that count, rounded down, and is 100 just when
+  none of them is blank. A scale is left out just if an earlier revision's scrap is on it. While a
+  revision lasts, no ink stops counting, and the same scales are left out. A mite that's off the
+  ground draws nothing. A save that's made before the first tear has the gecko's clock, once that
+  has started.
+- Only tested: the verdicts, the stamp, the field notes, how far a lookout sees, and that the score
+  and the clock come back from a save.
+
 **Being swallowed only gets you spat out somewhere interesting.**
 - Proved: it costs no pin, no place that you've found, and no ink but the strip's. No mite is still
   inside once the gulp is over, and the only way out is to be spat. Each step of time moves the gulp
@@ -116,17 +141,24 @@ own code or loading a save. They're about calls that return, and don't rule out 
 
 It's proved that the factor by which the picture grows never passes 1.6. That it gets there, and
 that the camera and the paper use it, are only tested, as are the measurements, the controls, the
-panels, and saving with several tabs or a full storage. It's proved that no place is found twice.
+panels, and saving with several tabs or a full storage. It's proved that no place is found twice,
+and that the gazetteer has an entry for just those that are found. Their names and the key map are
+only tested.
 
 It's checked at run time that a rider is on a scale, and that a survey begins with skin for each
 scale, none of it newer than the next revision, and none in the air but from the strip that's being
-torn.
+torn. It can't begin with a plate of a revision that isn't over, either.
 
 ### What the tests do
 
 - rules/plays.tests plays 20 seeded random games of three moults, in which pins are planted and
   pulled and the survey is reloaded while the skin tears. After every step it compares each scale,
-  the strip, the pins and any landing with a plain model, which a reload doesn't change.
+  the strip, the pins, the scores and any landing with a plain model, which a reload doesn't change.
+  At the end it compares each plate, stroke for stroke.
+- rules/book.tests leaves in each phase of a moult and compares the plates, loads a moult that the
+  last version without a book saved, and compares the book with a list of every score.
+- field_book.tests reads the book back by keys and at a phone's size, and samples 90 pixels of an
+  enlarged plate.
 - rules/returning.tests leaves in each phase of a moult, and compares what comes back.
 - rules/ground.tests builds seeded random terraces, alone, close together and overlapping, and
   measures them after every strip. Its pins come and go between strips, but not during a tear.
@@ -162,6 +194,11 @@ torn.
 - Fresh skin takes no ink until its strip has been eaten.
 - Wet ink flies whole. A stroke takes 0.6 seconds to draw itself, and one that's torn off sooner is
   shown finished on the strip.
+- Contours that curl across the neck are drawn faintly, wherever that skin goes. The neck beyond
+  them has no scales, so it takes no ink and no pin.
+- Plates are drawn one after another when the book is first opened, and are dim until they're done.
+  Thirteen fully inked ones take about twelve seconds. One that you enlarge doesn't wait its turn.
+- A tab that still runs a version without the book drops the book if it saves.
 - A browser that's killed may lose its last minute of saves.
 
 ## Where things are
@@ -170,10 +207,11 @@ torn.
 |-|-|
 | geometry/ | Points, curves and the grid of scales |
 | country/ | The gecko's shape, its seeded hills, and the contours, names and figures of each revision |
-| rules/ | The skin, its terraces, the moult, the ribbon, the head, the mite and saving, with no page in them |
-| paint/ | The camera, and everything that's drawn on the canvas |
-| the rest | The page: its state (session), input (controls), canvas (stage) and panels |
+| rules/ | The skin, its terraces, the moult, the ribbon, the head, the mite, the score, the book and saving, with no page in them |
+| paint/ | The camera, and everything that's drawn on a canvas |
+| the rest | The page: its state (session), input (controls), canvas (stage), panels and field book |
 
-It uses Stet's look, icons, dialog, tooltips, shortcuts and extra/gestures. It leaves out
-extra/zoomable, since the camera follows the action and a drag leads the mite, and toasts, since the
-field note describes the present moment and shouldn't pile up or time out.
+It uses Stet's look, icons, dialog, tabs, tooltips, shortcuts and extra/gestures. extra/zoomable
+enlarges plates, but not the sheet, where the camera follows the action and a drag leads the mite.
+It leaves out toasts, since the field note describes the present moment and shouldn't pile up or
+time out.
