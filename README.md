@@ -74,6 +74,34 @@ A save from before there was a book loads with an empty one. If it was left in m
 and files only the markings that it still has. A plate that can't have been filed, as in a save
 that's been edited, is left out.
 
+### Naming places
+
+Each place that the gazetteer lists has a Rename button. It opens a text box, with your name for the
+place if you've given one. Enter or Accept accepts, and Escape or Cancel goes back to the book.
+Nothing that you type there acts as a game key.
+
+Spaces at the ends are dropped, and runs of them become one. What's left may have up to 12
+characters: letters from A to Z in either case, digits, spaces, full stops and question marks.
+Anything else is refused with the reason, and stays in the box. Two places may share a name, and a
+place can be renamed any number of times. An empty box goes back to the Survey's own names.
+
+Your name lasts from revision to revision. The gazetteer gives it at once, as you typed it, even if
+a scrap there says something else. The field note announces it just as it does a place that you've
+found: for five seconds of play, unless it has more urgent news, such as a wait or a ride.
+
+The mite letters it in capitals on each scale that it surveys from then on, in the usual name's
+position, size and slant. Contours keep clear of it, and a summit that's too close isn't marked. Ink
+that's already down never changes, on the ground, a strip, a scrap or a plate. So if you rename a
+place that's half lettered, it has part of each name until the next revision.
+
+A name that's refused or cancelled changes nothing. Naming a place never changes Surveyed, the
+places found or the gecko's clock, and doesn't end a wait.
+
+Names are saved at once and shared between tabs, and a new gecko forgets them. A tab that has fallen
+behind catches up and then takes the name, unless that brings a new gecko, when it says so. A save
+from before there were names loads with none. A name that can't have been given, as in a save
+that's been edited, is left out.
+
 ### Lookouts
 
 A mite that stands on a scrap surveys a tenth further for each layer of that step's height as drawn,
