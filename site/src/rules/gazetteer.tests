@@ -32,5 +32,22 @@ test "a place that was drawn from afar isn't listed, but one that's walked or sp
 
 test "every place can be listed" {
   survey = Survey(1)
-  for place in places { expect entry_for(survey, place).name == place.names[0] }
+  for number, place in places { expect entry_for(survey, number).name == place.names[0] }
+}
+
+test "a given name is listed at once and in every revision, even on a scrap, until it's taken back" {
+  var survey = Survey(1)
+  walk_to(edit survey, places[5].at)
+  survey.use_pin()
+  walk_to(edit survey, places[8].at)
+  walk_to(edit survey, xy(0.0, 300.0))
+  survey.rename(8, "Mount Mum")
+  expect names(survey) == ["Knee Deep", "Mount Mum"]
+  expect entries(survey)[8]?.remark == "It rises and falls. Tides are suspected."
+  moult_now(edit survey)
+  expect names(survey) == ["Knee Deep", "Mount Mum"]
+  for place in [5, 8] { survey.rename(place, "Home") }
+  expect names(survey) == ["Home", "Home"]
+  for place in [5, 8] { survey.rename(place, none) }
+  expect names(survey) == ["Knee Deep", "Rib Country"]
 }

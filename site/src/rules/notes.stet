@@ -1,12 +1,12 @@
 // The surveyor's running commentary, which also says what can be done next.
 import ../country/anatomy
-import ../country/places { places }
 import ./gazetteer { entry_for }
 import ./survey { Survey }
 
 const seconds_of_interest = 5.0
 
-pub data Note { heading: Text, text: Text }
+// A heading is shown in capitals, unless it's a name that the player typed.
+pub data Note { heading: Text, text: Text, keeps_case: Bool = false }
 
 fn note(heading: Str, text: Str) -> Note { Note { heading, text } }
 
@@ -116,9 +116,10 @@ fn last_result(survey: Survey) -> Text {
 }
 
 fn discovery(survey: Survey) -> Note? {
-  if survey.seconds - (try survey.last_found_at) > seconds_of_interest { return none }
-  entry = entry_for(survey, places[try survey.places_found.last()])
-  note(entry.name, entry.remark)
+  news = try survey.news
+  if survey.seconds - news.at > seconds_of_interest { return none }
+  entry = entry_for(survey, news.place)
+  Note { heading: entry.name, text: entry.remark, keeps_case: survey.names.has(news.place) }
 }
 
 expect [0, 1, 25, 26, 27].map(n => revision_letter(n)) == ["A", "B", "Z", "AA", "AB"]

@@ -1,6 +1,7 @@
+import ../country/places { places }
 import ../geometry/space { xy }
 import ./moult { Phase }
-import ./helpers { pass_until, reloaded, tick, walk_to, with_ink }
+import ./helpers { pass, pass_until, reloaded, tick, walk_to, with_ink }
 
 test "the notes tell the story of a mite that never moves" {
   var survey = Survey(1), headings = List<Text>()
@@ -85,4 +86,24 @@ test "a waiting note offers just what would end the wait" {
   tickled.tickle()
   expect [hopped, pinned, tickled].map(it => not it.is_waiting)
     == ["hop", "pin", "tickle"].map(word => offer.contains(word))
+}
+
+test "a given name is announced as typed for five seconds, however long ago its place was found" {
+  var survey = Survey(1)
+  walk_to(edit survey, places[8].at)
+  pass(edit survey, each(0, 10))
+  survey.rename(8, "Mount Mum")
+  announced = Note {
+    heading: "Mount Mum",
+    text: "It rises and falls. Tides are suspected.",
+    keeps_case: true,
+  }
+
+  expect field_note(survey) == announced
+  pass(edit survey, 4)
+  expect field_note(survey) == announced
+  pass(edit survey, 2)
+  expect field_note(survey).heading == "Standing orders"
+  survey.rename(8, none)
+  expect field_note(survey) == note("The Breathing Plain", announced.text)
 }

@@ -3,6 +3,7 @@ import json { Json }
 import ../country/chart { Chart }
 import ../country/ink { Stroke }
 import ../country/land { Land }
+import ../country/naming { Name }
 import ../country/places { places }
 import ../country/seams { Strip }
 import ../geometry/space { Point, xy }
@@ -34,13 +35,18 @@ pub type PinChoice = plant(cell: Size) | pull(index: Size) | none_left | nothing
 pub data Interruption { moult: Moult, seconds: F64, head_at_start_of_phase: Pose, is_riding: Bool }
 pub Interruption is Json
 
+// A place that has just been found or named, and when by the survey's clock.
+pub data News { place: Size, at: F64 }
+
 pub type Survey {
   pub readonly land: Land,
   pub readonly skin: Skin,
   pub readonly mite: Mite,
   pub readonly seconds: F64 = 0.0,
   pub readonly places_found: List<Size> = [],
-  pub readonly last_found_at: F64? = none,
+  // The player's names, by the place's number.
+  pub readonly names: Map<Size, Name> = Map(),
+  pub readonly news: News? = none,
   pub readonly times_swallowed: Size = 0,
   pub readonly book: Book = Book(),
   pub readonly moult: Moult = Moult(),
@@ -76,6 +82,8 @@ pub type Survey {
   claim every n, place in @places_found {
     place < places.size and every earlier in 0..n { @places_found[earlier] != place }
   }
+  // Only a place that has been found has a name of the player's.
+  claim every place, _ in @names { @places_found.has(place) }
   // No mite is still aboard once the gulp has begun, or still inside the gecko once it's over.
   claim if @mite.footing is :riding(_) { @moult.has_hold() }
   claim if @mite.footing == :swallowed { @moult.has_hold() or @moult.phase == :gulping }
@@ -259,6 +267,19 @@ pub fn Survey.tickle(edit self) {
   @head_at_start_of_phase = @head
 }
 
+// With no name, the place goes back to the Survey's own.
+pub fn Survey.rename(edit self, place: Size, name: Name?) {
+  require @places_found.has(place)
+  claim @names.get(place) == name
+  claim every other: Size { other == place or @names.get(other) == (old @names).get(other) }
+
+  // It changes no ink, plate, score, discovery or clock, and ends no wait.
+  claim identical(self, Survey { ..old self, names: @names, news: @news })
+
+  if name is some(given) { @names[place] = given } else { _ = @names.swap_remove(place) }
+  @news = News { place, at: @seconds }
+}
+
 // Whether this scale still has the skin that the next moult takes, or the one that's under way.
 pub fn Survey.is_old(self, cell: Size) -> Bool { @skin.plots[cell].patch.revision == @revision() }
 
@@ -320,7 +341,7 @@ pub fn Survey.advance(edit self, seconds: F64) {
     identical(self, Survey {
       ..old self,
       places_found: @places_found,
-      last_found_at: @last_found_at,
+      news: @news,
     })
   }
 
@@ -485,7 +506,7 @@ fn Survey.find_places(edit self) {
   for number, place in places {
     if place.at.distance(@mite.at) < discovery_range and not @places_found.has(number) {
       @places_found.push(number)
-      @last_found_at = @seconds
+      @news = News { place: number, at: @seconds }
     }
   }
 }
