@@ -5,6 +5,8 @@ import json { Json }
 import math { tau }
 import ../country/chart { Chart }
 import ../country/land { Land }
+import ../country/naming { Naming, read_name }
+import ../country/places { places }
 import ../country/sheet
 import ../geometry/space { xy }
 import ./book { Book, Plate }
@@ -29,6 +31,9 @@ pub data SavedPatch { cell: Size, is_surveyed: Bool }
 // big.
 pub data SavedPlate { revision: Size, fates: Text }
 
+// This isn't a Naming, so that one bad name doesn't make the whole save unreadable.
+pub data SavedName { place: Size, name: Text }
+
 pub data Saved {
   seed: Int,
   // This is the newest skin's revision, so an interrupted moult is shedding the one before it.
@@ -48,12 +53,14 @@ pub data Saved {
   // The scales whose ink an interrupted moult has taken, whether or not it's been swallowed yet.
   carried_off: List<Size> = [],
   plates: List<SavedPlate> = [],
+  names: List<SavedName> = [],
 }
 
 pub SavedScrap is Json
 pub SavedPin is Json
 pub SavedPatch is Json
 pub SavedPlate is Json
+pub SavedName is Json
 pub Saved is Json
 
 pub fn Saved.new(survey: Survey) -> Saved {
@@ -160,6 +167,7 @@ pub fn Saved.new(survey: Survey) -> Saved {
     }),
     carried_off,
     plates: book.plates().map(plate => SavedPlate(plate)),
+    names: survey.names.map((place, name) => SavedName { place, name }),
   }
 }
 
@@ -182,6 +190,12 @@ claim every fate: Fate { fate_for(letter_for(fate)) == fate }
 
 pub fn SavedPlate.new(plate: Plate) -> SavedPlate {
   SavedPlate { revision: plate.revision, fates: plate.fates.map(letter_for).utf8_lossy() }
+}
+
+fn SavedName.naming(self) -> Naming? {
+  if @place >= places.size { return none }
+  name = read_name(@name) catch _ { return none }
+  Naming { place: @place, name: try name }
 }
 
 spec fn is_record_of(saved: SavedScrap, scrap: Patch) -> Bool {
@@ -212,8 +226,8 @@ pub fn Saved.is_readable(self) -> Bool {
     and head.heading.abs() <= tau
 }
 
-// A cell or a place that doesn't exist is left out, and so are skin that can't be in the air and a
-// plate that can't have been filed.
+// A cell or a place that doesn't exist is left out, and so are skin that can't be in the air, a
+// plate that can't have been filed and a name that would be refused.
 pub fn Saved.restore(self) -> Survey {
   require @is_readable()
 
@@ -245,6 +259,7 @@ pub fn Saved.restore(self) -> Survey {
     times_swallowed: @times_swallowed,
     interruption: @point_left(),
     book: @book(land, chart.revision),
+    names: @names.filter_map(it => it.naming()),
   )
 }
 

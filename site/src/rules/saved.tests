@@ -265,3 +265,19 @@ test "every place has the number that old saves know it by" {
     "The Long Goodbye", "Lands End",
   ]
 }
+
+test "names come back from a save, and an older save has none" {
+  var survey = json.decode<Saved>(first_save).restore()
+  expect survey.names.is_empty()
+  walk_to(edit survey, places[8].at)
+  for place in [8, 7] { survey.rename(place, "Home") }
+  expect reloaded(survey).names == survey.names and survey.names.size == 2
+}
+
+test "a name that can't have been given is left out of a save, and the rest loads" {
+  names = [
+    (1, "<b>"), (2, "abcdefghijklm"), (3, " "), (4, "Ow"), (5, "Unfound"), (99, "Nowhere"),
+  ].map(((place, name)) => SavedName { place, name })
+  text = json.encode(Saved { ..Saved(Survey(3)), places_found: [1, 2, 3, 4, 99], names })
+  expect Saved(json.decode<Saved>(text).restore()).names == [SavedName { place: 4, name: "Ow" }]
+}

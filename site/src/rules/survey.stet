@@ -3,7 +3,7 @@ import json { Json }
 import ../country/chart { Chart }
 import ../country/ink { Stroke }
 import ../country/land { Land }
-import ../country/naming { Name }
+import ../country/naming { Name, Naming }
 import ../country/places { places }
 import ../country/seams { Strip }
 import ../geometry/space { Point, xy }
@@ -102,7 +102,7 @@ pub fn Survey.new(seed: Int) -> Survey {
 }
 
 // The living skin has to be of the chart's revision, except where an interrupted moult has torn it.
-// A place that doesn't exist, or that's listed again, is left out.
+// A place that doesn't exist, or that's listed again, is left out, and so is an unfound one's name.
 pub fn Survey.resume(
   take land: Land,
   take skin: Skin,
@@ -112,6 +112,7 @@ pub fn Survey.resume(
   times_swallowed: Size = 0,
   interruption: Interruption? = none,
   book: Book = Book(),
+  names: [Naming] = [],
 ) -> Survey {
   require book.can_file(chart.revision)
   require skin.plots.size == land.scales.size
@@ -133,6 +134,11 @@ pub fn Survey.resume(
     if place < places.size and not found.has(place) { found.push(place) }
   }
 
+  var named = Map<Size, Name>()
+  for given in names {
+    if found.has(given.place) { named[given.place] = given.name }
+  }
+
   mite = Mite { at: surface(land, skin, spot) }
   next_chart = Chart(land, chart.revision + 1)
   (moult, start) =
@@ -143,6 +149,7 @@ pub fn Survey.resume(
     mite,
     seconds: interruption?.seconds else 0.0,
     places_found: found,
+    names: named,
     times_swallowed,
     book,
     moult,
