@@ -7,6 +7,9 @@ pub type Name = Text where 1 <= it.size <= longest_name and it.bytes.all(is_allo
 // `place` is the place's number.
 pub data Naming { place: Size, name: Name }
 
+// What the scales of one revision were surveyed with. Those that were near no name are left out.
+pub type NamesByCell = Map<Size, List<Naming>>
+
 pub type Refusal = wrong_characters | too_long
 
 fn is_allowed(byte: u8) -> Bool { byte is 'A'..='Z' | 'a'..='z' | '0'..='9' | ' ' | '.' | '?' }

@@ -79,7 +79,8 @@ pub fn Tracing.add_batch(edit self, land: Land) {
     fate = @plate.fates[@next_cell]
     if fate is :loose | :pinned {
       lines = if fate == :pinned { batch.pinned } else { batch.eaten }
-      for mark in @chart.ink(land, @next_cell) { lines.add(mark, mark.from, mark.to) }
+      ink = @chart.ink(land, @next_cell, names: @plate.names_on(@next_cell))
+      for mark in ink { lines.add(mark, mark.from, mark.to) }
       traced += 1
     }
 

@@ -1,20 +1,24 @@
 // The field book's plates. A plate has no strokes, since its revision's chart can draw them again.
+import ../country/naming { NamesByCell, Naming }
 import ./score { Fate, Score, score_of, verdict }
 
 // There's a fate for each scale. By the time that a plate is filed, its loose ink has been eaten.
 pub type Plate {
   pub readonly revision: Size,
   pub readonly fates: List<Fate>,
+  pub readonly names: NamesByCell,
   pub readonly score: Score,
 }
   claim @score == score_of(@fates)
 
-pub fn Plate.new(revision: Size, take fates: List<Fate>) -> Plate {
-  claim result.revision == revision and result.fates == fates
+pub fn Plate.new(revision: Size, take fates: List<Fate>, take names: NamesByCell = Map()) -> Plate {
+  claim result.revision == revision and result.fates == fates and identical(result.names, names)
 
   score = score_of(fates)
-  Plate { revision, fates, score }
+  Plate { revision, fates, names, score }
 }
+
+pub fn Plate.names_on(self, cell: Size) -> [Naming] { @names.get(cell) else [] }
 
 pub fn Plate.judgment(self) -> Text { "{@score}% {verdict(@score)}" }
 

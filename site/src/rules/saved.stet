@@ -1,11 +1,11 @@
-// A survey as it's kept between visits. Ink isn't saved, since a seed, a revision and a cell are
-// enough to draw it again. Changing the gecko's anatomy would renumber the cells, so
-// saved.tests holds them to the numbers that the first version gave them.
+// A survey as it's kept between visits. Ink isn't saved, since a seed, a revision, a cell and the
+// names of the time are enough to draw it again. Changing the gecko's anatomy would renumber the
+// cells, so saved.tests holds them to the numbers that the first version gave them.
 import json { Json }
 import math { tau }
 import ../country/chart { Chart }
 import ../country/land { Land }
-import ../country/naming { Naming, read_name }
+import ../country/naming { NamesByCell, Naming, read_name }
 import ../country/places { places }
 import ../country/sheet
 import ../geometry/space { xy }
@@ -34,6 +34,9 @@ pub data SavedPlate { revision: Size, fates: Text }
 // This isn't a Naming, so that one bad name doesn't make the whole save unreadable.
 pub data SavedName { place: Size, name: Text }
 
+// The scales of one revision that were surveyed with these names, wherever that skin is now.
+pub data SavedLettering { revision: Size, names: List<SavedName>, cells: List<Size> }
+
 pub data Saved {
   seed: Int,
   // This is the newest skin's revision, so an interrupted moult is shedding the one before it.
@@ -54,6 +57,7 @@ pub data Saved {
   carried_off: List<Size> = [],
   plates: List<SavedPlate> = [],
   names: List<SavedName> = [],
+  lettering: List<SavedLettering> = [],
 }
 
 pub SavedScrap is Json
@@ -61,6 +65,7 @@ pub SavedPin is Json
 pub SavedPatch is Json
 pub SavedPlate is Json
 pub SavedName is Json
+pub SavedLettering is Json
 pub Saved is Json
 
 pub fn Saved.new(survey: Survey) -> Saved {
@@ -168,7 +173,32 @@ pub fn Saved.new(survey: Survey) -> Saved {
     carried_off,
     plates: book.plates().map(plate => SavedPlate(plate)),
     names: survey.names.map((place, name) => SavedName { place, name }),
+    lettering: lettering_of(survey),
   }
+}
+
+// A name is kept only for as long as some of its ink is, so renaming can't fill the storage.
+fn lettering_of(survey: Survey) -> List<SavedLettering> {
+  var groups = Map<(Size, List<Naming>), Set<Size>>()
+
+  // This revision's plate has the skin that's in the air or eaten.
+  for plate in survey.book.plates() + [survey.plate()] {
+    for cell, names in plate.names {
+      groups.get_or_insert((plate.revision, names), Set()).add(cell)
+    }
+  }
+
+  for cell in 0..survey.skin.plots.size {
+    patch = survey.skin.top(cell)
+    if patch.names.is_empty() { continue }
+    groups.get_or_insert((patch.revision, patch.names), Set()).add(cell)
+  }
+
+  groups.map(((revision, names), cells) => SavedLettering {
+    revision,
+    names: names.map(given => SavedName { place: given.place, name: given.name }),
+    cells: cells.keys(),
+  })
 }
 
 table letter_for(fate: Fate) -> u8 {
@@ -240,14 +270,14 @@ pub fn Saved.restore(self) -> Survey {
     if pin.cell < land.scales.size { skin.restore_pin(pin.cell, pin.revision) }
   }
 
+  (names, newest_names) = (@names_in(chart.revision), @names_in(newest.revision))
   for cell in @surveyed {
     if cell >= land.scales.size or flying.has(cell) { continue }
-    is_newest = skin.plots[cell].patch.revision == newest.revision
-    skin.survey(
-      cell,
-      if is_newest { newest.ink(land, cell) } else { chart.ink(land, cell) },
-      long_ago,
-    )
+    if skin.plots[cell].patch.revision == newest.revision {
+      survey_again(edit skin, cell, land, newest, newest_names)
+    } else {
+      survey_again(edit skin, cell, land, chart, names)
+    }
   }
 
   Survey.resume(
@@ -263,13 +293,30 @@ pub fn Saved.restore(self) -> Survey {
   )
 }
 
+// The names that each scale of this revision was surveyed with.
+fn Saved.names_in(self, revision: Size) -> NamesByCell {
+  var names = NamesByCell()
+  for group in @lettering {
+    if group.revision != revision { continue }
+    used = group.names.filter_map(it => it.naming())
+    for cell in group.cells { names[cell] = used }
+  }
+
+  names
+}
+
+fn survey_again(edit skin: Skin, cell: Size, land: Land, chart: Chart, names: NamesByCell) {
+  used = names.get(cell) else []
+  skin.survey(cell, chart.ink(land, cell, names: used), long_ago, names: used)
+}
+
 fn Saved.book(self, land: Land, current_revision: Size) -> Book {
   var book = Book()
   for plate in @plates.sorted_by(plate => plate.revision) {
     fates = plate.fates.bytes.filter_map(fate_for)
     is_whole = fates.size == plate.fates.size and fates.size == land.scales.size
     if is_whole and plate.revision < current_revision and book.can_file(plate.revision) {
-      book.file(Plate(plate.revision, fates))
+      book.file(Plate(plate.revision, fates, names: @names_in(plate.revision)))
     }
   }
 
@@ -289,13 +336,17 @@ fn Saved.flying(self, land: Land) -> Map<Size, Bool> {
 // even if they were planted after it had passed.
 fn Saved.torn_skin(self, land: Land, chart: Chart, flying: Map<Size, Bool>) -> Skin {
   var skin = Skin(land.scales.map(scale => scale.hex), revision: chart.revision)
+  names = @names_in(chart.revision)
   if @interruption is some(left) {
     carried_off = Set.of(@carried_off)
     for cell, scale in land.scales {
       if not left.moult.has_torn(scale.seat) or flying.has(cell) { continue }
 
       // Eaten ink still counts, but its strokes aren't needed.
-      if carried_off.has(cell) { skin.survey(cell, [], long_ago) }
+      if carried_off.has(cell) {
+        skin.survey(cell, [], long_ago, names: names.get(cell) else [])
+      }
+
       skin.peel(cell)
     }
 
@@ -304,7 +355,7 @@ fn Saved.torn_skin(self, land: Land, chart: Chart, flying: Map<Size, Bool>) -> S
 
   @restore_scraps(land, edit skin)
   for cell, is_surveyed in flying {
-    if is_surveyed { skin.survey(cell, chart.ink(land, cell), long_ago) }
+    if is_surveyed { survey_again(edit skin, cell, land, chart, names) }
     skin.peel(cell)
   }
 
@@ -313,13 +364,18 @@ fn Saved.torn_skin(self, land: Land, chart: Chart, flying: Map<Size, Bool>) -> S
 }
 
 fn Saved.restore_scraps(self, land: Land, edit skin: Skin) {
-  var chart = Chart(land, 0)
+  var chart = Chart(land, 0), names = @names_in(0)
   for scrap in @scraps.sorted_by(scrap => scrap.revision) {
     if scrap.cell >= land.scales.size { continue }
     var patch = Patch { cell: scrap.cell, revision: scrap.revision }
     if scrap.is_surveyed {
-      if chart.revision != scrap.revision { chart = Chart(land, scrap.revision) }
-      patch.ink = chart.ink(land, scrap.cell)
+      if chart.revision != scrap.revision {
+        chart = Chart(land, scrap.revision)
+        names = @names_in(scrap.revision)
+      }
+
+      patch.names = names.get(scrap.cell) else []
+      patch.ink = chart.ink(land, scrap.cell, names: patch.names)
       patch.surveyed_at = long_ago
     }
 

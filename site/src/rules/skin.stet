@@ -3,6 +3,7 @@
 // moved from one of those to another, which is how the strip gets its markings.
 import ../country/ink { Stroke }
 import ../country/land { Land }
+import ../country/naming { Naming }
 import ../geometry/hex { Hex }
 import ./score { Fate }
 import ./steps
@@ -13,11 +14,26 @@ pub const tallest_terrace = 10
 // The number of layers at which a scrap stops rising. Any more beneath it are pressed flat.
 pub type Ceiling = Int where 1 <= it <= tallest_terrace
 
-pub data Patch { cell: Int, revision: Size, ink: List<Stroke> = [], surveyed_at: F64? = none }
+// `names` are the player's names for places nearby, as they were when the patch was surveyed. With
+// those, its ink can be drawn again however the places have been renamed since.
+pub data Patch {
+  cell: Int,
+  revision: Size,
+  ink: List<Stroke> = [],
+  names: List<Naming> = [],
+  surveyed_at: F64? = none,
+}
 
 // One scale of the gecko. Each moult leaves another blank layer between a scrap and the live patch.
-// `lost_ink` is whether the last tear to come by carried off skin that had been surveyed.
-pub data Plot { hex: Hex, patch: Patch, scrap: Patch? = none, lost_ink: Bool = false }
+// `lost_ink` is whether the last tear to come by carried off skin that had been surveyed, and
+// `lost_names` are that skin's names.
+pub data Plot {
+  hex: Hex,
+  patch: Patch,
+  scrap: Patch? = none,
+  lost_ink: Bool = false,
+  lost_names: List<Naming> = [],
+}
 
 pub data Pin { cell: Int, hex: Hex, revision: Size }
 
@@ -38,6 +54,15 @@ pub fn Plot.fate(self, revision: Size) -> Fate {
 
   is_inked = if @patch.revision == revision { @patch.surveyed_at is not none } else { @lost_ink }
   if is_inked { :loose } else { :blank }
+}
+
+// The names that this scale was surveyed with in the current revision.
+pub fn Plot.names(self, revision: Size) -> [Naming] {
+  if @scrap is some(scrap) {
+    return if scrap.revision < revision { [] } else { scrap.names }
+  }
+
+  if @patch.revision == revision { @patch.names } else { @lost_names }
 }
 
 // The square of how far a pin holds, in scales. Each new layer is wider, which makes the terraces.
@@ -132,9 +157,9 @@ pub fn Skin.needs_survey(self, cell: Size) -> Bool {
 }
 
 // Draws on a scale, unless it has been drawn on already or lies under a scrap.
-pub fn Skin.survey(edit self, cell: Size, take ink: List<Stroke>, now: F64) {
+pub fn Skin.survey(edit self, cell: Size, take ink: List<Stroke>, now: F64, names: [Naming] = []) {
   claim if old @needs_survey(cell) {
-    identical(@top(cell).ink, ink)
+    identical(@top(cell).ink, ink) and @top(cell).names == names
   } else {
     identical(self, old self)
   }
@@ -144,6 +169,7 @@ pub fn Skin.survey(edit self, cell: Size, take ink: List<Stroke>, now: F64) {
 
   if not @needs_survey(cell) { return }
   @plots[cell].patch.ink = ink
+  @plots[cell].patch.names = names
   @plots[cell].patch.surveyed_at = now
 }
 
@@ -178,6 +204,7 @@ pub fn Skin.peel(edit self, cell: Size) {
   fresh = Patch { cell, revision: plot.patch.revision + 1 }
   shed = replace(edit plot.patch, fresh)
   plot.lost_ink = not is_held and shed.surveyed_at is not none
+  plot.lost_names = if is_held { [] } else { shed.names }
   if not is_held { @strip.push(shed) } else if plot.scrap is none { plot.scrap = shed }
 }
 

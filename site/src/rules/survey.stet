@@ -1,9 +1,8 @@
 // One whole survey, and what happens in it as time passes. It knows nothing about the page.
 import json { Json }
 import ../country/chart { Chart }
-import ../country/ink { Stroke }
 import ../country/land { Land }
-import ../country/naming { Name, Naming }
+import ../country/naming { Name, NamesByCell, Naming }
 import ../country/places { places }
 import ../country/seams { Strip }
 import ../geometry/space { Point, xy }
@@ -194,7 +193,15 @@ pub fn Survey.fates(self) -> List<Fate> { @skin.plots.map(plot => plot.fate(@rev
 pub fn Survey.percent_surveyed(self) -> Score { score_of(@fates()) }
 
 // This revision's plate, as it would be if it were filed now.
-pub fn Survey.plate(self) -> Plate { Plate(@revision(), @fates()) }
+pub fn Survey.plate(self) -> Plate {
+  var names = NamesByCell()
+  for cell, plot in @skin.plots {
+    used = plot.names(@revision())
+    if not used.is_empty() { names[cell] = used }
+  }
+
+  Plate(@revision(), @fates(), names: names)
+}
 
 // The height in layers of the step that the mite stands on, which is 0 if it isn't on a scrap.
 pub fn Survey.lookout(self) -> Int {
@@ -278,7 +285,9 @@ pub fn Survey.tickle(edit self) {
 pub fn Survey.rename(edit self, place: Size, name: Name?) {
   require @places_found.has(place)
   claim @names.get(place) == name
-  claim every other: Size { other == place or @names.get(other) == (old @names).get(other) }
+  claim every other: Size {
+    other == place or @names.get(other) == (old @names).get(other)
+  }
 
   // It changes no ink, plate, score, discovery or clock, and ends no wait.
   claim identical(self, Survey { ..old self, names: @names, news: @news })
@@ -345,11 +354,7 @@ pub fn Survey.advance(edit self, seconds: F64) {
 
   // While a moult waits, nothing moves and nothing is drawn. A place underfoot is still found.
   claim if old @is_waiting {
-    identical(self, Survey {
-      ..old self,
-      places_found: @places_found,
-      news: @news,
-    })
+    identical(self, Survey { ..old self, places_found: @places_found, news: @news })
   }
 
   if @is_waiting {
@@ -480,8 +485,8 @@ fn Survey.tear(edit self) {
   }
 }
 
-fn Survey.ink(self, cell: Size) -> List<Stroke> {
-  if @is_old(cell) { @chart.ink(@land, cell) } else { @next_chart.ink(@land, cell) }
+fn Survey.chart_for(self, cell: Size) -> read Chart {
+  if @is_old(cell) { @chart } else { @next_chart }
 }
 
 fn Survey.survey_the_view(edit self) {
@@ -497,7 +502,8 @@ fn Survey.survey_the_view(edit self) {
   range = min(@seconds * 110.0, sight) * F64(10 + @lookout()) / 10.0
   for cell, scale in @land.scales {
     if scale.center.distance(@mite.at) < range and @skin.needs_survey(cell) and not @is_damp(cell) {
-      @skin.survey(cell, @ink(cell), @seconds)
+      names = @chart_for(cell).names_near(@land, cell, @names)
+      @skin.survey(cell, @chart_for(cell).ink(@land, cell, names: names), @seconds, names: names)
     }
   }
 }

@@ -1,5 +1,6 @@
 import ../country/sheet
 import ./helpers { pass, pass_until, shed, tick, walk_to }
+import ../country/ink { Stroke }
 
 test "the ground is drawn round the mite, and nowhere else" {
   var survey = Survey(1)
