@@ -67,6 +67,7 @@ h1, h2, .title-block dt, .field-note strong { text-transform: uppercase; letter-
 }
 
 .field-note strong { color: var(--gold); font-size: 0.75rem; }
+.field-note .as-typed { text-transform: none; }
 .field-note span { font: italic 1.1rem/1.3 Georgia, "Liberation Serif", serif; }
 .field-note small { color: var(--faint-ink); font-size: 0.75rem; }
 
@@ -141,8 +142,17 @@ b.found { border-color: var(--ink); background: var(--ink); color: var(--paper);
 .mite { width: 0.65rem; height: 0.65rem; border: 1px solid #4a1410; border-radius: 50%; background: #ff6b57; }
 
 .gazetteer { margin-top: 1rem; }
-.gazetteer li { display: grid; grid-template-columns: auto 1fr; align-content: start; column-gap: 0.5rem; }
+.gazetteer li { display: grid; grid-template-columns: auto 1fr auto; align-content: start; column-gap: 0.5rem; }
 .gazetteer span { grid-column: 2; font: italic 1rem/1.3 Georgia, "Liberation Serif", serif; }
+.gazetteer button { grid-area: 1 / 3 / 3; align-self: start; padding-inline: 0.5rem; font-size: 0.75rem; }
+
+/* It's near the top, clear of a phone's keyboard. */
+.name-box { margin-block: min(4rem, 4dvh) auto; }
+.name-box h3 { margin: 0; }
+.name-box input { border: var(--rule); background: var(--panel); color: var(--ink); font-size: 1rem; }
+.name-box small { color: var(--faint-ink); }
+.name-box [role="alert"] { margin: 0; color: var(--gold); }
+.name-box footer { position: static; box-shadow: none; }
 
 .enlargement { margin: auto; max-width: none; height: 100%; grid-template-rows: minmax(0, 1fr) auto auto; gap: 0.5rem; }
 .enlargement[open] { display: grid; }

@@ -99,12 +99,12 @@ test "the manual warns that a blank scrap stays blank" {
   expect tab.is_visible("Survey before you pin. A scrap that's pinned blank stays blank.")
 }
 
-test "the manual gives the score, the book and lookouts, and opens at its top on a phone" {
+test "the manual gives the score, the book, names and lookouts, and opens at its top on a phone" {
   set_time_limit(120s)
   tab = begin()
   tab.resize(360, 700)
   tab.click("Field manual")
-  for words in ["DELICIOUS from 95%", "latest twelve", "a tenth further"] {
+  for words in ["DELICIOUS from 95%", "latest twelve", "up to 12 letters", "a tenth further"] {
     expect tab.has_text(css("dialog"), words)
   }
 

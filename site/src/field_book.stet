@@ -5,6 +5,7 @@ import widgets/dialog
 import widgets/tabs
 import ./controls
 import ./country/anatomy
+import ./country/naming { Refusal, longest_name, read_name }
 import ./paint/key_map { label_in_frame, mite_in_frame, paint_key_map }
 import ./paint/plates { Tracing, begin_picture, frame_size, paint_outline }
 import ./rules/book { Plate }
@@ -56,6 +57,7 @@ pub view FieldBook() {
 }
 
 view Gazetteer() {
+  var renaming: Size? = none
   live entries = gazetteer.entries(session.current)
   live mite = mite_in_frame(session.current)
 
@@ -67,7 +69,7 @@ view Gazetteer() {
 
   <p>"You are the red dot. Walk to a question mark to have it listed here."</p>
   <div class="key-map" role="img" aria-label="A key map of you and all the places">
-    <canvas on.mount={await paint(element)}></canvas>
+    <canvas key={session.edition} on.mount={await paint(element)}></canvas>
     for number, entry in @entries key number {
       at = label_in_frame(number)
       <b class.found={entry is not none} style.left="{at.x * 100.0}%" style.top="{at.y * 100.0}%">
@@ -81,9 +83,63 @@ view Gazetteer() {
       found = entry else continue
       <li>
         <b class="found">"{number + 1}"</b><strong>{found.name}</strong><span>{found.remark}</span>
+        <button aria-label="Rename {number + 1}, {found.name}" on.click={@renaming = number}>
+          "Rename"
+        </button>
       </li>
     }
   </ul>
+  if @renaming is some(place) { <NameBox place={place} on.close={@renaming = none}/> }
+}
+
+fn reason_for(refusal: Refusal) -> Text {
+  match refusal {
+    :wrong_characters =>
+      "Use only the letters A to Z, digits, spaces, full stops and question marks."
+    :too_long => "That's too long. A name can have up to {longest_name} characters."
+  }
+}
+
+// It's a dialog of its own, so that neither the book nor the game hears its keys.
+view NameBox(place: Size, on.close) {
+  var title = "Rename {gazetteer.entry_for(session.current, place).name}"
+  var typed: Text = session.current.names.get(place) else ""
+  var problem: Text? = none
+
+  fn refuse(reason: Str) {
+    @problem = reason
+    Window.focus("place-name")
+  }
+
+  fn accept() {
+    name = read_name(@typed) catch refusal { return refuse(reason_for(refusal)) }
+    if session.rename(place, name) { return on.close() }
+    refuse("Another tab has begun a new gecko, so nothing was named.")
+  }
+
+  <dialog.Dialog class="name-box" aria-label={@title} on.close={on.close()}>
+    <form on.submit={accept()}>
+      <h3>{@title}</h3>
+      <label>
+        "Your name for it"
+        <input
+          id="place-name"
+          autofocus
+          autocomplete="off"
+          autocorrect="off"
+          spellcheck="false"
+          aria-invalid={@problem is not none}
+          value={edit @typed}
+        />
+        <small>"Up to {longest_name} characters. Leave it empty for the Survey's own names."</small>
+      </label>
+      if @problem is some(problem) { <p role="alert">{problem}</p> }
+      <footer>
+        <button type="button" on.click={on.close()}>"Cancel"</button>
+        <button>"Accept"</button>
+      </footer>
+    </form>
+  </dialog.Dialog>
 }
 
 view Plates() {

@@ -1,9 +1,8 @@
-import json
 import test_tabs { BrowserTab, TestColor, css, wait }
 import ./country/chart { Chart }
 import ./country/places { places }
 import ./geometry/space { Point }
-import ./helpers { begin, figure, heading, surveyed, wait_for_note }
+import ./helpers { begin, figure, heading, open_saved, surveyed, wait_for_note }
 import ./paint/plates { place_in_frame }
 import ./rules/helpers as rules
 import ./rules/saved { Saved, SavedPlate }
@@ -13,13 +12,6 @@ import ./rules/survey { Survey }
 with test_tabs
 
 fn captions(tab: BrowserTab) -> Text { tab.texts(css(".plates .caption > *")).join(", ") }
-
-fn open_saved(saved: Saved) -> BrowserTab {
-  tab = begin()
-  tab.store(:local, "survey", json.encode(saved))
-  tab.reload()
-  tab
-}
 
 test "an empty book says how to earn a plate, and every tab has the plate until there's a new gecko" {
   set_time_limit(400s)
@@ -117,9 +109,11 @@ test "the gazetteer lists as many places as the title block, and maps them all w
       "6",
       "Knee Deep",
       "The name is traditional, and means nothing.",
+      "Rename",
       "9",
       "Rib Country",
       "It rises and falls. Tides are suspected.",
+      "Rename",
     ]
 
   expect tab.texts(css(".key-map b")).join("") == "?????6??9????????"

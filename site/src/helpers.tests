@@ -1,4 +1,6 @@
+import json
 import test_tabs { BrowserTab, css, open_blank_tab, wait }
+import ./rules/saved { Saved }
 
 pub const sheet = css("canvas")
 
@@ -9,6 +11,13 @@ pub fn begin() -> BrowserTab {
   tab.visit("/")
   tab.set_frame_rate(2)
   wait(4s)
+  tab
+}
+
+pub fn open_saved(saved: Saved) -> BrowserTab {
+  tab = begin()
+  tab.store(:local, "survey", json.encode(saved))
+  tab.reload()
   tab
 }
 

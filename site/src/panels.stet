@@ -36,7 +36,7 @@ pub view FieldNote() {
   live note = field_note(session.current)
 
   <p class="field-note" role="status">
-    <strong>{@note.heading}</strong>
+    <strong class.as-typed={@note.keeps_case}>{@note.heading}</strong>
     <span>{@note.text}</span>
     if lookout_note(session.current) is some(lookout) { <small>{lookout}</small> }
   </p>
@@ -118,6 +118,9 @@ pub view Manual() {
     <p>
       "The field book keeps plates of your latest twelve revisions and your best, and lists the places that you've found."
     </p>
+    <p>
+      "Rename any of those places in the book's gazetteer, in up to 12 letters, digits, spaces, full stops or question marks. Your name is lettered when you next survey there, and old ink stays as it was. An empty box brings back the Survey's names."
+    </p>
     <shortcuts.Sheet commands={controls.commands}/>
     <footer>
       <button on.click={await offer_new_gecko()}>"New gecko"</button>
@@ -127,7 +130,7 @@ pub view Manual() {
 }
 
 fn offer_new_gecko() {
-  detail = "This one's drawing, pins and terraces will be lost, and the field book will be emptied."
+  detail = "This one's drawing, pins, terraces and your names for its places will be lost, and the field book will be emptied."
   if await dialog.confirm(
     "Survey a new gecko?",
     detail: detail,

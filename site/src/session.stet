@@ -1,6 +1,7 @@
 // The survey that's under way on this page, and the camera that follows it.
 import json
 import storage
+import ./country/naming { Name }
 import ./geometry/space { Point }
 import ./paint/camera { Camera }
 import ./paint/framing
@@ -126,6 +127,18 @@ pub fn tickle() {
 
 pub fn hop() {
   if take_over() { @current.hop() }
+}
+
+// A name still suits a survey that another tab has taken further. Returns false if that tab has
+// begun a new gecko instead.
+pub fn rename(place: Size, name: Name?) -> Bool {
+  seed = @current.land.seed
+  catch_up()
+  if @current.land.seed != seed or not @current.places_found.has(place) { return false }
+  take_over()
+  @current.rename(place, name)
+  save()
+  true
 }
 
 pub fn switch_view() { @shows_whole_sheet = not @shows_whole_sheet }
