@@ -9,6 +9,7 @@
   --faint-ink: #a9c6ee;
   --rule: 1px solid #7189b0;
   --gold: #ffd35c;
+  --label-size: clamp(0.625rem, 2vw, 0.8rem);
   --radius: 0px;
   --font-sans: ui-monospace, Menlo, Consolas, "DejaVu Sans Mono", monospace;
   --font-heading: var(--font-sans);
@@ -135,11 +136,14 @@ dialog footer { position: sticky; bottom: 0; background: var(--paper); box-shado
   border: var(--rule);
   border-radius: 50%;
   background: var(--paper);
-  font-size: clamp(0.625rem, 2vw, 0.8rem);
+  font-size: var(--label-size);
 }
 
 b.found { border-color: var(--ink); background: var(--ink); color: var(--paper); }
 .mite { width: 0.65rem; height: 0.65rem; border: 1px solid #4a1410; border-radius: 50%; background: #ff6b57; }
+
+/* The dot lies beneath the labels, and grows to show all round the one that it's under. */
+.mite.under-label { width: 2.6em; height: 2.6em; font-size: var(--label-size); }
 
 .gazetteer { margin-top: 1rem; }
 .gazetteer li { display: grid; grid-template-columns: auto 1fr auto; align-content: start; column-gap: 0.5rem; }

@@ -6,7 +6,7 @@ import widgets/tabs
 import ./controls
 import ./country/anatomy
 import ./country/naming { Refusal, longest_name, read_name }
-import ./paint/key_map { label_in_frame, mite_in_frame, paint_key_map }
+import ./paint/key_map { is_under_label, label_in_frame, mite_in_frame, paint_key_map }
 import ./paint/plates { Tracing, begin_picture, frame_size, paint_outline }
 import ./rules/book { Plate }
 import ./rules/gazetteer
@@ -70,13 +70,18 @@ view Gazetteer() {
   <p>"You are the red dot. Walk to a question mark to have it listed here."</p>
   <div class="key-map" role="img" aria-label="A key map of you and all the places">
     <canvas key={session.edition} on.mount={await paint(element)}></canvas>
+    <i
+      class="mite"
+      class.under-label={is_under_label(@mite)}
+      style.left="{@mite.x * 100.0}%"
+      style.top="{@mite.y * 100.0}%"
+    ></i>
     for number, entry in @entries key number {
       at = label_in_frame(number)
       <b class.found={entry is not none} style.left="{at.x * 100.0}%" style.top="{at.y * 100.0}%">
         if entry is none { "?" } else { "{number + 1}" }
       </b>
     }
-    <i class="mite" style.left="{@mite.x * 100.0}%" style.top="{@mite.y * 100.0}%"></i>
   </div>
   <ul class="gazetteer">
     for number, entry in @entries key number {

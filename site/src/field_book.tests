@@ -119,7 +119,13 @@ test "the gazetteer lists as many places as the title block, and maps them all w
   expect tab.texts(css(".key-map b")).join("") == "?????6??9????????"
   expect not tab.overflows_horizontally(css(".field-book"))
   (mite, label) = (tab.bounding_box(css(".mite")), tab.bounding_box(css(".key-map b", text: "6")))
-  expect label.x < mite.x < label.x + label.width and label.y < mite.y < label.y + label.height
+  expect (mite.x + mite.width / 2.0).is_near(label.x + label.width / 2.0, 2.0)
+  expect (mite.y + mite.height / 2.0).is_near(label.y + label.height / 2.0, 2.0)
+
+  // The number is drawn over the dot, which shows on every side of it.
+  expect tab.count(css(".mite ~ b")) == 17
+  expect mite.x + 2.0 < label.x and label.x + label.width + 2.0 < mite.x + mite.width
+  expect mite.y + 2.0 < label.y and label.y + label.height + 2.0 < mite.y + mite.height
 }
 
 test "the key map doesn't show a gecko until the head has come" {

@@ -5,7 +5,10 @@ import ../country/places { places }
 import ../geometry/space { Point, xy }
 import ../rules/survey { Survey }
 import ./pens { add_polyline, blue, fill, oval, polyline, stroke, white }
-import ./plates { begin_picture, paint_outline, place_in_frame }
+import ./plates { begin_picture, frame_size, paint_outline, place_in_frame }
+
+// This is in the map's units, on a small phone. A label covers less of a larger map.
+const label_radius = 100.0
 
 // The peninsulas are too close together for their labels, which stand out at sea.
 fn label_spot(number: Size) -> Point {
@@ -19,6 +22,16 @@ pub fn label_in_frame(number: Size) -> Point { place_in_frame(label_spot(number)
 pub fn mite_in_frame(survey: Survey) -> Point {
   at = place_in_frame(survey.mite.at.at_height(0.0))
   xy(at.x.clamp(0.0, 1.0), at.y.clamp(0.0, 1.0))
+}
+
+// Whether a label could hide the middle of the mite's dot.
+pub fn is_under_label(mite: Point) -> Bool {
+  for number in 0..places.size {
+    gap = label_in_frame(number) - mite
+    if xy(gap.x * frame_size.x, gap.y * frame_size.y).length() < label_radius { return true }
+  }
+
+  false
 }
 
 pub fn paint_key_map(pen: CanvasRenderingContext2D, survey: Survey) {
