@@ -171,6 +171,16 @@ b.found { border-color: var(--ink); background: var(--ink); color: var(--paper);
   .toolbar kbd { display: none; }
 }
 
+/* Where room is short, a button's words go beneath its icon. */
+@media (50rem < width < 66rem) {
+  .toolbar .reading { flex-direction: column; gap: 0; padding: 0.2rem 0.4rem; font-size: 0.7rem; }
+}
+
+@media (max-width: 34rem) {
+  .toolbar { gap: 0.25rem; }
+  .toolbar button { flex-direction: column; gap: 0; min-width: 2.5rem; padding: 0.2rem; font-size: 0.7rem; }
+}
+
 @media (max-width: 34rem), (max-height: 30rem) {
   .title-block { inset: 0.5rem 0.5rem auto; max-width: 26rem; }
   .title-block dl { grid-template-columns: repeat(6, auto); }

@@ -111,6 +111,16 @@ test "the manual gives the score, the book, names and lookouts, and opens at its
   expect tab.bounding_box(css("dialog h2")).y > 0.0
 }
 
+test "the field book's button and the manual's say which they are, even on a phone" {
+  set_time_limit(120s)
+  tab = begin()
+  for width in [900, 560, 320] {
+    tab.resize(width, 600)
+    expect tab.texts(css(".toolbar button"))[3..] == ["Field book", "Manual"]
+    expect not tab.overflows_horizontally(css(".desk"))
+  }
+}
+
 test "the panels fit a phone" {
   set_time_limit(120s)
   tab = begin()

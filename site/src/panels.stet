@@ -78,20 +78,22 @@ pub view Toolbar() {
       <Icon name={icons.map}/>
     </button>
     <button
+      class="reading"
       aria-label="Field book"
       data-tip="Field book"
       data-tip-keys="B"
       on.click={controls.obey(:open_book)}
     >
-      <Icon name={icons.book_image}/>
+      <Icon name={icons.book_image}/>"Field book"
     </button>
     <button
+      class="reading"
       aria-label="Field manual"
       data-tip="Field manual"
       data-tip-keys="?"
       on.click={controls.obey(:open_manual)}
     >
-      <Icon name={icons.book_open}/>
+      <Icon name={icons.circle_question_mark}/>"Manual"
     </button>
   </div>
 }
