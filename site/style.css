@@ -146,7 +146,16 @@ b.found { border-color: var(--ink); background: var(--ink); color: var(--paper);
 .mite.under-label { width: 2.6em; height: 2.6em; font-size: var(--label-size); }
 
 .gazetteer { margin-top: 1rem; }
-.gazetteer li { display: grid; grid-template-columns: auto 1fr auto; align-content: start; column-gap: 0.5rem; }
+
+.gazetteer li {
+  display: grid;
+  grid-template-columns: auto 1fr auto;
+  align-content: start;
+  column-gap: 0.5rem;
+  padding: 0.5rem;
+  background: var(--panel);
+}
+
 .gazetteer span { grid-column: 2; font: italic 1rem/1.3 Georgia, "Liberation Serif", serif; }
 .gazetteer button { grid-area: 1 / 3 / 3; align-self: start; padding-inline: 0.5rem; font-size: 0.75rem; }
 
