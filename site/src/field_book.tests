@@ -194,3 +194,27 @@ test "an enlarged plate has its own revision's markings, in white and yellow, an
   expect tab.bounding_box(enlarged_picture).width * 9.0 / frame_size.x > 12.0
   expect (tab.attribute(enlarged_picture, "width")?.to_int() else 0) > 4500
 }
+
+test "a plate shows the name that it was surveyed with, and not the latest" {
+  set_time_limit(300s)
+  var survey = Saved { ..Saved(Survey(1)), places_found: [7] }.restore()
+  survey.rename(7, "I")
+  rules.walk_to(edit survey, places[7].at)
+  rules.moult_now(edit survey)
+  survey.rename(7, "O")
+  tab = open_saved(Saved(survey))
+  for key in ["b", "tab", "tab", "tab", "enter"] { tab.press(key) }
+  tab.resize(3000, 1800)
+  wait(10s)
+  expect tab.attribute(enlarged_picture, "aria-busy") == "false"
+
+  // These run down the stem of an I, and the two sides of an O.
+  box = tab.bounding_box(enlarged_picture)
+  for (x, fate) in [(0.0, Fate.loose), (-7.3, Fate.blank), (7.3, Fate.blank)] {
+    for y in [-4.0, 0.0, 4.0] {
+      spot = places[7].at + Point { x, y }.turned(places[7].angle)
+      at = place_in_frame(survey.land.relief.grounded(spot))
+      expect ink_of(tab.color_at(enlarged_picture, at.x * box.width, at.y * box.height)) == fate
+    }
+  }
+}

@@ -99,6 +99,7 @@ test "a refused name stays in the box with the reason, and neither it nor Escape
   tab.click("Rename 6, Knee Deep")
   expect tab.value(box) == ""
   tab.type(box, "Ow")
+  tab.press_in("Cancel", "b")
   tab.click("Cancel")
   wait(3s)
   expect listed(tab)[0] == "Knee Deep" and save_of(tab) == before

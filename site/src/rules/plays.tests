@@ -4,6 +4,7 @@ import json
 import random
 import ../country/chart { Chart }
 import ../country/ink { Stroke }
+import ../country/naming { Name, Naming, read_name }
 import ../country/places { places }
 import ../geometry/space { Point, polar }
 import ./ground { surface }
@@ -13,6 +14,8 @@ import ./survey { Survey, sight }
 
 // How far a pin holds on the map, in each of its first five moults.
 const reaches = [53.0, 73.0, 92.0, 112.0, 132.0]
+
+const typed_names = ["Home", "i", "WWWWWWWWWWWW", "St. Pat 2?", ""]
 
 data ModelScale { center: Point, ink: List<Stroke> = [], moults: Int = 0, layers: Int = 0 }
 data ModelPin { cell: Int, center: Point, moults: Int }
@@ -33,12 +36,15 @@ data Tally {
   pulled_in_tear: Int = 0,
   reloads_in_tear: Int = 0,
   landings: Int = 0,
+  scales_named: Int = 0,
   strokes_flown: Int = 0,
   strokes_saved: Int = 0,
 }
 
 type Model {
   ground: List<ModelScale>,
+  charts: List<Chart>,
+  names: List<Naming> = [],
   air: List<(Int, List<Stroke>)> = [],
   pins: List<ModelPin> = [],
   plates: List<ModelPlate> = List.filled(4, ModelPlate {}),
@@ -81,7 +87,9 @@ fn Model.watch_skin(edit self, survey: Survey) {
       underfoot = survey.land.cell_under(survey.mite.at).map(it => survey.skin.height(it)) else 0
       expect survey.mite.footing == :walking
       expect scale.center.distance(survey.mite.at) < sight + 20.0 * F64(underfoot)
-      scale.ink = plot.patch.ink
+      chart = @charts[scale.moults]
+      scale.ink = chart.ink(survey.land, cell, names: @names)
+      if scale.ink != chart.ink(survey.land, cell) { @tally.scales_named += 1 }
       @plates[scale.moults].inked += 1
     }
 
@@ -109,7 +117,7 @@ fn Model.check_plates(self, survey: Survey) {
   for plate in survey.book.plates() {
     (chart, expected) = (Chart(survey.land, plate.revision), @plates[plate.revision])
     for cell, fate in plate.fates {
-      ink = chart.ink(survey.land, cell)
+      ink = chart.ink(survey.land, cell, names: plate.names_on(cell))
       expect (expected.eaten.get(cell) else []) == (if fate == :loose { ink } else { [] })
       expect (expected.pinned.get(cell) else []) == (if fate == :pinned { ink } else { [] })
     }
@@ -151,6 +159,15 @@ fn use_pin(edit survey: Survey, edit model: Model) {
   }
 }
 
+fn rename(edit survey: Survey, edit model: Model, roll: Int) {
+  if model.found.is_empty() { return }
+  (place, typed) =
+    (model.found[roll / typed_names.size % model.found.size], typed_names[roll % typed_names.size])
+  survey.rename(place, read_name(typed))
+  model.names.retain(given => given.place != place)
+  if typed != "" { model.names.push(Naming { place, name: Name(typed) }) }
+}
+
 // Leaving changes nothing, except that once the last gulp is over it skips to the next revision.
 // So the model isn't told of it.
 fn reload(edit survey: Survey, edit model: Model) {
@@ -187,7 +204,8 @@ fn seek_ride(edit survey: Survey) {
 fn take_turn(edit survey: Survey, edit model: Model, edit rng: random.Rng) {
   is_tearing = survey.moult.phase == :peeling
   wants_ride = (survey.moult.strips_eaten + survey.revision()) % 2 == 0
-  match rng.below(2000) {
+  roll = rng.below(2000)
+  match roll {
     0 => reload(edit survey, edit model)
     1..=3 => survey.hop()
     4..=15 => send(edit survey, places[rng.below(places.size)].at)
@@ -197,13 +215,18 @@ fn take_turn(edit survey: Survey, edit model: Model, edit rng: random.Rng) {
     71..=80 => use_pin(edit survey, edit model)
     81..=300 if is_tearing and wants_ride => seek_ride(edit survey)
     81..=300 if is_tearing => use_pin(edit survey, edit model)
+    301..=350 => rename(edit survey, edit model, roll)
     else => return
   }
 }
 
 fn play(seed: Int) -> Tally {
   var rng = random.new(seed), survey = Survey(seed)
-  var model = Model { ground: survey.land.scales.map(scale => ModelScale { center: scale.center }) }
+  var model = Model {
+    ground: survey.land.scales.map(scale => ModelScale { center: scale.center }),
+    charts: List.filled_by(4, revision => Chart(survey.land, revision)),
+  }
+
   while survey.revision() < 3 {
     take_turn(edit survey, edit model, edit rng)
     survey.advance(if rng.below(10) == 0 { tick * (1.0 - rng.float()) } else { tick })
@@ -225,5 +248,6 @@ test "the rules hold all through three moults, however they're played" {
   // The plays have to reach the cases that they're for.
   expect tallies.sum(it => it.planted_in_tear) >= 10 and tallies.sum(it => it.pulled_in_tear) >= 10
   expect tallies.sum(it => it.reloads_in_tear) >= 2 and tallies.sum(it => it.landings) >= 5
+  expect tallies.sum(it => it.scales_named) >= 100
   expect tallies.all(it => it.strokes_flown > 1000 and it.strokes_saved > 100)
 }

@@ -191,7 +191,7 @@ fn lettering_of(survey: Survey) -> List<SavedLettering> {
   for cell in 0..survey.skin.plots.size {
     patch = survey.skin.top(cell)
     if patch.names.is_empty() { continue }
-    groups.get_or_insert((patch.revision, patch.names), Set()).add(cell)
+    groups.get_or_insert((patch.revision, copy patch.names), Set()).add(cell)
   }
 
   groups.map(((revision, names), cells) => SavedLettering {
