@@ -20,6 +20,10 @@ fn without_spare_spaces(typed: Str) -> Text {
 
 // This is none if there's nothing but spaces, which asks for the Survey's own names.
 pub fn read_name(typed: Str) -> Name? {
+  spec tidy = without_spare_spaces(typed)
+  claim succeeds == (tidy.size <= 12 and tidy.bytes.all(is_allowed))
+  claim if succeeds { (result else "") == tidy }
+
   name = without_spare_spaces(typed)
   if not name.bytes.all(is_allowed) { fail Refusal.wrong_characters }
   if name.size > longest_name { fail Refusal.too_long }

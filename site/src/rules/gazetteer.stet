@@ -17,6 +17,9 @@ pub fn entry_for(survey: Survey, number: Size) -> Entry {
 pub fn entries(survey: Survey) -> List<Entry?> {
   claim result.size == places.size
   claim every number, entry in result { (entry is not none) == survey.places_found.has(number) }
+  claim every number, name in survey.names {
+    result[number] is some(entry) and entry.name == name and entry.remark == places[number].remark
+  }
 
   var listed = List<Entry?>()
   for number in 0..places.size {

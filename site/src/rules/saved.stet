@@ -115,6 +115,8 @@ pub fn Saved.new(survey: Survey) -> Saved {
   claim if survey.moult.is_coming() { identical(result.countdown?.moult, some(survey.moult)) }
 
   claim result.places_found == survey.places_found
+  claim result.names.size == survey.names.size
+    and every place, name in survey.names { result.names.has(SavedName { place, name }) }
 
   // A scrap's ink is drawn again from the seed, and it only comes back onto skin that's newer.
   claim result.seed == survey.land.seed

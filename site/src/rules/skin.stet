@@ -323,6 +323,14 @@ pub spec fn fates_follow_ink(revision: Size, before: Skin, after: Skin) -> Bool 
   }
 }
 
+// Once a scale has been inked, it has the same names for the rest of the revision, whether its skin
+// stays, flies or is eaten.
+pub spec fn names_follow_ink(revision: Size, before: Skin, after: Skin) -> Bool {
+  before.plots.size == after.plots.size and every cell, was in before.plots {
+    was.fate(revision) == :blank or after.plots[cell].names(revision) == was.names(revision)
+  }
+}
+
 // No ink stops counting toward the score, and the same scales are left out of it.
 pub spec fn loses_no_credit(revision: Size, before: Skin, after: Skin) -> Bool {
   before.plots.size == after.plots.size and every cell, plot in before.plots {

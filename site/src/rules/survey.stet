@@ -16,7 +16,7 @@ import ./ribbon { Ribbon }
 import ./score { Fate, Score, score_of }
 import ./skin {
   Plot, Skin, adds_pin, fates_follow_ink, loses_no_credit, ink_leaves_only_for_strip, is_blank,
-  keeps_scraps, pin_count, removes_pin, strip_gains_only_from_ground,
+  keeps_scraps, names_follow_ink, pin_count, removes_pin, strip_gains_only_from_ground,
 }
 
 pub const sight = 200.0
@@ -194,8 +194,15 @@ pub fn Survey.percent_surveyed(self) -> Score { score_of(@fates()) }
 
 // This revision's plate, as it would be if it were filed now.
 pub fn Survey.plate(self) -> Plate {
+  claim every cell, plot in @skin.plots { result.names_on(cell) == plot.names(@revision()) }
+
   var names = NamesByCell()
   for cell, plot in @skin.plots {
+    invariant every done, _ in names { done < cell }
+    invariant every done in 0..cell {
+      (names.get(done) else []) == @skin.plots[done].names(@revision())
+    }
+
     used = plot.names(@revision())
     if not used.is_empty() { names[cell] = used }
   }
@@ -310,6 +317,7 @@ pub fn Survey.advance(edit self, seconds: F64) {
   }
 
   claim fates_follow_ink(old @revision(), old @skin, @skin)
+  claim names_follow_ink(old @revision(), old @skin, @skin)
   claim loses_no_credit(old @revision(), old @skin, @skin)
 
   // The stamp ends a revision and files its plate. Nothing else changes the book.
@@ -381,6 +389,7 @@ spec fn is_revised(before: Survey, after: Survey) -> Bool {
     and plate.revision == before.revision()
     and plate.fates.size == before.skin.plots.size
     and every cell, plot in before.skin.plots { plate.fates[cell] == plot.fate(plate.revision) }
+    and every cell, plot in before.skin.plots { plate.names_on(cell) == plot.names(plate.revision) }
 }
 
 fn Survey.move_mite(edit self, seconds: F64) {
@@ -465,6 +474,7 @@ fn Survey.tear(edit self) {
   claim ink_leaves_only_for_strip(old @skin, @skin)
   claim strip_gains_only_from_ground(old @skin, @skin)
   claim fates_follow_ink(@revision(), old @skin, @skin)
+  claim names_follow_ink(@revision(), old @skin, @skin)
   claim every cell, plot in old @skin.plots {
     identical(@skin.plots[cell], plot)
       or (plot.patch.revision == @revision() and @skin.plots[cell].patch.surveyed_at is none)
