@@ -65,9 +65,10 @@ letter, length, score and verdict. Choose a plate to enlarge it. The book keeps 
 newest first, and also the best ever, which it marks. The earlier plate wins a tie.
 
 The gazetteer has a key map of the mite and all 17 places. A found place is listed with its remark,
-under its name in the revision whose skin or scrap lies on top there. An unfound one is only a
-question mark on the map, even if its lettering has been drawn. Until the head first comes, the map
-shows only the ground that you've surveyed, so as not to give the gecko away.
+under your name for it, or else its name in the revision whose skin or scrap lies on top there. An
+unfound one is only a question mark on the map, even if its lettering has been drawn. The mite's dot
+lies beneath those marks, and grows when it's near one, so that both show. Until the head first
+comes, the map shows only the ground that you've surveyed, so as not to give the gecko away.
 
 The book is saved and shared between tabs with the rest of the survey, and a new gecko empties it.
 A save from before there was a book loads with an empty one. If it was left in mid-moult, it scores
@@ -115,8 +116,9 @@ belongs to one scale. site/src/rules/skin.stet moves each scale's patch of skin 
 the strip and the scraps, and the canvas is painted from that ledger.
 
 The proofs cover every call by which the page changes a survey: a step of time, steering, hopping,
-tickling and using a pin. They stop at the ledger, so they say nothing about the canvas, the page's
-own code or loading a save. They're about calls that return, and don't rule out a panic.
+tickling, using a pin and naming a place. They stop at the ledger, so they say nothing about the
+canvas, the page's own code or loading a save. They're about calls that return, and don't rule out a
+panic.
 
 **The strip carries exactly the markings that vanished from the ground.**
 - Proved: ink leaves the ground only to join the strip, stroke for stroke. The strip gains nothing
@@ -158,6 +160,17 @@ changes.**
 - Only tested: the verdicts, the stamp, the field notes, how far a lookout sees, and that the score
   and the clock come back from a save.
 
+**Naming a place changes nothing else.**
+- Proved: it gives that place that name or takes its name away, and leaves the other names, the ink,
+  the book, the score, the places found, the gecko's clock and any wait as they were. Only a found
+  place has a name of yours. The gazetteer lists each with its usual remark, and a save has just
+  those names. Once spare spaces are gone, a name is accepted just if it has at most 12 characters,
+  all from the allowed list. An inked scale keeps the names that it was surveyed with until its
+  revision ends, and its plate is filed with them.
+- Only tested: dropping the spaces, which characters are on that list, that a refused or cancelled
+  name changes nothing, the text box and its keys, the field note, that a name lasts through a moult,
+  what the mite letters, and that names and old lettering come back from a save or reach another tab.
+
 **Being swallowed only gets you spat out somewhere interesting.**
 - Proved: it costs no pin, no place that you've found, and no ink but the strip's. No mite is still
   inside once the gulp is over, and the only way out is to be spat. Each step of time moves the gulp
@@ -170,8 +183,8 @@ changes.**
 It's proved that the factor by which the picture grows never passes 1.6. That it gets there, and
 that the camera and the paper use it, are only tested, as are the measurements, the controls, the
 panels, and saving with several tabs or a full storage. It's proved that no place is found twice,
-and that the gazetteer has an entry for just those that are found. Their names and the key map are
-only tested.
+and that the gazetteer has an entry for just those that are found. The Survey's own names for them
+and the key map are only tested.
 
 It's checked at run time that a rider is on a scale, and that a survey begins with skin for each
 scale, none of it newer than the next revision, and none in the air but from the strip that's being
@@ -180,9 +193,12 @@ torn. It can't begin with a plate of a revision that isn't over, either.
 ### What the tests do
 
 - rules/plays.tests plays 20 seeded random games of three moults, in which pins are planted and
-  pulled and the survey is reloaded while the skin tears. After every step it compares each scale,
-  the strip, the pins, the scores and any landing with a plain model, which a reload doesn't change.
-  At the end it compares each plate, stroke for stroke.
+  pulled, places are renamed and the survey is reloaded while the skin tears. After every step it
+  compares each scale, the strip, the pins, the scores and any landing with a plain model, which a
+  reload doesn't change. At the end it compares each plate, stroke for stroke.
+- rules/renaming.tests reads given names back from the ink, and renames and reloads in each phase of
+  a moult. country/chart.tests letters twelve capitals at every place. name_box.tests works the text
+  box by keys, on a phone and in two tabs at once.
 - rules/book.tests leaves in each phase of a moult and compares the plates, loads a moult that the
   last version without a book saved, and compares the book with a list of every score.
 - field_book.tests reads the book back by keys and at a phone's size, and samples 90 pixels of an
@@ -226,7 +242,9 @@ torn. It can't begin with a plate of a revision that isn't over, either.
   them has no scales, so it takes no ink and no pin.
 - Plates are drawn one after another when the book is first opened, and are dim until they're done.
   Thirteen fully inked ones take about twelve seconds. One that you enlarge doesn't wait its turn.
-- A tab that still runs a version without the book drops the book if it saves.
+- A tab that still runs a version without the book drops the book if it saves. One without names
+  drops those, and all the ink then has the Survey's names.
+- A summit that the Survey's own name crowds out stays unmarked, even if your name is shorter.
 - A browser that's killed may lose its last minute of saves.
 
 ## Where things are
@@ -234,7 +252,7 @@ torn. It can't begin with a plate of a revision that isn't over, either.
 | In site/src | |
 |-|-|
 | geometry/ | Points, curves and the grid of scales |
-| country/ | The gecko's shape, its seeded hills, and the contours, names and figures of each revision |
+| country/ | The gecko's shape, its seeded hills, the contours, names and figures of each revision, and what a given name may be |
 | rules/ | The skin, its terraces, the moult, the ribbon, the head, the mite, the score, the book and saving, with no page in them |
 | paint/ | The camera, and everything that's drawn on a canvas |
 | the rest | The page: its state (session), input (controls), canvas (stage), panels and field book |
