@@ -112,83 +112,79 @@ range, scraps and damp skin take no ink, and a mite in the air draws nothing.
 ## The rules that it keeps
 
 The skin is a few thousand scales. Every marking, down to the lettering, is a short stroke that
-belongs to one scale. site/src/rules/skin.stet moves each scale's patch of skin between the ground,
-the strip and the scraps, and the canvas is painted from that ledger.
+belongs to one scale. site/src/rules/skin.stet keeps a ledger of whether each scale's skin is on the
+ground, in the strip or left as a scrap, and the canvas is painted from that.
 
-The proofs cover every call by which the page changes a survey: a step of time, steering, hopping,
-tickling, using a pin and naming a place. They stop at the ledger, so they say nothing about the
-canvas, the page's own code or loading a save. They're about calls that return, and don't rule out a
-panic.
+The proofs are about that ledger, as time passes and as you walk, hop, tickle, use a pin or name a
+place. They don't rule out a panic. For every rule below, these parts are only tested:
+
+- **Drawing:** that the mite inks the ground round it, which contours, figures and names it draws,
+  and that the canvas shows what the ledger says.
+- **Getting your work back:** storing a save, loading it, and sharing it between tabs. Only what
+  goes into a save is proved, where a rule says so.
+- **Drawing old ink again:** saves and plates hold no strokes, only which scales were inked and with
+  which names. That the same strokes come back from those isn't proved.
+- **The page:** the controls, the camera, the title block, the field note and the book's pages.
 
 **The strip carries exactly the markings that vanished from the ground.**
-- Proved: ink leaves the ground only to join the strip, stroke for stroke. The strip gains nothing
-  else, never a scrap or the ground that a pin holds, and no scale twice. It keeps all that it has
-  until the gulp, and the ground that it left stays blank until then. A save lists a scale as
-  surveyed just when it is, and has just the scales that are in the air, each inked or blank as it
-  is there. While a moult waits, nothing moves and nothing is drawn.
-- Only tested: that a moult does peel every scale, that the ribbon starts where the skin lay and
-  ends in the mouth, that the canvas shows what the ledger says, and that loading a save draws the
-  same strokes again, at the same point of the moult.
+- Proved: ink leaves the ground only to join the strip, stroke for stroke. The strip takes nothing
+  but unpinned skin from the ground, and no scale twice. It keeps it all until the gulp, and the
+  ground that it left stays blank until then. A save lists just the scales that are inked and those
+  that are in the air. While a moult waits for you, nothing moves and nothing is drawn.
+- Only tested: that a moult does peel every scale, and that the strip starts where the skin lay and
+  ends in the mouth.
 
 **Pinned scraps stay where you saved them.**
-- Proved: a pin holds the scale that it's planted in, and a held scale keeps its markings and gains
-  a layer when it's peeled. Nothing that you or the gecko does moves, loses or draws over a scrap.
-  No skin within two scales of a pin joins the strip. The gecko never moves a pin, and planting or
-  pulling one leaves the others alone. A save has the gecko's seed, and lists every scrap and pin
-  and no others. Every scrap stands from one to ten layers high.
-- Only tested: how much further a pin holds from moult to moult, which pin the key picks, that
-  terraces keep their steps and are drawn as they stand, and that they come back from a save.
+- Proved: no skin within two scales of a pin joins the strip. When the tear reaches pinned skin, it
+  keeps its markings and gains a layer. Nothing that you or the gecko does moves, loses or draws over
+  a scrap, and each stands from one to ten layers high. The gecko never moves a pin, and planting or
+  pulling one leaves the others alone. A save lists just the scraps and pins that there are.
+- Only tested: how much further a pin holds from moult to moult, which pin the key picks, and that
+  terraces keep their steps.
 
 **A plate has exactly the markings that its strips carried off and its pins saved, and never
 changes.**
-- Proved: as the tear reaches a scale, its ink is put down as eaten just if it joins the strip, and
-  as pinned just if it stays as a scrap. Nothing later in that revision alters that, including ink
-  on the fresh skin. The stamp files one plate, with that record of every scale, and nothing else
-  changes the book. Filing keeps the eleven plates before it as they were, and the best too unless
-  it's beaten. No revision is among the latest twelve twice. A save of a moult lists just the scales
-  whose ink it has carried off.
-- Only tested: that drawing a plate again gives the strokes that flew or were pinned, that its
-  canvas shows them in the right colors, that the book lists the best after the twelve, and that the
-  book comes back from a save, with the plate that was due if you left just before the stamp.
+- Proved: an inked scale is recorded as eaten if it joins the strip, or as pinned if it stays as a
+  scrap, and nothing later alters that. The stamp files one plate, with that record of every scale.
+  Nothing else changes the book. Filing keeps the eleven plates before it as they were, and the best
+  unless it's beaten. No revision is among the latest twelve twice. A save in mid-moult lists just
+  the scales whose ink has been carried off.
+- Only tested: that the book lists the best after the twelve, and that a save has the plates,
+  including the one that was due if you left just before the stamp.
 
 **A score counts all of a revision's ink.**
-- Proved: a score is the inked share of the scales that count, rounded down, and is 100 just when
-  none of them is blank. A scale is left out just if an earlier revision's scrap is on it. While a
-  revision lasts, no ink stops counting, and the same scales are left out. A mite that's off the
-  ground draws nothing. A save that's made before the first tear has the gecko's clock, once that
-  has started.
-- Only tested: the verdicts, the stamp, the field notes, how far a lookout sees, and that the score
-  and the clock come back from a save.
+- Proved: a plate's score is the inked share of the scales that count, rounded down, and is 100 only
+  if none of them is blank. Every scale counts unless an earlier revision's scrap is on it. No ink
+  stops counting while its revision lasts. A mite that's off the ground draws nothing. A save that's
+  made before the first tear has the gecko's clock, once that has started.
+- Only tested: that Surveyed is the same score so far, the verdicts, what the stamp says, and how far
+  a lookout sees.
 
 **Naming a place changes nothing else.**
-- Proved: it gives that place that name or takes its name away, and leaves the other names, the ink,
-  the book, the score, the places found, the gecko's clock and any wait as they were. Only a found
-  place has a name of yours. The gazetteer lists each with its usual remark, and a save has just
-  those names. Once spare spaces are gone, a name is accepted just if it has at most 12 characters,
-  all from the allowed list. An inked scale keeps the names that it was surveyed with until its
-  revision ends, and its plate is filed with them.
-- Only tested: dropping the spaces, which characters are on that list, that a refused or cancelled
-  name changes nothing, the text box and its keys, the field note, that a name lasts through a moult,
-  what the mite letters, and that names and old lettering come back from a save or reach another tab.
+- Proved: it sets or removes that place's name. It leaves the other names, the ink, the book, the
+  score, the places found, the gecko's clock and any wait as they were. Only a found place can have a
+  name of yours. The gazetteer gives each with its usual remark, and a save has just those names. A
+  name is accepted if it has at most 12 allowed characters once spare spaces are gone, and refused
+  otherwise. A plate is filed with the names that the ledger has for each scale's ink.
+- Only tested: which characters are allowed, dropping the spaces, that a refused or cancelled name
+  changes nothing, that a name lasts through a moult, and that a save has the names in old ink.
 
 **Being swallowed only gets you spat out somewhere interesting.**
-- Proved: it costs no pin, no place that you've found, and no ink but the strip's. No mite is still
-  inside once the gulp is over, and the only way out is to be spat. Each step of time moves the gulp
-  or the flight on. The flight ends right on a named place, which is a new one for as long as there
-  is one. A save that's made on the way puts the mite on such a place too. A rider can always
-  hop off, and is saved aboard on its own spot.
+- Proved: it costs no pin, no place that you've found, and no ink but the strip's. Neither the gulp
+  nor the flight stalls, and no mite is still inside once the gulp is over. You land right on one of
+  the 17 places, which is one that you haven't found for as long as there is one. A save that's made
+  on the way puts you on such a place too. A rider can always hop off, and is saved aboard on its own
+  spot.
 - Only tested: that it's all over within seconds, that the place is on the gecko and then counts as
   found, and that a mite that stays aboard is swallowed and one that hops off isn't.
 
-It's proved that the factor by which the picture grows never passes 1.6. That it gets there, and
-that the camera and the paper use it, are only tested, as are the measurements, the controls, the
-panels, and saving with several tabs or a full storage. It's proved that no place is found twice,
-and that the gazetteer has an entry for just those that are found. The Survey's own names for them
-and the key map are only tested.
+It's also proved that no place is found twice, that the gazetteer has an entry for just the found
+ones, and that the picture's growth factor never passes 1.6. The Survey's own names, the key map and
+that the picture does grow are only tested.
 
-It's checked at run time that a rider is on a scale, and that a survey begins with skin for each
-scale, none of it newer than the next revision, and none in the air but from the strip that's being
-torn. It can't begin with a plate of a revision that isn't over, either.
+A few things are checked as the game runs. A rider must be on a scale. A survey can't begin with skin
+that's missing, too new or in the air from the wrong strip, or with a plate of a revision that isn't
+over.
 
 ### What the tests do
 
