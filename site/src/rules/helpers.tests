@@ -39,6 +39,18 @@ pub fn walk_to(edit survey: Survey, spot: Point) {
   pass_until(edit survey, now => now.mite.steering == :still)
 }
 
+// A new gecko, after the mite has planted these pins and stayed by the last for so many moults.
+pub fn pinned_for(seed: Int, spots: [Point], moults: Int) -> Survey {
+  var survey = Survey(seed)
+  for spot in spots {
+    walk_to(edit survey, spot)
+    survey.use_pin()
+  }
+
+  for _ in 0..moults { moult_now(edit survey) }
+  survey
+}
+
 // A key is pressed and let go, too quickly for the mite to move.
 pub fn wake(edit survey: Survey) {
   survey.steer(:heading(xy(0.0, -1.0)))

@@ -1,6 +1,7 @@
 import random
 import ../country/seams { Strip }
-import ./helpers { shed }
+import ./helpers { moult_now, pass, pass_until, pinned_for, shed }
+import ./survey { Survey }
 
 const pin_spot = xy(-100.0, -370.0)
 
@@ -46,4 +47,35 @@ test "wherever it's sent, a mite stops there, or else above or below it by a ter
     face = (heights.max() else 0.0) - (heights.min() else 0.0)
     expect miss.y.abs() < 9.0 + face * space.rise
   }
+}
+
+// Sends the mite 200 units across the picture, and then back to where it stood.
+fn leave_and_return(edit survey: Survey, way: Point) {
+  stood = survey.mite.at.projected()
+  for goal in [stood + way.unit() * 200.0, stood] {
+    survey.steer(:bound_for(goal))
+    pass_until(edit survey, now => now.mite.steering == :still)
+    pass(edit survey, 1)
+  }
+}
+
+test "a mite that leaves its pin on Cape Again gets back up to it from any side" {
+  set_time_limit(200s)
+  moults = each(3, 6, 10)
+  var survey = pinned_for(7, [xy(-192.0, 301.0)], moults)
+  for (east, south) in [(0, -1), (1, -1), (-1, -1), (1, 0), (-1, 0), (0, 1)] {
+    leave_and_return(edit survey, xy(F64(east), F64(south)))
+    expect survey.pin_choice() == :pull(0) and survey.lookout() == moults
+  }
+}
+
+test "a mite that's sent back to a scrap from the north is safe there in the next moult" {
+  set_time_limit(200s)
+  var survey = pinned_for(7, [xy(-310.0, -287.0)], 1)
+  survey.use_pin()
+  for _ in 0..9 { moult_now(edit survey) }
+  leave_and_return(edit survey, xy(0.0, -1.0))
+  expect survey.lookout() == 10
+  moult_now(edit survey)
+  expect survey.times_swallowed == 0
 }
