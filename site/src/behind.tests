@@ -1,9 +1,13 @@
 // How the mite looks on a terrace, and behind one.
+import json
+import random
 import test_tabs { BrowserTab, css, wait }
-import ./geometry/space { xy }
+import ./geometry/space { Point, polar, xy }
 import ./helpers { hold, open_saved, sheet }
 import ./rules/helpers as rules
+import ./rules/ground { surface }
 import ./rules/saved { Saved }
+import ./rules/survey { Survey }
 
 with test_tabs
 
@@ -42,4 +46,42 @@ test "a mite that walks off the back of a terrace can be made out, and doesn't l
   wait(4s)
   expect look_of_mite(tab) == :solid
   expect tab.is_visible("Pull pin") and tab.has_text(css(".field-note"), "from 10 layers up")
+}
+
+// Whether a terrace in front rises well above this spot in the picture, across the mite's body.
+fn is_well_hidden(survey: Survey, spot: Point) -> Bool {
+  seen = surface(survey.land, survey.skin, spot).projected()
+  [-4.0, 0.0, 4.0].all(east => {
+    List.filled_by(80, n => spot + xy(east, F64(n) * 2.0)).any(at => {
+      is_scrap = survey.land.cell_under(at) is some(cell) and survey.skin.height(cell) > 0
+      is_scrap
+        and survey.land.relief.height(at) > 4.0
+        and surface(survey.land, survey.skin, at).projected().y < seen.y - 6.0
+    })
+  })
+}
+
+test "wherever the mite stands among terraces, it's solid in plain view and faint behind one" {
+  set_time_limit(300s)
+  pins = [xy(-192.0, 301.0), xy(-330.0, 150.0), xy(-310.0, -287.0), xy(-100.0, -560.0)]
+  survey = rules.pinned_for(7, pins, 8)
+  tab = open_saved(Saved(survey))
+  var rng = random.new(1), tried = 0
+  while tried < 16 {
+    spot = pins[tried / 4] + polar(rng.float() * 6.3, rng.float() * 220.0)
+    wanted: Look = if tried % 2 == 0 { :faint } else { :solid }
+    is_suitable = if wanted == :faint {
+      is_well_hidden(survey, spot)
+    } else {
+      rules.is_in_plain_view(survey.land, survey.skin, spot)
+    }
+
+    if not is_suitable { continue }
+    moved = Saved { ..Saved(survey), mite_x: spot.x, mite_y: spot.y }
+    tab.store(:local, "survey", json.encode(moved))
+    tab.reload()
+    wait(1s)
+    expect (spot, look_of_mite(tab)) == (spot, wanted)
+    tried += 1
+  }
 }

@@ -51,6 +51,20 @@ pub fn pinned_for(seed: Int, spots: [Point], moults: Int) -> Survey {
   survey
 }
 
+// Whether all the ground in front of this spot shows below it in the picture, with a little to
+// spare. This goes by where a mite would stand, and knows nothing of how terraces are drawn.
+pub fn is_in_plain_view(land: Land, skin: Skin, spot: Point) -> Bool {
+  seen = surface(land, skin, spot).projected()
+  for south in 3..200 {
+    for east in [-1.0, 0.0, 1.0] {
+      in_front = surface(land, skin, spot + xy(east, F64(south)))
+      if in_front.projected().y < seen.y + 1.5 { return false }
+    }
+  }
+
+  true
+}
+
 // A key is pressed and let go, too quickly for the mite to move.
 pub fn wake(edit survey: Survey) {
   survey.steer(:heading(xy(0.0, -1.0)))

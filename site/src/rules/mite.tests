@@ -1,6 +1,7 @@
 import random
+import ../country/places { places }
 import ../country/seams { Strip }
-import ./helpers { moult_now, pass, pass_until, pinned_for, shed }
+import ./helpers { is_in_plain_view, moult_now, pass, pass_until, pinned_for, shed }
 import ./survey { Survey }
 
 const pin_spot = xy(-100.0, -370.0)
@@ -18,7 +19,11 @@ fn terraced(land: Land, moults: Int) -> Skin {
 
 // A mite that has had five seconds to reach a point of the picture.
 fn sent(land: Land, skin: Skin, start: Point, goal: Point, frame_rate: Int) -> Mite {
-  var mite = Mite { at: surface(land, skin, start), steering: :bound_for(goal) }
+  var mite = Mite {
+    at: surface(land, skin, sheet.within_margins(start)),
+    steering: :bound_for(goal),
+  }
+
   for _ in 0..5 * frame_rate { mite.advance(1.0 / F64(frame_rate), land, skin) }
   mite
 }
@@ -78,4 +83,63 @@ test "a mite that's sent back to a scrap from the north is safe there in the nex
   expect survey.lookout() == 10
   moult_now(edit survey)
   expect survey.times_swallowed == 0
+}
+
+// Four pins near one of the places, which go in at different moults. Their terraces run together,
+// and over the coast if that's near.
+fn crowded(land: Land, middle: Point, seed: Int) -> Skin {
+  var skin = Skin(land.scales.map(scale => scale.hex)), rng = random.new(seed)
+  nearby = land.scales.filter(scale => scale.center.distance(middle) < 150.0)
+  for _ in 0..4 {
+    cell = land.cell_under(nearby[rng.below(nearby.size)].center) else panic("a scale is at sea")
+    expect skin.plant_pin(cell)
+    for _ in 0..=rng.below(4) {
+      for strip in Strip.all { shed(land, edit skin, strip) }
+    }
+  }
+
+  skin
+}
+
+test "a mite that's sent to any spot of any terrace that can be seen ends on that spot" {
+  set_time_limit(200s)
+  number = each(0..places.size)
+  land = Land(number)
+  skin = crowded(land, places[number].at, number)
+  var rng = random.new(number), tried = 0
+  while tried < 40 {
+    spot = places[number].at + space.polar(rng.float() * 6.3, rng.float() * 280.0)
+    cell = land.cell_under(spot) else continue
+    is_well_inside =
+      land.relief.height(spot) > 4.0 and land.scales[cell].center.distance(spot) < 8.0
+    if skin.height(cell) == 0 or not is_well_inside or not is_in_plain_view(land, skin, spot) {
+      continue
+    }
+
+    start = spot + space.polar(rng.float() * 6.3, rng.float() * 300.0)
+    goal = surface(land, skin, spot).projected()
+    mite = sent(land, skin, start, goal, [20, 60, 144][tried % 3])
+    expect mite.steering == :still and mite.at.distance(spot) < 9.0
+    expect skin.height(land.cell_under(mite.at) else panic("it's at sea")) == skin.height(cell)
+    tried += 1
+  }
+}
+
+test "a mite that's sent to the foot of a pin can pull it, even if that overhangs the coast" {
+  set_time_limit(200s)
+  land = Land(7)
+  var rng = random.new(1)
+  offshore = land.scales.filter(scale => scale.center.z == 0.0)
+  for _ in 0..30 {
+    spot = offshore[rng.below(offshore.size)].center
+    var skin = Skin(land.scales.map(scale => scale.hex))
+    expect skin.plant_pin(land.cell_under(spot) else panic("a scale is at sea"))
+    for _ in 0..=rng.below(10) {
+      for strip in Strip.all { shed(land, edit skin, strip) }
+    }
+
+    if not is_in_plain_view(land, skin, spot) { continue }
+    mite = sent(land, skin, spot - xy(0.0, 250.0), surface(land, skin, spot).projected(), 60)
+    expect mite.at.distance(spot) < 20.0
+  }
 }
