@@ -227,7 +227,10 @@ over.
   touches, or the lowest of those if they tie. If there's none, or that one stops at one layer, it
   rises to ten. So no step ever sinks. A step is a stretch of scraps that one moult left.
 - A pin that's planted in fresh skin during a moult holds the old skin beside it too.
-- A mite that's sent to the face of a terrace stops at its top or its foot.
+- A mite that's sent to a terrace's top, or to a step that shows, ends on that spot from any side.
+  One that's sent to a face heads for that point of the picture, so it stops at the face's top or
+  its foot, or else behind it.
+- Whatever part of a walking mite is behind a terrace is drawn see-through, in dashed lines.
 - The sea is paper, and you can run clear onto it.
 - Each moult adds 3% of the gecko's first length. The figures go on growing, but the picture stops
   at 1.6 times its first size.

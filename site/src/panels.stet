@@ -114,6 +114,7 @@ pub view Manual() {
     </p>
     <p>"Survey before you pin. A scrap that's pinned blank stays blank."</p>
     <p>"A scrap is a lookout. You survey a tenth further for each layer that you stand on."</p>
+    <p>"If you're drawn in dashes, you're behind a terrace and not on it."</p>
     <p>
       "Each revision is scored by the share of its skin that you inked, eaten or not, leaving out older scraps: CURSORY from 0%, ADEQUATE from 25%, THOROUGH from 70% and DELICIOUS from 95%. Leaving buys no time."
     </p>

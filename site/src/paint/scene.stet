@@ -43,7 +43,7 @@ pub fn Scene.paint(edit self, pen: CanvasRenderingContext2D, survey: Survey, cam
   @paint_pinned(pen, survey, camera.scale)
   paint_strip(pen, survey, camera.scale)
   if not is_secret { paint_head_and_stamp(pen, survey, camera) }
-  paint_mite(pen, survey.mite, anatomy.visible_growth(survey.revision()), camera.scale)
+  paint_mite(pen, survey, camera.scale)
 }
 
 fn Scene.paint_map(edit self, pen: CanvasRenderingContext2D, survey: Survey, camera: Camera) {

@@ -1,13 +1,24 @@
 // The mite.
 import browser
+import ../country/anatomy
 import ../geometry/space { Point, up, xy }
 import ../rules/mite { Mite }
+import ../rules/survey { Survey }
 import ./pens { add_polyline, fill, gold, oval, pin_red, stroke, white }
+import ./terraces { cover_of_mite }
 
 const outline = "#4a1410"
 
+// All of a walking mite is within this far of its middle, at life size.
+const reach = 23.0
+
 // It's drawn larger than life from far off, where it would otherwise be a speck.
-pub fn paint_mite(pen: CanvasRenderingContext2D, mite: Mite, growth: F64, scale: F64) {
+fn magnification(survey: Survey, scale: F64) -> F64 {
+  max(1.0 / anatomy.visible_growth(survey.revision()), 0.85 / scale)
+}
+
+pub fn paint_mite(pen: CanvasRenderingContext2D, survey: Survey, scale: F64) {
+  mite = survey.mite
   if mite.footing == :swallowed { return }
   if mite.steering is :bound_for(goal) {
     stroke(
@@ -18,10 +29,13 @@ pub fn paint_mite(pen: CanvasRenderingContext2D, mite: Mite, growth: F64, scale:
     )
   }
 
-  (seen, size) = (mite.at.projected(), max(1.0 / growth, 0.85 / scale))
+  (seen, size) = (mite.at.projected(), magnification(survey, scale))
   pen.save()
   pen.translate(seen.x, seen.y)
   pen.scale(size, size)
+  cover = cover_of_mite(survey, reach)
+  if not cover.is_empty() { paint_hidden_part(pen, mite, cover) }
+  for layer in cover { clip_out(pen, layer) }
   fill(pen, oval(xy(1.5, 4.0), 13.0, 10.0), "rgb(3 16 50 / 0.35)")
   if mite.footing is :falling(climb) and climb < 100.0 { paint_parasol(pen) }
   if mite.footing is :spat(_, _, _) { paint_bubble(pen) }
@@ -29,6 +43,34 @@ pub fn paint_mite(pen: CanvasRenderingContext2D, mite: Mite, growth: F64, scale:
   paint_legs(pen, mite.distance_walked)
   paint_body(pen)
   pen.restore()
+}
+
+// Whatever is behind a terrace is dashed, as a draughtsman would show it. The dashes are both dark
+// and pale, so that they show on a top and on a face.
+fn paint_hidden_part(pen: CanvasRenderingContext2D, mite: Mite, cover: [Path2D]) {
+  (hidden, lines) = (Path2D(), legs(mite.distance_walked))
+  for layer in cover { hidden.add_path(layer) }
+  pen.save()
+  pen.clip(hidden, :nonzero)
+  pen.rotate(mite.facing)
+  for part in body() {
+    fill(pen, part, "rgb(255 107 87 / 0.35)")
+    lines.add_path(part)
+  }
+
+  pen.line_cap = :butt
+  pen.set_line_dash([3, 2])
+  stroke(pen, lines, outline, 2.2)
+  stroke(pen, lines, white(1.0), 0.9)
+  pen.restore()
+}
+
+// Keeps the rest of the mite out of this path.
+fn clip_out(pen: CanvasRenderingContext2D, hole: Path2D) {
+  area = oval(Point {}, reach, reach)
+  pen.clip(area, :nonzero)
+  area.add_path(hole)
+  pen.clip(area, :evenodd)
 }
 
 fn paint_parasol(pen: CanvasRenderingContext2D) {
@@ -42,14 +84,14 @@ fn paint_bubble(pen: CanvasRenderingContext2D) {
   stroke(pen, bubble, white(0.9), 1.5)
 }
 
-fn paint_legs(pen: CanvasRenderingContext2D, distance_walked: F64) {
-  legs = Path2D()
+fn legs(distance_walked: F64) -> Path2D {
+  path = Path2D()
   for side in [-1.0, 1.0] {
     for pair in 0..4 {
       forward = F64(pair) - 1.5
       swing = (distance_walked / 6.0 + F64(pair) * 2.6 + side * 1.5).sin() * 2.6
       knee = xy(forward * 5.0 + swing / 2.0, side * 11.0)
-      add_polyline(legs, [
+      add_polyline(path, [
         xy(forward * 2.0, 0.0),
         knee,
         xy(forward * 9.0 + swing, side * (17.0 - forward.abs() * 3.0)),
@@ -57,12 +99,21 @@ fn paint_legs(pen: CanvasRenderingContext2D, distance_walked: F64) {
     }
   }
 
-  stroke(pen, legs, outline, 3.0)
-  stroke(pen, legs, "#ffb199", 1.5)
+  path
+}
+
+fn paint_legs(pen: CanvasRenderingContext2D, distance_walked: F64) {
+  path = legs(distance_walked)
+  stroke(pen, path, outline, 3.0)
+  stroke(pen, path, "#ffb199", 1.5)
+}
+
+fn body() -> [Path2D; 2] {
+  [oval(xy(8.5, 0.0), 4.2, 4.2), oval(xy(-1.5, 0.0), 9.0, 7.2)]
 }
 
 fn paint_body(pen: CanvasRenderingContext2D) {
-  for part in [oval(xy(8.5, 0.0), 4.2, 4.2), oval(xy(-1.5, 0.0), 9.0, 7.2)] {
+  for part in body() {
     fill(pen, part, pin_red)
     stroke(pen, part, outline, 1.0)
   }

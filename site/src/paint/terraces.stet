@@ -1,7 +1,9 @@
 // The scraps of old skin, and the pins that hold them.
 import browser
+import ../country/anatomy
+import ../geometry/hex { pitch }
 import ../geometry/space { Point, up, xy }
-import ../rules/ground { layer_thickness, surface, terrace_height }
+import ../rules/ground { is_in_front, layer_thickness, surface, terrace_height }
 import ../rules/skin { tallest_terrace }
 import ../rules/survey { Survey }
 import ./pens { Linework, add_polyline, fill, gold, milk, oval, pin_red, polyline, stroke, white }
@@ -55,6 +57,27 @@ fn trace_step(survey: Survey, level: Int) -> Step {
   }
 
   step
+}
+
+// The parts of terraces that stand in front of a walking mite and within `reach` of it, with a path
+// for each layer. They're measured from the mite, in its own units, which don't grow with the
+// gecko.
+pub fn cover_of_mite(survey: Survey, reach: F64) -> List<Path2D> {
+  if survey.mite.footing != :walking { return [] }
+  (mite, underfoot) = (survey.mite.at, survey.lookout())
+  growth = anatomy.visible_growth(survey.revision())
+  var cover = Map<Int, Path2D>()
+  for cell, scale in survey.land.scales {
+    if not is_in_front(scale, survey.skin.height(cell), mite, underfoot) { continue }
+    for level in underfoot..=survey.skin.height(cell) {
+      shift = up(terrace_height(level)) - mite
+      if (scale.center + shift).projected().length() > reach + pitch { continue }
+      if not cover.has(level) { cover[level] = Path2D() }
+      add_polyline(cover[level], scale.corners.map(corner => (corner + shift) * growth))
+    }
+  }
+
+  cover.values()
 }
 
 // Shows the line that the tear will take round each pin.

@@ -2,7 +2,7 @@
 import ../country/land { Land }
 import ../country/sheet
 import ../geometry/space { Point, up, xy }
-import ./ground { surface }
+import ./ground { surface, top_seen_at }
 import ./landing { is_over }
 import ./ribbon { Ribbon }
 import ./skin { Skin }
@@ -107,7 +107,10 @@ fn Mite.fly(edit self, from: Point, to: Point, progress: F64) {
 
 fn Mite.walk(edit self, seconds: F64, land: Land, skin: Skin) {
   seen_before = @at.projected()
-  ahead = @at + @take_step(seconds)
+
+  // The ground behind a terrace shows at the same point as its top, so that's found on the map.
+  top = if @steering is :bound_for(goal) { top_seen_at(land, skin, goal) } else { none }
+  ahead = @at + if top is some(spot) { @step_onto(spot, seconds) } else { @take_step(seconds) }
   ground = surface(land, skin, sheet.within_margins(ahead))
 
   // It gives up on a destination that's beyond the margin.
@@ -117,7 +120,9 @@ fn Mite.walk(edit self, seconds: F64, land: Land, skin: Skin) {
   @at = ground.at_height(@at.z + (ground.z - @at.z) * min(seconds * 20.0, 1.0))
 
   // There's nowhere to stand on a terrace's face, so a destination there can only be passed.
-  if @steering is :bound_for(goal) and climbs_past(goal, seen_before, @at.projected()) {
+  if top is none
+      and @steering is :bound_for(goal)
+      and climbs_past(goal, seen_before, @at.projected()) {
     @steering = :still
   }
 }
@@ -140,6 +145,19 @@ fn Mite.take_step(edit self, seconds: F64) -> Point {
     return Point {}
   }
 
+  @stride_along(direction, seconds)
+}
+
+// The last step ends right on the spot, which may be at the edge of a drop.
+fn Mite.step_onto(edit self, spot: Point, seconds: F64) -> Point {
+  way = (spot - @at).at_height(0.0)
+  if way.length() > walking_speed * seconds { return @stride_along(way, seconds) }
+  @steering = :still
+  way
+}
+
+fn Mite.stride_along(edit self, direction: Point, seconds: F64) -> Point {
+  stride = walking_speed * seconds
   @facing += space.turn_between(@facing, direction.angle()) * min(seconds * 14.0, 1.0)
   @distance_walked += stride
   direction.unit() * stride

@@ -1,6 +1,7 @@
 import random
 import ../country/places { places }
 import ../country/seams { Strip }
+import ./ground { is_in_front }
 import ./helpers { is_in_plain_view, moult_now, pass, pass_until, pinned_for, shed }
 import ./survey { Survey }
 
@@ -141,5 +142,22 @@ test "a mite that's sent to the foot of a pin can pull it, even if that overhang
     if not is_in_plain_view(land, skin, spot) { continue }
     mite = sent(land, skin, spot - xy(0.0, 250.0), surface(land, skin, spot).projected(), 60)
     expect mite.at.distance(spot) < 20.0
+  }
+}
+
+test "a top that shows where the mite does, and is higher than the mite's step, hides it" {
+  set_time_limit(200s)
+  number = each(0..places.size)
+  land = Land(number)
+  skin = crowded(land, places[number].at, number)
+  var rng = random.new(number)
+  for _ in 0..1000 {
+    mite =
+      surface(land, skin, places[number].at + space.polar(rng.float() * 6.3, rng.float() * 300.0))
+    underfoot = land.cell_under(mite).map(cell => skin.height(cell)) else 0
+    top = top_seen_at(land, skin, mite.projected()) else continue
+    cell = land.cell_under(top) else panic("a top is at sea")
+    if skin.height(cell) <= underfoot { continue }
+    expect is_in_front(land.scales[cell], skin.height(cell), mite, underfoot)
   }
 }
