@@ -28,6 +28,34 @@ pub fn Land.new(seed: Int) -> Land {
 
 pub fn Land.cell_under(self, point: Point) -> Size? { @cells.get(Hex.under(point)) }
 
+// The outline of each stretch of the chosen scales, which runs clockwise, and of each hole in one,
+// which runs the other way.
+pub fn Land.outlines(self, is_chosen: fn(Size) -> Bool) -> List<List<Point>> {
+  var outlines = List<List<Point>>(), walked = Set<(Size, Size)>()
+  for first, scale in @scales {
+    if not is_chosen(first) { continue }
+    for first_side in 0..scale.corners.size {
+      if scale.neighbors[first_side] is some(other) and is_chosen(other) { continue }
+      var outline = List<Point>(), cell = Size(first), side = Size(first_side)
+      while not walked.has((cell, side)) {
+        if @scales[cell].neighbors[side] is some(other) and is_chosen(other) {
+          side = @scales[other].neighbors.find(cell) else panic("scales are each other's neighbors")
+          cell = other
+        } else {
+          walked.add((cell, side))
+          outline.push(@scales[cell].corners[side])
+        }
+
+        side = (side + 1) % @scales[cell].corners.size
+      }
+
+      if not outline.is_empty() { outlines.push(outline) }
+    }
+  }
+
+  outlines
+}
+
 // Spreads out from the nape, over every scale that has a corner on the animal.
 fn number_the_scales() -> Map<Hex, Size> {
   var cells = Map<Hex, Size>(), seen = Set<Hex>()

@@ -44,9 +44,14 @@ fn paint_riser(pen: CanvasRenderingContext2D, step: Step) {
 fn trace_step(survey: Survey, level: Int) -> Step {
   lift = up(terrace_height(level))
   step = Step { top: Path2D(), edge: Path2D(), ink: Linework() }
+
+  // One outline is far quicker to fill than all the scales inside it.
+  for rim in survey.land.outlines(cell => survey.skin.height(cell) >= level) {
+    add_polyline(step.top, rim.map(corner => corner + lift))
+  }
+
   for cell, scale in survey.land.scales {
     if survey.skin.height(cell) < level { continue }
-    add_polyline(step.top, scale.corners.map(corner => corner + lift))
     for side, neighbor in scale.neighbors {
       if neighbor is some(other) and survey.skin.height(other) >= level { continue }
       add_polyline(step.edge, scale.side(side).map(end => end + lift))
