@@ -186,6 +186,21 @@ A few things are checked as the game runs. A rider must be on a scale. A survey 
 that's missing, too new or in the air from the wrong strip, or with a plate of a revision that isn't
 over.
 
+### Frame rates
+
+These are frames a second at 900 by 540, in headless Chromium on four cores with no graphics card, as
+slow/frame_rates.mjs measures them. They vary by about a fifth from run to run. The five pins were left
+in the back of Sheet 7 for ten moults.
+
+| | Standing | Walking | Zooming | Whole sheet | Tickle to last gulp | Whole moult |
+|-|-|-|-|-|-|-|
+| A new gecko | 60 | 60 | 52 | 50 | 34 | 37 |
+| Five pins | 60 | 58 | 36 | 45 | 28 | 30 |
+| Five pins, before terraces were made quicker | 4 | 6 | 10 | 10 | 7 | 11 |
+
+Terraces are kept as pixels while the camera rests or slides, and painted afresh while it zooms or
+they grow. So a gecko with far more of them is still slower at those times.
+
 ### What the tests do
 
 - rules/plays.tests plays 20 seeded random games of three moults, in which pins are planted and

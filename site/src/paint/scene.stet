@@ -16,10 +16,15 @@ import ./terraces { Terraces, paint_pins, paint_swerves }
 import ./tiles { Tiles }
 
 // The parts of the picture that are kept from one frame to the next. They suit just one survey.
-pub type Scene { hide: Hide, neck: Neck, tiles: Tiles, terraces: Terraces = Terraces() }
+pub type Scene { hide: Hide, neck: Neck, tiles: Tiles, terraces: Terraces }
 
 pub fn Scene.new(survey: Survey) -> Scene {
-  Scene { hide: Hide(survey.land), neck: Neck(survey.land), tiles: Tiles(survey.land) }
+  Scene {
+    hide: Hide(survey.land),
+    neck: Neck(survey.land),
+    tiles: Tiles(survey.land),
+    terraces: Terraces(),
+  }
 }
 
 pub fn Scene.paint(edit self, pen: CanvasRenderingContext2D, survey: Survey, camera: Camera) {

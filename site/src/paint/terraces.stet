@@ -6,24 +6,30 @@ import ../geometry/space { Point, up, xy }
 import ../rules/ground { is_in_front, layer_thickness, surface, terrace_height }
 import ../rules/skin { tallest_terrace }
 import ../rules/survey { Survey }
+import ./overlay { Overlay }
 import ./pens { Linework, add_polyline, fill, gold, milk, oval, pin_red, polyline, stroke, white }
 
 // All the scraps of one height. Only those with nothing on top of them have ink to show.
 type Step { top: Path2D, edge: Path2D, ink: Linework }
 
 // Layers are only ever added, so the steps are traced again whenever their number changes.
-pub type Terraces { steps: List<Step> = [], layers: Int = 0 }
+pub type Terraces { steps: List<Step> = [], layers: Int = 0, overlay: Overlay }
 
-pub fn Terraces.new() -> Terraces { Terraces {} }
+pub fn Terraces.new() -> Terraces { Terraces { overlay: Overlay() } }
 
 pub fn Terraces.paint(edit self, pen: CanvasRenderingContext2D, survey: Survey, scale: F64) {
   layers = survey.skin.plots.sum(plot => plot.layers())
   if layers != @layers {
     @steps = List.filled_by(tallest_terrace, n => trace_step(survey, n + 1))
     @layers = layers
+    @overlay.forget()
   }
 
-  for n, step in @steps {
+  if layers > 0 { @overlay.paint(pen, it => paint_steps(it, @steps, scale)) }
+}
+
+fn paint_steps(pen: CanvasRenderingContext2D, steps: [Step], scale: F64) {
+  for n, step in steps {
     paint_riser(pen, step)
     fill(pen, step.top, milk(0.3 + F64(n).sqrt() * 0.12))
     stroke(pen, step.edge, white(0.85), 1.2 / scale.sqrt())

@@ -1,4 +1,4 @@
-// How the mite looks on a terrace, and behind one.
+// How terraces look, and how the mite does on one or behind it.
 import json
 import random
 import test_tabs { BrowserTab, css, wait }
@@ -83,5 +83,36 @@ test "wherever the mite stands among terraces, it's solid in plain view and fain
     wait(1s)
     expect (spot, look_of_mite(tab)) == (spot, wanted)
     tried += 1
+  }
+}
+
+// The redness along a line that crosses the terrace's steps and its ink. It passes below the mite,
+// which faces another way after a reload.
+fn cross_section(tab: BrowserTab) -> List<Int> {
+  List.filled_by(80, n => tab.color_at(sheet, 330.5 + F64(n) * 3.0, 320.5).r)
+}
+
+test "after a walk at any zoom, a terrace looks just as it does after a reload there" {
+  set_time_limit(300s)
+  tab = open_saved(Saved(rules.pinned_for(7, [xy(-100.0, -370.0)], 10)))
+  wait(1s)
+  var before = cross_section(tab)
+  for zoom, way in ["left", "right", "down"] {
+    if zoom > 0 { tab.press("+") }
+    wait(6s)
+    tab.set_frame_rate(10)
+    hold(tab, way, 500ms)
+    tab.set_frame_rate(2)
+    wait(6s)
+    kept = cross_section(tab)
+
+    tab.reload()
+    for _ in 0..zoom { tab.press("+") }
+    wait(6s)
+
+    // Kept pixels may rest a tenth of a pixel out, which changes a line's edge by up to a quarter.
+    for n, red in cross_section(tab) { expect (red - kept[n]).abs() <= 40 }
+    expect kept != before and kept.any(red => red > 200)
+    before = kept
   }
 }
