@@ -1,5 +1,6 @@
 import json
 import test_tabs { BrowserTab, css, open_blank_tab, wait }
+import ./geometry/space { Point, xy }
 import ./rules/saved { Saved }
 
 pub const sheet = css("canvas")
@@ -19,6 +20,18 @@ pub fn open_saved(saved: Saved) -> BrowserTab {
   tab.store(:local, "survey", json.encode(saved))
   tab.reload()
   tab
+}
+
+// Where the mite is on the map. This waits for the next save, which only a tab that's played makes.
+pub fn saved_spot(tab: BrowserTab) -> Point {
+  wait(2s)
+  saved = json.decode<Saved>(tab.stored(:local, "survey") else "")
+  xy(saved.mite_x, saved.mite_y)
+}
+
+pub fn tap_at(tab: BrowserTab, at: Point) {
+  tab.finger_down(sheet, at.x, at.y)
+  tab.finger_up()
 }
 
 pub fn figure(tab: BrowserTab, id: Str) -> Text { tab.texts(css("#{id}"))[0] }

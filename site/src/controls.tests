@@ -1,0 +1,95 @@
+import json
+import test_tabs { BrowserTab, open_blank_tab, wait }
+import ./helpers { figure, saved_spot, sheet, tap_at }
+import ./rules/saved { Saved }
+import ./rules/survey { Survey }
+
+with test_tabs
+
+type Device = finger | mouse
+
+const middle = xy(195.0, 350.0)
+
+// A phone has this many pixels to a unit, until it's zoomed.
+const usual_scale = 390.0 / 480.0
+
+fn open_phone() -> BrowserTab {
+  tab = open_blank_tab()
+  tab.resize(390, 700)
+  tab.add_touch_screen()
+  tab.set_frame_rate(2)
+  tab.visit("/")
+  wait(1s)
+  tab
+}
+
+fn Device.press(self, tab: BrowserTab, at: Point) {
+  if self == :finger { return tab.finger_down(sheet, at.x, at.y) }
+  tab.point_at(sheet, at.x, at.y)
+  tab.pointer_down()
+}
+
+fn Device.move(self, tab: BrowserTab, to: Point) {
+  if self == :finger { tab.finger_move(sheet, to.x, to.y) } else { tab.point_at(sheet, to.x, to.y) }
+}
+
+fn Device.lift(self, tab: BrowserTab) {
+  if self == :finger { tab.finger_up() } else { tab.pointer_up() }
+}
+
+fn over_tickle(tab: BrowserTab) -> Point {
+  box = tab.bounding_box("Tickle")
+  xy(box.x + box.width / 2.0, box.y + box.height / 2.0)
+}
+
+// Checks that a gesture moves the mite this many units to the east.
+fn expect_walk(tab: BrowserTab, east: F64, gesture: fn()) {
+  before = saved_spot(tab)
+  gesture()
+  wait(1s)
+  expect (saved_spot(tab).x - before.x).is_near(east, 10.0)
+}
+
+fn expect_usual_gestures(tab: BrowserTab, device: Device) {
+  wait(3s)
+  if device == :mouse {
+    expect_walk(tab, 0.0, () => device.move(tab, middle + xy(150.0, 0.0)))
+  }
+
+  expect_walk(tab, 80.0 / usual_scale, () => {
+    device.press(tab, middle + xy(80.0, 0.0))
+    device.lift(tab)
+  })
+
+  expect_walk(tab, -80.0 / usual_scale, () => {
+    device.press(tab, middle - xy(20.0, 0.0))
+    device.move(tab, middle - xy(80.0, 0.0))
+    device.lift(tab)
+  })
+
+  // Two fingers halve the scale, so the same tap goes twice as far.
+  expect_walk(tab, 0.0, () => {
+    tab.finger_down(sheet, 100.0, 300.0)
+    tab.finger_down(sheet, 300.0, 300.0, finger: 2)
+    tab.finger_move(sheet, 200.0, 300.0, finger: 2)
+    tab.finger_up(finger: 2)
+    tab.finger_up()
+  })
+
+  expect_walk(tab, 80.0 / usual_scale, () => tap_at(tab, middle + xy(40.0, 0.0)))
+}
+
+test "after a drag in a tab that's behind ends over a button, gestures work as usual" {
+  set_time_limit(200s)
+  device = each(Device.finger, Device.mouse)
+  (first, second) = (open_phone(), open_phone())
+  second.click("Plant pin")
+  second.close()
+  device.press(first, middle)
+  device.move(first, middle + xy(0.0, 100.0))
+  wait(1s)
+  device.move(first, over_tickle(first))
+  device.lift(first)
+  expect figure(first, "pins") == "4"
+  expect_usual_gestures(first, device)
+}
