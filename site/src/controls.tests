@@ -93,3 +93,45 @@ test "after a drag in a tab that's behind ends over a button, gestures work as u
   expect figure(first, "pins") == "4"
   expect_usual_gestures(first, device)
 }
+
+// What can happen while a press lasts.
+type Upset = other_tab_plays | book_opens | book_catches_up | new_gecko | tab_is_left
+
+fn Upset.happen(self, tab: BrowserTab) {
+  if self is :other_tab_plays | :book_catches_up {
+    tab.store(:local, "survey", json.encode(Saved(Survey(7))))
+  }
+
+  match self {
+    :other_tab_plays => tab.press("up")
+    :book_opens | :book_catches_up => tab.press("b")
+    :new_gecko => {
+      tab.press("?")
+      for button in ["New gecko", "Start again"] { tab.press_in(button, "enter") }
+    }
+    :tab_is_left => {
+      tab.hide()
+      tab.show()
+    }
+  }
+}
+
+test "whatever happens during a press, and wherever it ends, gestures then work as usual" {
+  set_time_limit(900s)
+  device = each(Device.finger, Device.mouse)
+  upset = Upset.all[each(0..Upset.all.size)]
+  tab = open_phone()
+  for is_off_the_map in [true, false] {
+    device.press(tab, middle)
+    device.move(tab, if is_off_the_map { over_tickle(tab) } else { middle + xy(0.0, 60.0) })
+    upset.happen(tab)
+    wait(500ms)
+    device.lift(tab)
+    if upset is :book_opens | :book_catches_up { tab.press("b") }
+    expect_usual_gestures(tab, device)
+
+    // This undoes the pinch, and puts the gecko back to sleep.
+    tab.store(:local, "survey", json.encode(Saved(Survey(3))))
+    tab.reload()
+  }
+}

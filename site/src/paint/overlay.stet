@@ -8,7 +8,8 @@ import ./camera { Camera }
 // pixels.
 const margin = 160
 
-// The most that the picture moves in one frame, when the camera is at rest and when it zooms slowly.
+// The most that the picture moves in one frame, when the camera is at rest and when it zooms
+// slowly.
 const resting_drift = 0.04
 const slow_zoom = 0.15
 
