@@ -4,12 +4,11 @@ import widgets/tooltips
 import ./controls
 import ./field_book { FieldBook }
 import ./panels { FieldNote, Manual, TitleBlock, Toolbar }
-import ./session
 import ./stage { Stage }
 
 view Page() {
   <main class="dark" on.keydown={controls.press_key(event)} on.keyup={controls.release_key(event)}>
-    <Stage key={session.edition}/>
+    <Stage/>
     <TitleBlock/>
     <footer class="desk">
       <FieldNote/>

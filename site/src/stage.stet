@@ -8,6 +8,7 @@ import ./session
 // A hidden tab gets no frames, so a longer gap than this counts as this long.
 const longest_frame = 0.5
 
+// The canvas outlasts every survey that it shows, since only it can hear the end of a press on it.
 pub view Stage() {
   <canvas
     role="img"
@@ -23,7 +24,7 @@ pub view Stage() {
 
 fn animate(canvas: HTMLCanvasElement) {
   pen = canvas.get_context("2d") else return
-  var picture = Scene(session.current)
+  var picture = Scene(session.current), edition = session.edition
   var last_frame = await Window.next_frame()
   var size_while_paused: (Int, Int)? = none
   loop {
@@ -31,6 +32,11 @@ fn animate(canvas: HTMLCanvasElement) {
     seconds = ((now - last_frame) / 1000.0).clamp(0.0, longest_frame)
     session.advance(if controls.reading is none { seconds } else { 0.0 }, fit_to_screen(canvas))
     last_frame = now
+    if edition != session.edition {
+      picture = Scene(session.current)
+      edition = session.edition
+      size_while_paused = none
+    }
 
     // A paused picture is only painted once at each size, which leaves time for the book's plates.
     size = (Int(canvas.width), Int(canvas.height))
