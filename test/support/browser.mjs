@@ -88,6 +88,7 @@ async function openTab(sendToBrowser, address) {
     },
     keyDown: key => send("Input.dispatchKeyEvent", { type: "keyDown", key, code: key }),
     keyUp: key => send("Input.dispatchKeyEvent", { type: "keyUp", key, code: key }),
+    mouse: event => send("Input.dispatchMouseEvent", event),
     press: key => tab.keyDown(key).then(() => tab.keyUp(key)),
   };
 

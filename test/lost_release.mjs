@@ -1,0 +1,27 @@
+#!/usr/bin/env node
+// A menu or another window can take a button's release, so that the page just sees the mouse move
+// with nothing held. A test tab can't do that, so this sends the events itself.
+import assert from "node:assert";
+import { newGecko, withTab } from "./support/browser.mjs";
+
+// Letting go of a key saves the survey.
+async function eastingOfMite(tab) {
+  await tab.run(async () => { for (let n = 0; n < 20; n++) await new Promise(requestAnimationFrame); });
+  await tab.press("ArrowUp");
+  return tab.run(() => JSON.parse(localStorage.getItem("survey")).mite_x);
+}
+
+await withTab(200, async tab => {
+  for (const [button, buttons] of [["left", 1], ["right", 2]]) {
+    await tab.open(newGecko);
+    await tab.mouse({ type: "mousePressed", x: 450, y: 270, button, buttons, clickCount: 1 });
+    for (const x of [600, 700]) await tab.mouse({ type: "mouseMoved", x, y: 270, buttons: 0 });
+    assert.equal(await eastingOfMite(tab), newGecko.mite_x, `the ${button} button is stuck`);
+
+    for (const type of ["mousePressed", "mouseReleased"]) {
+      await tab.mouse({ type, x: 700, y: 270, button: "left", clickCount: 1 });
+    }
+
+    assert(await eastingOfMite(tab) > newGecko.mite_x + 20, "the next click did nothing");
+  }
+});
