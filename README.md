@@ -44,7 +44,9 @@ happen. The page then begins a new gecko, and keeps the old text under "survey.u
 
 Tabs share one survey, and only the one that you played last saves it. Another catches up when you
 next play in it, or open its field book. If that's by using a pin, hopping or tickling, it only
-catches up, so press again.
+catches up, so press again. A tap or a drag both catches up and leads the mite.
+
+A press ends when you let go, wherever that is and whatever has happened to the survey meanwhile.
 
 ### The score
 

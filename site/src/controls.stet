@@ -119,6 +119,7 @@ pub fn press_pointer(event: PointerEvent) {
   @is_pinching = @pointers.count() > 1
 }
 
+// A menu or another window can take a release. The canvas then just loses its hold on the pointer.
 pub fn cancel_pointer(event: PointerEvent) { @pointers.cancel(event) }
 
 pub fn move_pointer(event: PointerEvent) {

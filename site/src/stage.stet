@@ -19,6 +19,7 @@ pub view Stage() {
     on.wheel={controls.turn_wheel(event)}
     on.pointerup={controls.lift_pointer(event)}
     on.pointercancel={controls.cancel_pointer(event)}
+    on.lostpointercapture={controls.cancel_pointer(event)}
   ></canvas>
 }
 
