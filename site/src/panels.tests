@@ -1,4 +1,5 @@
 // The panels have to leave room for the mite, and for each other.
+import random
 import test_tabs { BoundingBox, BrowserTab, css, wait }
 import ./geometry/space { Point, xy }
 import ./helpers { heading, open_saved, saved_spot, sheet, tap_at }
@@ -58,5 +59,40 @@ test "on a small phone, all of the mite shows, and a tap on any side of it sends
     tap_at(tab, find_mite(tab) + way * 40.0)
     wait(1s)
     expect (saved_spot(tab) - before).unit().dot(way) > 0.9
+  }
+}
+
+test "in any window that's large enough, the mite and every panel have room" {
+  set_time_limit(600s)
+  tab = open_saved(after_a_moult())
+
+  // These are the smallest windows, and those on each side of a change in the layout.
+  var sizes = List<(Int, Int)>(), rng = random.new(1)
+  for width in [320, 480, 481, 544, 545, 568, 800, 801, 1055, 1057] {
+    for height in [300, 480, 481] { sizes.push((width, height)) }
+  }
+
+  for _ in 0..20 { sizes.push((320 + rng.below(900), 300 + rng.below(400))) }
+  for (width, height) in sizes {
+    if width < 568 and height < 480 { continue }
+    tab.resize(width, height)
+    wait(1s)
+    expect_room(tab)
+  }
+}
+
+test "however it walks and however close the camera, the mite keeps clear of the panels" {
+  set_time_limit(600s)
+  (width, height) = each((568, 300), (320, 480), (801, 481))
+  tab = open_saved(after_a_moult())
+  tab.resize(width, height)
+  for _ in 0..3 { tab.press("+") }
+  wait(2s)
+  tab.set_frame_rate(10)
+  for keys in [["down", "left"], ["up", "left"], ["up", "right"], ["down", "right"]] {
+    for key in keys { tab.key_down(key) }
+    wait(1500ms)
+    expect_room(tab)
+    for key in keys { tab.key_up(key) }
   }
 }
