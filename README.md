@@ -28,6 +28,11 @@ one has only been tried in Chromium.
 P, Space, T, M, B and ? each have a button too. If your device asks for reduced motion, the camera
 begins on the whole sheet, where it keeps still.
 
+Between moults, and while the ground clouds, the camera that follows a walking mite keeps it clear of
+the field note, the title block and the buttons, with 32 pixels of map on every side. That holds from
+320 by 480 upright and from 568 by 300 on its side, once the camera has glided back to the mite. In a
+low window, the note is beside the buttons.
+
 The survey is saved in the browser every two seconds, when you let go of the keys, and when you
 leave. If a save fails, the page says so and keeps trying.
 

@@ -185,7 +185,15 @@ b.found { border-color: var(--ink); background: var(--ink); color: var(--paper);
   .toolbar .reading { flex-direction: column; gap: 0; padding: 0.2rem 0.4rem; font-size: 0.7rem; }
 }
 
-@media (max-width: 34rem) {
+/* On a phone on its side, the note goes beside the buttons and leaves the middle to the mite. */
+@media (max-height: 30rem) and (34rem < width < 66rem) {
+  .desk { inset: auto 0.5rem 0.5rem; flex-direction: row; align-items: end; gap: 0.5rem; }
+  .field-note { max-width: min(27rem, 50% - 3.5rem); padding: 0.4rem 0.5rem; }
+  .field-note span { font-size: 0.9rem; }
+  .toolbar kbd { display: none; }
+}
+
+@media (max-width: 34rem), (max-height: 30rem) and (width < 66rem) {
   .toolbar { gap: 0.25rem; }
   .toolbar button { flex-direction: column; gap: 0; min-width: 2.5rem; padding: 0.2rem; font-size: 0.7rem; }
 }

@@ -1,10 +1,13 @@
 // The survey that's under way on this page, and the camera that follows it.
 import json
+import page { Rect }
 import storage
 import ./country/naming { Name }
 import ./geometry/space { Point }
 import ./paint/camera { Camera }
+import ./paint/clearing { Clearing }
 import ./paint/framing
+import ./paint/surveyor { reach_on_screen }
 import ./rules/mite { Steering }
 import ./rules/saved { Saved }
 import ./rules/survey { Survey }
@@ -31,6 +34,7 @@ pub var lens = Camera {}
 // This view never moves, so it's the first one for people who have asked for less motion.
 pub var shows_whole_sheet = Window.matches_media("(prefers-reduced-motion: reduce)")
 var zoom = 1.0
+var clearing = Clearing()
 
 // The camera jumps to a survey that it hasn't shown before, and glides after that.
 var edition_shown: Int? = none
@@ -148,7 +152,8 @@ pub fn zoom_by(factor: F64) {
   @shows_whole_sheet = false
 }
 
-pub fn advance(seconds: F64, screen: Point) {
+// `panels` are whatever lies over the screen.
+pub fn advance(seconds: F64, screen: Point, panels: [Rect]) {
   is_first_frame = @edition_shown != @edition
   @edition_shown = @edition
   steps = (seconds / longest_step).ceil().to_int_clamped(0, 100)
@@ -160,5 +165,12 @@ pub fn advance(seconds: F64, screen: Point) {
     framing.follow_action(@lens, @current, @zoom)
   }
 
-  @lens.glide(goal, if is_first_frame { 1.0 } else { 1.0 - (-seconds * 2.4).exp() })
+  share = if is_first_frame { 1.0 } else { 1.0 - (-seconds * 2.4).exp() }
+  @lens.glide(goal, share)
+  if @shows_whole_sheet or not framing.is_on_mite(@current) {
+    @clearing = Clearing()
+  } else {
+    reach = reach_on_screen(@current, @lens.scale)
+    @clearing.hold(edit @lens, @current.mite.at.projected(), reach, panels, share)
+  }
 }

@@ -1,5 +1,6 @@
 // The canvas, and the loop that plays and paints each frame.
 import browser
+import page
 import ./controls
 import ./geometry/space { Point, xy }
 import ./paint/scene { Scene }
@@ -31,7 +32,8 @@ fn animate(canvas: HTMLCanvasElement) {
   loop {
     now = await Window.next_frame()
     seconds = ((now - last_frame) / 1000.0).clamp(0.0, longest_frame)
-    session.advance(if controls.reading is none { seconds } else { 0.0 }, fit_to_screen(canvas))
+    panels = [".title-block", ".field-note", ".toolbar"].filter_map(panel => page.rect(panel))
+    session.advance(if controls.reading is none { seconds } else { 0.0 }, fit_to_screen(canvas), panels)
     last_frame = now
     if edition != session.edition {
       picture = Scene(session.current)

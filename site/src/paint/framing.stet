@@ -6,6 +6,11 @@ import ./camera { Camera }
 
 pub fn whole_sheet(camera: Camera) -> Camera { camera.framing(xy(230.0, 0.0), xy(3480.0, 2150.0)) }
 
+// Whether `follow_action` has eyes only for the mite.
+pub fn is_on_mite(survey: Survey) -> Bool {
+  survey.mite.footing == :walking and survey.moult.phase is :calm | :clouding
+}
+
 // `zoom` is how much closer than usual the player has asked to be.
 pub fn follow_action(camera: Camera, survey: Survey, zoom: F64) -> Camera {
   mite = survey.mite.at.projected()

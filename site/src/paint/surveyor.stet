@@ -17,6 +17,9 @@ fn magnification(survey: Survey, scale: F64) -> F64 {
   max(1.0 / anatomy.visible_growth(survey.revision()), 0.85 / scale)
 }
 
+// The mite's radius in the screen's pixels.
+pub fn reach_on_screen(survey: Survey, scale: F64) -> F64 { reach * magnification(survey, scale) * scale }
+
 pub fn paint_mite(pen: CanvasRenderingContext2D, survey: Survey, scale: F64) {
   mite = survey.mite
   if mite.footing == :swallowed { return }
