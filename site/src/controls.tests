@@ -135,3 +135,63 @@ test "whatever happens during a press, and wherever it ends, gestures then work 
     tab.reload()
   }
 }
+
+// The redness of the canvas along a line across the gecko.
+fn cross_section(tab: BrowserTab) -> List<Int> {
+  List.filled_by(30, n => tab.color_at(sheet, 150.5 + F64(n) * 15.0, 340.5).r)
+}
+
+fn pinch(tab: BrowserTab, from: F64, to: F64) {
+  tab.finger_down(sheet, 350.0, 250.0)
+  tab.finger_down(sheet, 350.0 + from, 250.0, finger: 2)
+  tab.finger_move(sheet, 350.0 + to, 250.0, finger: 2)
+  tab.finger_up(finger: 2)
+  tab.finger_up()
+}
+
+fn open_whole_sheet(has_reduced_motion: Bool) -> BrowserTab {
+  tab = open_blank_tab()
+  tab.resize(900, 540)
+  tab.set_reduced_motion(has_reduced_motion)
+  tab.set_frame_rate(2)
+  tab.visit("/")
+  if not has_reduced_motion { tab.press("m") }
+  wait(10s)
+  tab
+}
+
+test "zooming out leaves the whole sheet as it is, and zooming in goes back to the mite" {
+  set_time_limit(300s)
+  tab = open_whole_sheet(each(false, true))
+  whole = cross_section(tab)
+  for way in 0..3 {
+    match way {
+      0 => tab.press("-")
+      1 => tab.scroll_by(sheet, 0.0, 100.0)
+      else => pinch(tab, 200.0, 170.0)
+    }
+
+    wait(2s)
+    expect tab.attribute("Whole sheet", "aria-pressed") == "true" and cross_section(tab) == whole
+  }
+
+  // None of that has changed the zoom, so there are now √2 pixels to a unit.
+  tab.press("+")
+  wait(4s)
+  expect tab.attribute("Whole sheet", "aria-pressed") == "false"
+  tab.press("up")
+  expect_walk(tab, 141.4, () => tap_at(tab, xy(650.0, 270.0)))
+}
+
+test "a closing pinch leaves the whole sheet as it is, even if the fingers waver" {
+  set_time_limit(200s)
+  tab = open_whole_sheet(true)
+  tab.finger_down(sheet, 350.0, 250.0)
+  tab.finger_down(sheet, 550.0, 250.0, finger: 2)
+  for x in [553.0, 520.0, 530.0, 500.0] { tab.finger_move(sheet, x, 250.0, finger: 2) }
+  tab.finger_up(finger: 2)
+  tab.finger_up()
+  expect tab.attribute("Whole sheet", "aria-pressed") == "true"
+  pinch(tab, 170.0, 200.0)
+  expect tab.attribute("Whole sheet", "aria-pressed") == "false"
+}
