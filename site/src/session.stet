@@ -6,7 +6,7 @@ import ./country/naming { Name }
 import ./geometry/space { Point }
 import ./paint/camera { Camera }
 import ./paint/clearing { Clearing }
-import ./paint/framing
+import ./paint/framing { View }
 import ./paint/surveyor { reach_on_screen }
 import ./rules/mite { Steering }
 import ./rules/saved { Saved }
@@ -31,9 +31,9 @@ pub var current = saved_or_new()
 pub var edition = 0
 pub var lens = Camera {}
 
-// This view never moves, so it's the first one for people who have asked for less motion.
-pub var shows_whole_sheet = Window.matches_media("(prefers-reduced-motion: reduce)")
-var zoom = 1.0
+// The whole sheet never moves, so it's the first view for people who have asked for less motion.
+var chosen_view = View(Window.matches_media("(prefers-reduced-motion: reduce)"))
+pub live shows_whole_sheet = @chosen_view.is_whole_sheet
 var clearing = Clearing()
 
 // The camera jumps to a survey that it hasn't shown before, and glides after that.
@@ -145,12 +145,9 @@ pub fn rename(place: Size, name: Name?) -> Bool {
   true
 }
 
-pub fn switch_view() { @shows_whole_sheet = not @shows_whole_sheet }
+pub fn switch_view() { @chosen_view.switch() }
 
-pub fn zoom_by(factor: F64) {
-  @zoom = (@zoom * factor).clamp(0.35, 2.2)
-  @shows_whole_sheet = false
-}
+pub fn zoom_by(factor: F64) { @chosen_view.zoom_by(factor) }
 
 // `panels` are whatever lies over the screen.
 pub fn advance(seconds: F64, screen: Point, panels: [Rect]) {
@@ -159,14 +156,8 @@ pub fn advance(seconds: F64, screen: Point, panels: [Rect]) {
   steps = (seconds / longest_step).ceil().to_int_clamped(0, 100)
   for _ in 0..steps { @current.advance(seconds / F64(steps)) }
   @lens.size = screen
-  goal = if @shows_whole_sheet {
-    framing.whole_sheet(@lens)
-  } else {
-    framing.follow_action(@lens, @current, @zoom)
-  }
-
   share = if is_first_frame { 1.0 } else { 1.0 - (-seconds * 2.4).exp() }
-  @lens.glide(goal, share)
+  @lens.glide(@chosen_view.goal(@lens, @current), share)
   if @shows_whole_sheet or not framing.is_on_mite(@current) {
     @clearing = Clearing()
   } else {

@@ -4,6 +4,33 @@ import ../geometry/space { Point, xy }
 import ../rules/survey { Survey }
 import ./camera { Camera }
 
+// The view that the player has asked for. The zoom waits unseen while the whole sheet shows.
+pub type View { pub readonly is_whole_sheet: Bool, zoom: F64 = 1.0 }
+  claim 0.35 <= @zoom <= 2.2
+
+pub fn View.new(is_whole_sheet: Bool) -> View { View { is_whole_sheet } }
+
+pub fn View.switch(edit self) { @is_whole_sheet = not @is_whole_sheet }
+
+pub fn View.zoom_by(edit self, factor: F64) {
+  require factor >= 0.0
+
+  // Zooming out never brings the camera closer, and leaves the whole sheet just as it is.
+  claim if factor <= 1.0 {
+    @zoom <= old @zoom and @is_whole_sheet == old @is_whole_sheet
+  }
+
+  claim if factor <= 1.0 and old @is_whole_sheet { identical(self, old self) }
+  claim if factor > 1.0 { @zoom >= old @zoom and not @is_whole_sheet }
+
+  @zoom = (@zoom * factor).clamp(0.35, 2.2)
+  @is_whole_sheet = false
+}
+
+pub fn View.goal(self, camera: Camera, survey: Survey) -> Camera {
+  if @is_whole_sheet { whole_sheet(camera) } else { follow_action(camera, survey, @zoom) }
+}
+
 pub fn whole_sheet(camera: Camera) -> Camera { camera.framing(xy(230.0, 0.0), xy(3480.0, 2150.0)) }
 
 // Whether `follow_action` has eyes only for the mite.

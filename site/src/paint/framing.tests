@@ -1,3 +1,4 @@
+import random
 import ../country/chart { Chart }
 import ../country/land { Land }
 import ../rules/skin { Skin }
@@ -17,4 +18,18 @@ test "the picture grows by 3% a moult until it's 1.6 times its size, and the fig
   survey = Survey.resume(land, skin, Chart(land, revision), Point {})
   expect follow_action(Camera { size: xy(900.0, 540.0) }, survey, 1.0).scale.is_near(scale, 1.0e-9)
   expect anatomy.length_in_millimeters(revision).is_near(length, 1.0e-9)
+}
+
+test "zooming out never makes the picture larger, in any view or window, or at any point of a moult" {
+  set_time_limit(120s)
+  var survey = Survey(1), chosen = View(false), rng = random.new(1)
+  survey.tickle()
+  while survey.moult.phase != :calm {
+    survey.advance(0.05)
+    camera = Camera { size: xy(320.0 + rng.float() * 1600.0, 300.0 + rng.float() * 800.0) }
+    if rng.below(4) == 0 { chosen.switch() }
+    (before, factor) = (chosen.goal(camera, survey), 0.5 + rng.float())
+    chosen.zoom_by(factor)
+    if factor <= 1.0 { expect chosen.goal(camera, survey).scale <= before.scale }
+  }
 }
