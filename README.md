@@ -26,7 +26,8 @@ one has only been tried in Chromium.
 | Pause, read the manual, or get a new gecko | ? |
 
 P, Space, T, M, B and ? each have a button too. If your device asks for reduced motion, the camera
-begins on the whole sheet, where it keeps still.
+begins on the whole sheet, where it keeps still. Zooming out leaves the whole sheet as it is. Zooming
+in goes back to the mite, which by a pinch takes fingers a twentieth further apart than they began.
 
 Between moults, and while the ground clouds, the camera that follows a walking mite keeps it clear of
 the field note, the title block and the buttons, with 32 pixels of map on every side. That holds from

@@ -227,7 +227,7 @@ test "the keys give the same views as the mouse, even with the focus on a button
   mouse.press("p")
   keys = begin()
   keys.focus("Tickle")
-  for (key, wheel) in [("+", -500.0), ("m", 0.0), ("-", 500.0), ("=", -500.0)] {
+  for (key, wheel) in [("+", -500.0), ("-", 500.0), ("m", 0.0), ("=", -500.0)] {
     before = cross_section(mouse)
     for _ in 0..9 {
       keys.press(key)

@@ -6,6 +6,9 @@ import ./session
 
 const zoom_step = 2.0.sqrt()
 
+// Fingers waver, so a pinch only leaves the whole sheet once they're this much further apart.
+const least_spread = 1.05
+
 pub type Order = use_pin | hop | tickle | switch_view | zoom_in | zoom_out | open_book | open_manual
 
 pub const commands = [
@@ -35,6 +38,9 @@ var pointers = gestures.Pointers.new()
 
 // This stays true until every finger is up, so that the last one to lift doesn't lead the mite off.
 var is_pinching = false
+
+// How far apart the fingers are, as a share of how far they were when the pinch began.
+var spread = 1.0
 
 pub fn obey(order: Order) {
   match order {
@@ -117,6 +123,7 @@ task let_go_on_blur {
 pub fn press_pointer(event: PointerEvent) {
   @pointers.press(event)
   @is_pinching = @pointers.count() > 1
+  @spread = 1.0
 }
 
 // A menu or another window can take a release. The canvas then just loses its hold on the pointer.
@@ -124,7 +131,16 @@ pub fn cancel_pointer(event: PointerEvent) { @pointers.cancel(event) }
 
 pub fn move_pointer(event: PointerEvent) {
   motion = @pointers.move(event) else return
-  if @is_pinching { session.zoom_by(motion.scale) } else { lead_mite(event) }
+  if @is_pinching { pinch_by(motion.scale) } else { lead_mite(event) }
+}
+
+fn pinch_by(factor: F64) {
+  @spread *= factor
+  if not session.shows_whole_sheet {
+    session.zoom_by(factor)
+  } else if @spread > least_spread {
+    session.zoom_by(@spread)
+  }
 }
 
 pub fn turn_wheel(event: PointerEvent) {

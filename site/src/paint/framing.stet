@@ -23,6 +23,7 @@ pub fn View.zoom_by(edit self, factor: F64) {
   claim if factor <= 1.0 and old @is_whole_sheet { identical(self, old self) }
   claim if factor > 1.0 { @zoom >= old @zoom and not @is_whole_sheet }
 
+  if @is_whole_sheet and factor <= 1.0 { return }
   @zoom = (@zoom * factor).clamp(0.35, 2.2)
   @is_whole_sheet = false
 }
