@@ -9,6 +9,7 @@ one has only been tried in Chromium.
 
     stet run --watch    # serves the page, and needs Node 22.15 or later
     stet test           # runs the tests, of which the page's need Chromium
+    stet test --scripts # also runs test/, which needs chromium on the PATH or in CHROME_PATH
     stet prove          # proves the claims
     stet release        # writes the site to site/dist
 
@@ -26,13 +27,14 @@ one has only been tried in Chromium.
 | Pause, read the manual, or get a new gecko | ? |
 
 P, Space, T, M, B and ? each have a button too. If your device asks for reduced motion, the camera
-begins on the whole sheet, where it keeps still. Zooming out leaves the whole sheet as it is. Zooming
-in goes back to the mite, which by a pinch takes fingers a twentieth further apart than they began.
+begins on the whole sheet, where it keeps still. Zooming out leaves the whole sheet as it is.
+Zooming in goes back to the mite, which by a pinch takes fingers a twentieth further apart than they
+began.
 
-Between moults, and while the ground clouds, the camera that follows a walking mite keeps it clear of
-the field note, the title block and the buttons, with 32 pixels of map on every side. That holds from
-320 by 480 upright and from 568 by 300 on its side, once the camera has glided back to the mite. In a
-low window, the note is beside the buttons.
+Between moults, and while the ground clouds, the camera that follows a walking mite keeps it clear
+of the field note, the title block and the buttons, with 32 pixels of map on every side. That holds
+from 320 by 480 upright and from 568 by 300 on its side, once the camera has glided back to the
+mite. In a low window, the note is beside the buttons.
 
 The survey is saved in the browser every two seconds, when you let go of the keys, and when you
 leave. If a save fails, the page says so and keeps trying.
@@ -186,6 +188,16 @@ changes.**
 - Only tested: that it's all over within seconds, that the place is on the gecko and then counts as
   found, and that a mite that stays aboard is swallowed and one that hops off isn't.
 
+**Zooming out never makes the picture larger.**
+- Proved: a zoom out leaves the whole sheet as it is, and never raises the zoom. A zoom in leaves
+  the whole sheet for the mite, and never lowers the zoom.
+- Only tested: that a lower zoom gives a picture that's no larger, and which way each key, the wheel
+  and a pinch zoom.
+
+**A mite that looks to be standing on a terrace is on it,** and **nothing that you do in any tab
+leaves the mite unable to walk.** These two are only tested, and so is keeping the mite clear of the
+panels.
+
 It's also proved that no place is found twice, that the gazetteer has an entry for just the found
 ones, and that the picture's growth factor never passes 1.6. The Survey's own names, the key map and
 that the picture does grow are only tested.
@@ -196,9 +208,9 @@ over.
 
 ### Frame rates
 
-These are frames a second at 900 by 540, in headless Chromium on four cores with no graphics card, as
-slow/frame_rates.mjs measures them. They vary by about a fifth from run to run. The five pins were left
-in the back of Sheet 7 for ten moults.
+These are frames a second at 900 by 540, in headless Chromium on four cores with no graphics card,
+as slow/frame_rates.mjs measures them. They vary by about a fifth from run to run. The five pins
+were left in the back of Sheet 7 for ten moults.
 
 | | Standing | Walking | Zooming | Whole sheet | Tickle to last gulp | Whole moult |
 |-|-|-|-|-|-|-|
@@ -225,6 +237,15 @@ they grow. So a gecko with far more of them is still slower at those times.
 - rules/returning.tests leaves in each phase of a moult, and compares what comes back.
 - rules/ground.tests builds seeded random terraces, alone, close together and overlapping, and
   measures them after every strip. Its pins come and go between strips, but not during a tear.
+- rules/mite.tests sends the mite from all sides to random spots of random terraces, and tells which
+  are in view by walking the line of sight. terraces.tests reads the middle of the mite at 16 spots,
+  in view and hidden, and compares a line across a terrace after a walk with one after a reload.
+- controls.tests interrupts a finger's press and a mouse's in five ways, and then taps, drags and
+  pinches. test/lost_release.mjs never lets go at all.
+- panels.tests finds the mite on the canvas and measures the panels in about 45 windows, and while
+  it walks at the closest zoom in three.
+- test/frame_work.mjs counts the lines that a frame paints, with up to the whole gecko terraced.
+  slow/frame_rates.mjs times real frames, and is run by hand.
 - picture.tests plays one survey in two browsers, with and without its ink, and compares their
   pixels. It looks at each strip of two moults, and again after a reload and after another tab's
   save. Each look takes up to 60 pixels of each kind of spot where ink should or shouldn't be, so a

@@ -33,7 +33,11 @@ fn animate(canvas: HTMLCanvasElement) {
     now = await Window.next_frame()
     seconds = ((now - last_frame) / 1000.0).clamp(0.0, longest_frame)
     panels = [".title-block", ".field-note", ".toolbar"].filter_map(panel => page.rect(panel))
-    session.advance(if controls.reading is none { seconds } else { 0.0 }, fit_to_screen(canvas), panels)
+    session.advance(
+      if controls.reading is none { seconds } else { 0.0 },
+      fit_to_screen(canvas),
+      panels,
+    )
     last_frame = now
     if edition != session.edition {
       picture = Scene(session.current)

@@ -18,7 +18,9 @@ fn magnification(survey: Survey, scale: F64) -> F64 {
 }
 
 // The mite's radius in the screen's pixels.
-pub fn reach_on_screen(survey: Survey, scale: F64) -> F64 { reach * magnification(survey, scale) * scale }
+pub fn reach_on_screen(survey: Survey, scale: F64) -> F64 {
+  reach * magnification(survey, scale) * scale
+}
 
 pub fn paint_mite(pen: CanvasRenderingContext2D, survey: Survey, scale: F64) {
   mite = survey.mite
