@@ -209,14 +209,14 @@ over.
 ### Frame rates
 
 These are frames a second at 900 by 540, in headless Chromium on four cores with no graphics card,
-as slow/frame_rates.mjs measures them. They vary by about a fifth from run to run. The five pins
+as slow/frame_rates.mjs measures them. A range gives the results of two runs. The five pins
 were left in the back of Sheet 7 for ten moults.
 
 | | Standing | Walking | Zooming | Whole sheet | Tickle to last gulp | Whole moult |
 |-|-|-|-|-|-|-|
-| A new gecko | 60 | 60 | 52 | 50 | 34 | 37 |
-| Five pins | 60 | 58 | 36 | 45 | 28 | 30 |
-| Five pins, before terraces were made quicker | 4 | 6 | 10 | 10 | 7 | 11 |
+| A new gecko | 60 | 60 | 52 to 58 | 50 to 60 | 34 to 48 | 37 to 50 |
+| Five pins | 60 | 58 to 59 | 36 to 53 | 45 to 55 | 28 to 35 | 30 to 36 |
+| Five pins, before terraces were made quicker | 4 to 5 | 6 to 8 | 10 to 11 | 10 to 11 | 7 | 11 to 14 |
 
 Terraces are kept as pixels while the camera rests or slides, and painted afresh while it zooms or
 they grow. So a gecko with far more of them is still slower at those times.
