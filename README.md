@@ -289,6 +289,15 @@ they grow. So a gecko with far more of them is still slower at those times.
   drops those, and all the ink then has the Survey's names.
 - A summit that the Survey's own name crowds out stays unmarked, even if your name is shorter.
 - A browser that's killed may lose its last minute of saves.
+- A gazetteer that was already open offers an empty box for a place that another tab has since
+  named, and accepting it erases that name.
+- An unreadable save becomes a new gecko with no message.
+- A name that's given while the ground is cloudy may never be announced.
+- At 320 pixels wide, the title block runs off the screen.
+- On a phone, the notice of a failed save covers the toolbar, and once it's dismissed nothing shows
+  that saves still fail.
+- A second finger can't press a button.
+- P does nothing with a Russian keyboard layout.
 
 ## Where things are
 
