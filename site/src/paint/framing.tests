@@ -1,7 +1,7 @@
 import random
 import ../country/chart { Chart }
 import ../country/land { Land }
-import ../rules/skin { Skin }
+import ../rules/helpers { bare_skin }
 
 test "the picture grows by 3% a moult until it's 1.6 times its size, and the figures go on" {
   (revision, scale, length) = each(
@@ -14,7 +14,7 @@ test "the picture grows by 3% a moult until it's 1.6 times its size, and the fig
   )
 
   land = Land(1)
-  skin = Skin(land.scales.map(it => it.hex), revision: revision)
+  skin = bare_skin(land, revision: revision)
   survey = Survey.resume(land, skin, Chart(land, revision), Point {})
   expect follow_action(Camera { size: xy(900.0, 540.0) }, survey, 1.0).scale.is_near(scale, 1.0e-9)
   expect anatomy.length_in_millimeters(revision).is_near(length, 1.0e-9)

@@ -2,7 +2,7 @@ import json
 import random
 import ../country/seams { Strip }
 import ../geometry/space { polar, xy }
-import ./helpers { pass_until, reloaded, shed, walk_to }
+import ./helpers { bare_skin, cell_at, moult_now, reloaded, shed, walk_to }
 import ./saved { Saved }
 import ./survey { Survey }
 
@@ -36,10 +36,7 @@ fn plant_at(edit survey: Survey, spot: Point) -> Size {
 }
 
 fn moult_until(edit survey: Survey, moults: Int) {
-  while survey.revision() < moults {
-    survey.tickle()
-    pass_until(edit survey, now => now.moult.phase == :calm)
-  }
+  while survey.revision() < moults { moult_now(edit survey) }
 }
 
 test "an old terrace keeps its five steps" {
@@ -98,8 +95,6 @@ fn shed_next(land: Land, edit skin: Skin, stays: [Stay], now: Int) {
 
   shed(land, edit skin, Strip.all[now % 3])
 }
-
-fn bare_skin(land: Land) -> Skin { Skin(land.scales.map(scale => scale.hex)) }
 
 fn heights(land: Land, skin: Skin) -> List<Int> {
   List.filled_by(skin.plots.size, cell => {
@@ -194,10 +189,7 @@ test "terraces that run together keep a step for each widening, never sink and n
 
 test "a row of terraces steps down to one layer, and then begins again from ten" {
   land = Land(1)
-  row = List.filled_by(
-    24,
-    n => land.cell_under(xy(-300.0 + 20.0 * F64(n), -381.0)) else panic("that's at sea"),
-  )
+  row = List.filled_by(24, n => cell_at(land, xy(-300.0 + 20.0 * F64(n), -381.0)))
   stays = [0, 1, 2].map(n => Stay { cell: row[n * 8], from: n * 30, to: n * 30 + 15 })
   var skin = bare_skin(land)
   for now in 0..40 * 3 { shed_next(land, edit skin, stays, now) }

@@ -93,3 +93,26 @@ pub fn shed(land: Land, edit skin: Skin, strip: Strip) {
   skin.gulp()
   if strip == Strip.all.last() { skin.settle(land) }
 }
+
+pub fn cell_at(land: Land, spot: Point) -> Size {
+  land.cell_under(spot) else panic("that's at sea")
+}
+
+pub fn bare_skin(land: Land, revision: Size = 0) -> Skin {
+  Skin(land.scales.map(scale => scale.hex), revision: revision)
+}
+
+// Plants one more pin, and then takes every strip off this many times.
+pub fn add_terrace(land: Land, edit skin: Skin, spot: Point, moults: Int) {
+  expect skin.plant_pin(cell_at(land, spot))
+  for _ in 0..moults {
+    for strip in Strip.all { shed(land, edit skin, strip) }
+  }
+}
+
+// Blank skin, with the terrace that one pin builds in this many moults.
+pub fn terraced(land: Land, spot: Point, moults: Int) -> Skin {
+  var skin = bare_skin(land)
+  add_terrace(land, edit skin, spot, moults)
+  skin
+}

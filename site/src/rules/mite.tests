@@ -1,22 +1,13 @@
 import random
 import ../country/places { places }
-import ../country/seams { Strip }
 import ./ground { is_in_front }
-import ./helpers { is_in_plain_view, moult_now, pass, pass_until, pinned_for, shed }
+import ./helpers {
+  add_terrace, bare_skin, cell_at, is_in_plain_view, moult_now, pass, pass_until, pinned_for,
+  terraced,
+}
 import ./survey { Survey }
 
 const pin_spot = xy(-100.0, -370.0)
-
-// The skin, with the terrace that one pin builds in this many moults.
-fn terraced(land: Land, moults: Int) -> Skin {
-  var skin = Skin(land.scales.map(scale => scale.hex))
-  expect skin.plant_pin(land.cell_under(pin_spot) else panic("that pin is at sea"))
-  for _ in 0..moults {
-    for strip in Strip.all { shed(land, edit skin, strip) }
-  }
-
-  skin
-}
 
 // A mite that has had five seconds to reach a point of the picture.
 fn sent(land: Land, skin: Skin, start: Point, goal: Point, frame_rate: Int) -> Mite {
@@ -31,14 +22,15 @@ fn sent(land: Land, skin: Skin, start: Point, goal: Point, frame_rate: Int) -> M
 
 test "a mite that's sent to the face of a terrace comes to rest" {
   land = Land(1)
-  expect sent(land, terraced(land, 10), xy(-100.0, -200.0), xy(5.0, -346.0), 60).steering == :still
+  skin = terraced(land, pin_spot, 10)
+  expect sent(land, skin, xy(-100.0, -200.0), xy(5.0, -346.0), 60).steering == :still
 }
 
 test "wherever it's sent, a mite stops there, or else above or below it by a terrace's face" {
   set_time_limit(120s)
   (moults, frame_rate) = (each(0, 1, 5, 10, 14), each(20, 60, 144))
   land = Land(1)
-  skin = terraced(land, moults)
+  skin = terraced(land, pin_spot, moults)
   var rng = random.new(moults + frame_rate)
   for _ in 0..100 {
     start = pin_spot + space.polar(rng.float() * 6.3, rng.float() * 220.0)
@@ -89,14 +81,11 @@ test "a mite that's sent back to a scrap from the north is safe there in the nex
 // Four pins near one of the places, which go in at different moults. Their terraces run together,
 // and over the coast if that's near.
 fn crowded(land: Land, middle: Point, seed: Int) -> Skin {
-  var skin = Skin(land.scales.map(scale => scale.hex)), rng = random.new(seed)
+  var skin = bare_skin(land), rng = random.new(seed)
   nearby = land.scales.filter(scale => scale.center.distance(middle) < 150.0)
   for _ in 0..4 {
-    cell = land.cell_under(nearby[rng.below(nearby.size)].center) else panic("a scale is at sea")
-    expect skin.plant_pin(cell)
-    for _ in 0..=rng.below(4) {
-      for strip in Strip.all { shed(land, edit skin, strip) }
-    }
+    spot = nearby[rng.below(nearby.size)].center
+    add_terrace(land, edit skin, spot, 1 + rng.below(4))
   }
 
   skin
@@ -121,7 +110,7 @@ test "a mite that's sent to any spot of any terrace that can be seen ends on tha
     goal = surface(land, skin, spot).projected()
     mite = sent(land, skin, start, goal, [20, 60, 144][tried % 3])
     expect mite.steering == :still and mite.at.distance(spot) < 9.0
-    expect skin.height(land.cell_under(mite.at) else panic("it's at sea")) == skin.height(cell)
+    expect skin.height(cell_at(land, mite.at)) == skin.height(cell)
     tried += 1
   }
 }
@@ -133,12 +122,7 @@ test "a mite that's sent to the foot of a pin can pull it, even if that overhang
   offshore = land.scales.filter(scale => scale.center.z == 0.0)
   for _ in 0..30 {
     spot = offshore[rng.below(offshore.size)].center
-    var skin = Skin(land.scales.map(scale => scale.hex))
-    expect skin.plant_pin(land.cell_under(spot) else panic("a scale is at sea"))
-    for _ in 0..=rng.below(10) {
-      for strip in Strip.all { shed(land, edit skin, strip) }
-    }
-
+    skin = terraced(land, spot, 1 + rng.below(10))
     if not is_in_plain_view(land, skin, spot) { continue }
     mite = sent(land, skin, spot - xy(0.0, 250.0), surface(land, skin, spot).projected(), 60)
     expect mite.at.distance(spot) < 20.0
@@ -156,7 +140,7 @@ test "a top that shows where the mite does, and is higher than the mite's step, 
       surface(land, skin, places[number].at + space.polar(rng.float() * 6.3, rng.float() * 300.0))
     underfoot = land.cell_under(mite).map(cell => skin.height(cell)) else 0
     top = top_seen_at(land, skin, mite.projected()) else continue
-    cell = land.cell_under(top) else panic("a top is at sea")
+    cell = cell_at(land, top)
     if skin.height(cell) <= underfoot { continue }
     expect is_in_front(land.scales[cell], skin.height(cell), mite, underfoot)
   }

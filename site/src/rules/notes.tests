@@ -1,7 +1,7 @@
 import ../country/places { places }
 import ../geometry/space { xy }
 import ./moult { Phase }
-import ./helpers { pass, pass_until, reloaded, tick, walk_to, with_ink }
+import ./helpers { moult_now, pass, pass_until, reloaded, tick, walk_to, with_ink }
 
 test "the notes tell the story of a mite that never moves" {
   var survey = Survey(1), headings = List<Text>()
@@ -31,8 +31,7 @@ test "a place is announced by the name that's written on it" {
   walk_to(edit survey, places[2].at)
   expect field_note(survey).heading == "Cape Likewise"
   survey.use_pin()
-  survey.tickle()
-  pass_until(edit survey, now => now.moult.phase == :calm)
+  moult_now(edit survey)
   walk_to(edit survey, places[4].at)
   expect field_note(survey).heading == "Fifth Toe?"
 }

@@ -1,4 +1,4 @@
-import ./helpers { pass_until, tick }
+import ./helpers { tick }
 import ./survey { Survey }
 
 test "skin leaves the ground from where it lay, and ends up in the mouth" {

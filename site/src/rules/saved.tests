@@ -3,14 +3,13 @@ import sha256
 import ../country/ink { Stroke }
 import ../country/places { places }
 import ./ground { surface }
-import ./helpers { expect_same_skin, pass, pass_until, reloaded, tick, wake, walk_to }
+import ./helpers { expect_same_skin, moult_now, pass, pass_until, reloaded, tick, wake, walk_to }
 
 // One pin has been through a moult, and another is new.
 fn twice_pinned() -> Survey {
   var survey = Survey(3)
   survey.use_pin()
-  survey.tickle()
-  pass_until(edit survey, now => now.moult.phase == :calm)
+  moult_now(edit survey)
   walk_to(edit survey, places[7].at)
   survey.use_pin()
   survey

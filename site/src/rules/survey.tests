@@ -1,5 +1,5 @@
 import ../country/sheet
-import ./helpers { pass, pass_until, shed, tick, walk_to }
+import ./helpers { cell_at, moult_now, pass, pass_until, terraced, tick, walk_to }
 import ../country/ink { Stroke }
 
 test "the ground is drawn round the mite, and nowhere else" {
@@ -42,12 +42,11 @@ test "the gecko sleeps until it's walked on, and moults 40 seconds later" {
 
 test "a moult leaves fresh skin on every scale, with a fresh chart to draw on it" {
   var survey = Survey(1)
-  survey.tickle()
-  pass_until(edit survey, now => now.moult.phase == :calm)
+  moult_now(edit survey)
   expect survey.revision() == 1 and survey.skin.strip.is_empty()
   expect survey.skin.plots.all(plot => plot.patch.revision == 1)
 
-  cell = survey.land.cell_under(survey.mite.at) else panic("the mite is at sea")
+  cell = cell_at(survey.land, survey.mite.at)
   expect survey.skin.top(cell).ink == Chart(survey.land, 1).ink(survey.land, cell)
   expect survey.skin.top(cell).ink != Chart(survey.land, 0).ink(survey.land, cell)
 }
@@ -132,10 +131,7 @@ test "a mite that stays by its pin is left on top of a terrace" {
   pass(edit survey, 1)
   start = survey.mite.at
   survey.use_pin()
-  for _ in 0..3 {
-    survey.tickle()
-    pass_until(edit survey, now => now.moult.phase == :calm)
-  }
+  for _ in 0..3 { moult_now(edit survey) }
 
   // A disc of scales has 31 within √7 of its middle, 55 within √13, and 85 within √21.
   expect [1, 2, 3].map(n => survey.skin.plots.count(plot => plot.layers() >= n)) == [85, 55, 31]
@@ -149,8 +145,7 @@ test "a terrace widens for five moults, and rises for ten" {
   start = survey.mite.at
   survey.use_pin()
   for _ in 0..12 {
-    survey.tickle()
-    pass_until(edit survey, now => now.moult.phase == :calm)
+    moult_now(edit survey)
     widths.push(survey.skin.plots.count(plot => plot.layers() > 0))
     heights.push((survey.mite.at.z - start.z).round().to_int_clamped())
   }
@@ -228,15 +223,8 @@ test "a pin that's planted in fresh skin saves the old drawing beside it" {
 // A blank survey, with the mite somewhere east of a pin that has been through this many moults.
 fn by_terrace(moults: Size, east_of_pin: F64) -> Survey {
   land = Land(1)
-  pin = land.cell_under(xy(-200.0, -330.0)) else panic("that pin is at sea")
-  spot = land.scales[pin].center + xy(east_of_pin, 0.0)
-  var skin = Skin(land.scales.map(scale => scale.hex))
-  expect skin.plant_pin(pin)
-  for _ in 0..moults {
-    for strip in Strip.all { shed(land, edit skin, strip) }
-  }
-
-  Survey.resume(land, skin, Chart(land, moults), spot)
+  pin = land.scales[cell_at(land, xy(-200.0, -330.0))].center
+  Survey.resume(land, terraced(land, pin, moults), Chart(land, moults), pin + xy(east_of_pin, 0.0))
 }
 
 // After fifteen moults the outer step has eleven layers, but it's drawn six high.
