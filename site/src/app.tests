@@ -1,5 +1,6 @@
-import test_tabs { BrowserTab, becomes_true, css, open_blank_tab, role, wait }
+import test_tabs { css, wait }
 import ./helpers { begin, figure, heading, hold, sheet, surveyed, wait_for_note }
+import ./pixels { Pixel, Row, cross_section }
 
 with test_tabs
 
@@ -216,10 +217,7 @@ test "the minus key zooms out" {
   expect heading(tab) == "Cape Again"
 }
 
-// The redness of the canvas along a line through the mite.
-fn cross_section(tab: BrowserTab) -> List<Int> {
-  List.filled_by(40, n => tab.color_at(sheet, 250.5 + F64(n) * 10.0, 270.5).r)
-}
+const through_mite = Row { first: Pixel { x: 250, y: 270 }, count: 40, spacing: 10 }
 
 test "the keys give the same views as the mouse, even with the focus on a button" {
   set_time_limit(300s)
@@ -228,14 +226,15 @@ test "the keys give the same views as the mouse, even with the focus on a button
   keys = begin()
   keys.focus("Tickle")
   for (key, wheel) in [("+", -500.0), ("-", 500.0), ("m", 0.0), ("=", -500.0)] {
-    before = cross_section(mouse)
+    before = cross_section(mouse, through_mite)
     for _ in 0..9 {
       keys.press(key)
       if key == "m" { mouse.click("Whole sheet") } else { mouse.scroll_by(sheet, 0.0, wheel) }
     }
 
     wait(8s)
-    expect cross_section(keys) == cross_section(mouse) and cross_section(mouse) != before
+    expect cross_section(keys, through_mite) == cross_section(mouse, through_mite)
+      and cross_section(mouse, through_mite) != before
   }
 }
 

@@ -1,6 +1,6 @@
-import json
-import test_tabs { BrowserTab, open_blank_tab, wait }
-import ./helpers { figure, saved_spot, sheet, tap_at }
+import test_tabs { BrowserTab, wait }
+import ./helpers { figure, new_window, saved_spot, sheet, store_save, tap_at }
+import ./pixels { Pixel, Row, cross_section }
 import ./rules/saved { Saved }
 import ./rules/survey { Survey }
 
@@ -14,10 +14,8 @@ const middle = xy(195.0, 350.0)
 const usual_scale = 390.0 / 480.0
 
 fn open_phone() -> BrowserTab {
-  tab = open_blank_tab()
-  tab.resize(390, 700)
+  tab = new_window(390, 700)
   tab.add_touch_screen()
-  tab.set_frame_rate(2)
   tab.visit("/")
   wait(1s)
   tab
@@ -98,9 +96,7 @@ test "after a drag in a tab that's behind ends over a button, gestures work as u
 type Upset = other_tab_plays | book_opens | book_catches_up | new_gecko | tab_is_left
 
 fn Upset.happen(self, tab: BrowserTab) {
-  if self is :other_tab_plays | :book_catches_up {
-    tab.store(:local, "survey", json.encode(Saved(Survey(7))))
-  }
+  if self is :other_tab_plays | :book_catches_up { store_save(tab, Saved(Survey(7))) }
 
   match self {
     :other_tab_plays => tab.press("up")
@@ -131,15 +127,12 @@ test "whatever happens during a press, and wherever it ends, gestures then work 
     expect_usual_gestures(tab, device)
 
     // This undoes the pinch, and puts the gecko back to sleep.
-    tab.store(:local, "survey", json.encode(Saved(Survey(3))))
+    store_save(tab, Saved(Survey(3)))
     tab.reload()
   }
 }
 
-// The redness of the canvas along a line across the gecko.
-fn cross_section(tab: BrowserTab) -> List<Int> {
-  List.filled_by(30, n => tab.color_at(sheet, 150.5 + F64(n) * 15.0, 340.5).r)
-}
+const across_gecko = Row { first: Pixel { x: 150, y: 340 }, count: 30, spacing: 15 }
 
 fn pinch(tab: BrowserTab, from: F64, to: F64) {
   tab.finger_down(sheet, 350.0, 250.0)
@@ -150,10 +143,8 @@ fn pinch(tab: BrowserTab, from: F64, to: F64) {
 }
 
 fn open_whole_sheet(has_reduced_motion: Bool) -> BrowserTab {
-  tab = open_blank_tab()
-  tab.resize(900, 540)
+  tab = new_window(900, 540)
   tab.set_reduced_motion(has_reduced_motion)
-  tab.set_frame_rate(2)
   tab.visit("/")
   if not has_reduced_motion { tab.press("m") }
   wait(10s)
@@ -163,7 +154,7 @@ fn open_whole_sheet(has_reduced_motion: Bool) -> BrowserTab {
 test "zooming out leaves the whole sheet as it is, and zooming in goes back to the mite" {
   set_time_limit(300s)
   tab = open_whole_sheet(each(false, true))
-  whole = cross_section(tab)
+  whole = cross_section(tab, across_gecko)
   for way in 0..3 {
     match way {
       0 => tab.press("-")
@@ -172,7 +163,8 @@ test "zooming out leaves the whole sheet as it is, and zooming in goes back to t
     }
 
     wait(2s)
-    expect tab.attribute("Whole sheet", "aria-pressed") == "true" and cross_section(tab) == whole
+    expect tab.attribute("Whole sheet", "aria-pressed") == "true"
+      and cross_section(tab, across_gecko) == whole
   }
 
   // None of that has changed the zoom, so there are now √2 pixels to a unit.

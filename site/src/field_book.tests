@@ -2,7 +2,7 @@ import test_tabs { BrowserTab, TestColor, css, wait }
 import ./country/chart { Chart }
 import ./country/places { places }
 import ./geometry/space { Point }
-import ./helpers { begin, figure, heading, open_saved, surveyed, wait_for_note }
+import ./helpers { begin, figure, heading, open_saved, saved_text, surveyed, wait_for_note }
 import ./paint/plates { place_in_frame }
 import ./rules/helpers as rules
 import ./rules/saved { Saved, SavedPlate }
@@ -56,13 +56,13 @@ test "the book pauses a ride for as long as it's open" {
   tab.press("b")
 
   // A save has the mite's seat and the strip's clock.
-  before = tab.stored(:local, "survey")
+  before = saved_text(tab)
   wait(1m)
   tab.press("escape")
   tab.press("up")
-  expect tab.stored(:local, "survey") == before and heading(tab) == "Aerial survey"
+  expect saved_text(tab) == before and heading(tab) == "Aerial survey"
   wait(2s)
-  expect tab.stored(:local, "survey") != before
+  expect saved_text(tab) != before
 }
 
 test "a full book lists its plates newest first with the best last, and fits a phone" {

@@ -5,27 +5,39 @@ import ./rules/saved { Saved }
 
 pub const sheet = css("canvas")
 
+// A window that hasn't opened the page yet. It has few frames, since each takes time to paint.
+pub fn new_window(width: Int, height: Int, browser: Str = "tab") -> BrowserTab {
+  tab = open_blank_tab(browser: browser)
+  tab.resize(width, height)
+  tab.set_frame_rate(2)
+  tab
+}
+
 // At this size the first view has one pixel to a unit, with the mite in the middle.
 pub fn begin() -> BrowserTab {
-  tab = open_blank_tab()
-  tab.resize(900, 540)
+  tab = new_window(900, 540)
   tab.visit("/")
-  tab.set_frame_rate(2)
   wait(4s)
   tab
 }
 
 pub fn open_saved(saved: Saved) -> BrowserTab {
   tab = begin()
-  tab.store(:local, "survey", json.encode(saved))
+  store_save(tab, saved)
   tab.reload()
   tab
 }
 
+// A page that's open hears of this as another tab's save.
+pub fn store_save(tab: BrowserTab, saved: Saved) { tab.store(:local, "survey", json.encode(saved)) }
+
+pub fn saved_text(tab: BrowserTab) -> Text? { tab.stored(:local, "survey") }
+pub fn save_of(tab: BrowserTab) -> Saved { json.decode<Saved>(saved_text(tab) else "") }
+
 // Where the mite is on the map. This waits for the next save, which only a tab that's played makes.
 pub fn saved_spot(tab: BrowserTab) -> Point {
   wait(2s)
-  saved = json.decode<Saved>(tab.stored(:local, "survey") else "")
+  saved = save_of(tab)
   xy(saved.mite_x, saved.mite_y)
 }
 

@@ -1,7 +1,6 @@
 // Naming places from the gazetteer. rules/renaming.tests has what's then lettered.
-import json
-import test_tabs { BrowserTab, css, role, wait }
-import ./helpers { begin, figure, heading, hold, open_saved }
+import test_tabs { BrowserTab, css, wait }
+import ./helpers { begin, figure, heading, hold, open_saved, save_of, store_save }
 import ./rules/saved { Saved }
 import ./rules/survey { Survey }
 
@@ -25,7 +24,6 @@ fn open_gazetteer(tab: BrowserTab) {
 }
 
 fn listed(tab: BrowserTab) -> List<Text> { tab.texts(css(".gazetteer strong")) }
-fn save_of(tab: BrowserTab) -> Saved { json.decode<Saved>(tab.stored(:local, "survey") else "") }
 
 fn rename(tab: BrowserTab, entry: Str, typed: Str) {
   tab.click("Rename {entry}")
@@ -168,7 +166,7 @@ test "a name that was meant for one gecko isn't given to the next" {
   set_time_limit(200s)
   tab = at_gazetteer()
   next = if each(true, false) { Saved { ..explored(), seed: 2 } } else { Saved(Survey(1)) }
-  tab.store(:local, "survey", json.encode(next))
+  store_save(tab, next)
   rename(tab, "6, Knee Deep", "Ow")
   wait(3s)
   expect tab.has_text(css(".name-box"), "a new gecko") and save_of(tab) == next

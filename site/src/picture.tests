@@ -1,7 +1,7 @@
 // Two browsers play the same survey, but one has had all its ink left out. Whatever differs between
 // their canvases is therefore ink, and it has to be just where a twin of the survey says.
 import json
-import test_tabs { BrowserTab, TestColor, css, open_blank_tab, wait }
+import test_tabs { BrowserTab, wait }
 import ./country/anatomy
 import ./country/chart { Chart }
 import ./country/ink { Stroke }
@@ -9,21 +9,20 @@ import ./country/land { Land }
 import ./country/sheet
 import ./geometry/curve
 import ./geometry/space { Point, up, xy }
-import ./paint/camera { Camera }
-import ./paint/framing
-import ./rules/helpers { tick, wake }
+import ./helpers { store_save }
+import ./pixels {
+  Pixel, Row, color_at, cross_section, marks_on, middle, open_still, pixel_at, still_view,
+}
+import ./rules/helpers as rules { tick, wake }
 import ./rules/saved { Saved, SavedPin, SavedScrap }
 import ./rules/survey { Survey }
 import ./country/seams { Strip }
 
 with test_tabs
 
-const still_view = framing.whole_sheet(Camera { size: xy(1400.0, 860.0) })
-
 // Reading a pixel takes milliseconds, so each kind of spot is sampled this many times.
 const sample_size = 60
 
-data Pixel { x: Int, y: Int }
 data Pair { inked: BrowserTab, blank: BrowserTab, twin: Survey }
 
 // A survey in its twelfth skin, drawn in stripes. Each strip has a new pin and a low terrace, and
@@ -72,21 +71,10 @@ fn without_ink(saved: Saved) -> Saved {
   }
 }
 
-// With reduced motion, the camera stays on the whole sheet.
-fn open(saved: Saved, browser: Str) -> BrowserTab {
-  tab = open_blank_tab(browser: browser)
-  tab.resize(1400, 860)
-  tab.set_reduced_motion(true)
-  tab.set_frame_rate(2)
-  tab.store(:local, "survey", json.encode(saved))
-  tab.visit("/")
-  tab
-}
-
 fn Pair.new(saved: Saved) -> Pair {
   var pair = Pair {
-    inked: open(saved, "inked"),
-    blank: open(without_ink(saved), "blank"),
+    inked: open_still(saved: saved, browser: "inked"),
+    blank: open_still(saved: without_ink(saved), browser: "blank"),
     twin: saved.restore(),
   }
 
@@ -127,18 +115,6 @@ fn Pair.survey_a_swathe(edit self) {
   @blank.key_up("up")
   @twin.steer(:still)
 }
-
-fn pixel_at(point: Point) -> Pixel {
-  at = (point.projected() - still_view.center) * still_view.scale + still_view.size / 2.0
-  Pixel { x: at.x.floor().to_int_clamped(), y: at.y.floor().to_int_clamped() }
-}
-
-// This asks for the pixel's middle, since its corner may be rounded into the one beside it.
-fn color_at(tab: BrowserTab, pixel: Pixel) -> TestColor {
-  tab.color_at(css("canvas"), F64(pixel.x) + 0.5, F64(pixel.y) + 0.5)
-}
-
-fn middle(stroke: Stroke) -> Point { stroke.from.toward(stroke.to, 0.5) }
 
 fn cover(edit area: Set<Pixel>, point: Point, radius: Int) {
   center = pixel_at(point)
@@ -256,16 +232,6 @@ fn Pair.expect_no_ink(self, what: Str, points: [Point], forecast: Forecast) {
   pixels = sample(points.filter(at => not forecast.near_ink.has(pixel_at(at))))
   stray = pixels.filter(it => color_at(@inked, it) != color_at(@blank, it))
   expect pixels.size == sample_size and stray.map(it => "{what}, at {it}") == []
-}
-
-// A point of each stroke that shows on the gecko, with its cell.
-fn marks_on(survey: Survey) -> List<(Size, Point)> {
-  var marks = List<(Size, Point)>()
-  for cell in 0..survey.skin.plots.size {
-    for stroke in survey.skin.top(cell).ink { marks.push((cell, middle(stroke))) }
-  }
-
-  marks
 }
 
 // `earlier` has marks that the canvas used to show, and that a stale picture still would.
@@ -396,9 +362,9 @@ test "a tab that catches up with another's gecko keeps nothing of its old pictur
   var pair = Pair(veteran())
   earlier = marks_on(pair.twin)
   other = Saved { ..veteran(), seed: 6 }
-  pair.inked.store(:local, "survey", json.encode(other))
+  store_save(pair.inked, other)
   pair.blank.close()
-  pair.blank = open(without_ink(other), "blank")
+  pair.blank = open_still(saved: without_ink(other), browser: "blank")
   pair.twin = other.restore()
   pair.inked.press("p")
   pair.play(frames: 2)
@@ -430,9 +396,9 @@ test "each step of an old terrace is drawn at the height at which the mite would
 test "the paper's squares stop shrinking beside the gecko at the twentieth moult" {
   set_time_limit(300s)
   rows = [19, 20, 60].map(revision => {
-    tab = open(Saved { ..veteran(), revision }, "revision {revision}")
+    tab = open_still(saved: Saved { ..veteran(), revision }, browser: "revision {revision}")
     wait(1s)
-    row = List.filled_by(60, n => color_at(tab, Pixel { x: 60 + n, y: 770 }).r)
+    row = cross_section(tab, Row { first: Pixel { x: 60, y: 770 }, count: 60, spacing: 1 })
     tab.close()
     row
   })
@@ -442,7 +408,7 @@ test "the paper's squares stop shrinking beside the gecko at the twentieth moult
 
 test "a pin, its outline and a terrace stay bright while the ground is dimmed" {
   set_time_limit(300s)
-  (tab, twin) = (open(without_ink(veteran()), "blank"), veteran().restore())
+  (tab, twin) = (open_still(saved: without_ink(veteran()), browser: "blank"), veteran().restore())
   pin = twin.land.scales[twin.skin.pins[1].cell].center
   head = pixel_at(pin + (up(62.0) + xy(6.0, 0.0)) * (0.6 / still_view.scale) + xy(4.0, 4.0))
   terrace = pixel_at(twin.land.relief.grounded(xy(-880.0, 400.0)) + lift(2))
@@ -480,7 +446,7 @@ fn along_neck(tab: BrowserTab) -> List<Int> {
 
 test "no edge or shadow shows where the body meets the neck, whether it's clear or cloudy" {
   set_time_limit(300s)
-  tab = open(without_ink(veteran()), "blank")
+  tab = open_still(saved: without_ink(veteran()), browser: "blank")
   for _ in 0..2 {
     wait(4s)
     reds = along_neck(tab)

@@ -1,7 +1,9 @@
 import json
 import test_tabs { BrowserTab, css, wait }
 import ./controls
-import ./helpers { begin, figure, heading, hold, surveyed, wait_for_note }
+import ./helpers {
+  begin, figure, heading, hold, save_of, saved_text, store_save, surveyed, wait_for_note,
+}
 
 with test_tabs
 
@@ -27,7 +29,6 @@ fn carry_out(tab: BrowserTab, work: Work) {
   }
 }
 
-fn save_of(tab: BrowserTab) -> Text? { tab.stored(:local, "survey") }
 fn title_block(tab: BrowserTab) -> Text { tab.texts(css(".title-block"))[0] }
 
 test "a tab that was left open catches up, and doesn't undo another's work" {
@@ -58,7 +59,7 @@ test "any work outlasts a full storage, and is saved by the clock or on leaving"
   tab = begin()
   hold(tab, "up", 500ms)
   wait(2s)
-  before = save_of(tab)
+  before = saved_text(tab)
   tab.set_storage_full(true)
   work = Work.all[each(0..Work.all.size)]
   carry_out(tab, work)
@@ -69,11 +70,11 @@ test "any work outlasts a full storage, and is saved by the clock or on leaving"
   tab.press("up")
   tab.press("?")
   wait(2s)
-  expect title_block(tab) == shown and save_of(tab) == before
+  expect title_block(tab) == shown and saved_text(tab) == before
 
   tab.set_storage_full(false)
   if each(true, false) { wait(2s) } else { tab.hide() }
-  expect save_of(tab) != before
+  expect saved_text(tab) != before
   tab.reload()
   expect title_block(tab) == shown
   expect (heading(tab) == "The moult is waiting") == (work == :tear)
@@ -113,7 +114,7 @@ test "whatever a tab does next, it keeps the gecko and scraps of a save that it 
 
     tab.key_up("up")
     wait(2s)
-    kept = json.decode<Saved>(save_of(tab) else "")
+    kept = save_of(tab)
     expect kept.seed == other.seed and other.scraps.all(scrap => kept.scraps.has(scrap))
   }
 }
@@ -133,11 +134,11 @@ test "an order that's given to an outdated picture changes no pin and starts no 
     controls.commands.filter(it => it.id != :open_manual).map(it => it.keys.replace("plus", "+"))
   for seed, order in keys + ["Pull pin", "Tickle"] {
     other = Saved { ..json.decode<Saved>(other_save), seed }
-    tab.store(:local, "survey", json.encode(other))
+    store_save(tab, other)
     if keys.has(order) { tab.press(order) } else { tab.click(order) }
     if order == "b" { tab.click("Close") }
     wait(2s)
-    expect json.decode<Saved>(save_of(tab) else "").pins == other.pins
+    expect save_of(tab).pins == other.pins
     expect figure(tab, "pins") == "3" and heading(tab) == "Fresh country"
   }
 
@@ -171,7 +172,7 @@ test "however busy the window that was left, the save is that of the one that wa
   played.press("down")
   for _ in 0..6 {
     wait(2s)
-    saved = json.decode<Saved>(save_of(played) else "").restore()
+    saved = save_of(played).restore()
     expect played.texts(css("h1 small")) == ["Sheet {saved.land.seed}"]
     expect saved.revision() == 0 and saved.percent_surveyed() == surveyed(played)
   }
@@ -205,17 +206,17 @@ test "a tab that catches up with a moult shows its strip, and waits for a step" 
   first.press("t")
   wait(31s)
   first.close()
-  left = json.decode<Saved>(save_of(other) else "")
+  left = save_of(other)
   expect left.interruption?.moult.strips_eaten == 1 and left.strip.any(it => it.is_surveyed)
 
   // This tab now does the saving, so the save would show any change.
   other.press("p")
   wait(5s)
   expect heading(other) == "The moult is waiting" and figure(other, "pins") == "4"
-  expect json.decode<Saved>(save_of(other) else "") == left
+  expect save_of(other) == left
 
   hold(other, "up", 1s)
-  later = json.decode<Saved>(save_of(other) else "")
+  later = save_of(other)
   expect later.strip.size > left.strip.size and later.strip[..left.strip.size] == left.strip
 }
 
@@ -225,8 +226,8 @@ test "hopping off in a tab that's behind only catches up" {
   tab.press("t")
   wait_for_note(tab, "Aerial survey")
   tab.reload()
-  other = Saved { ..json.decode<Saved>(save_of(tab) else ""), seed: 7 }
-  tab.store(:local, "survey", json.encode(other))
+  other = Saved { ..save_of(tab), seed: 7 }
+  store_save(tab, other)
   tab.press("space")
   expect tab.texts(css("h1 small")) == ["Sheet 7"] and heading(tab) == "The moult is waiting"
   tab.press("space")
@@ -253,7 +254,7 @@ test "a save with 4,294,967,295 moults or gulps counts on, and is saved again" {
   tab.key_down("up")
   wait_for_note(tab, "Revised")
   tab.key_up("up")
-  expect (save_of(tab) else "").contains("\"{name}\":4294967296")
+  expect (saved_text(tab) else "").contains("\"{name}\":4294967296")
   shown = title_block(tab)
   tab.reload()
   expect title_block(tab) == shown

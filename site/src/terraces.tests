@@ -1,9 +1,9 @@
 // How terraces look, and how the mite does on one or behind it.
-import json
 import random
 import test_tabs { BrowserTab, css, wait }
 import ./geometry/space { Point, polar, xy }
-import ./helpers { hold, open_saved, sheet }
+import ./helpers { hold, open_saved, sheet, store_save }
+import ./pixels { Pixel, Row, cross_section }
 import ./rules/helpers as rules
 import ./rules/ground { surface }
 import ./rules/saved { Saved }
@@ -78,7 +78,7 @@ test "wherever the mite stands among terraces, it's solid in plain view and fain
 
     if not is_suitable { continue }
     moved = Saved { ..Saved(survey), mite_x: spot.x, mite_y: spot.y }
-    tab.store(:local, "survey", json.encode(moved))
+    store_save(tab, moved)
     tab.reload()
     wait(1s)
     expect (spot, look_of_mite(tab)) == (spot, wanted)
@@ -86,17 +86,15 @@ test "wherever the mite stands among terraces, it's solid in plain view and fain
   }
 }
 
-// The redness along a line that crosses the terrace's steps and its ink. It passes below the mite,
-// which faces another way after a reload.
-fn cross_section(tab: BrowserTab) -> List<Int> {
-  List.filled_by(80, n => tab.color_at(sheet, 330.5 + F64(n) * 3.0, 320.5).r)
-}
+// This crosses the terrace's steps and its ink. It passes below the mite, which faces another way
+// after a reload.
+const across_terrace = Row { first: Pixel { x: 330, y: 320 }, count: 80, spacing: 3 }
 
 test "after a walk at any zoom, a terrace looks just as it does after a reload there" {
   set_time_limit(300s)
   tab = open_saved(Saved(rules.pinned_for(7, [xy(-100.0, -370.0)], 10)))
   wait(1s)
-  var before = cross_section(tab)
+  var before = cross_section(tab, across_terrace)
   for zoom, way in ["left", "right", "down"] {
     if zoom > 0 { tab.press("+") }
     wait(6s)
@@ -104,14 +102,14 @@ test "after a walk at any zoom, a terrace looks just as it does after a reload t
     hold(tab, way, 500ms)
     tab.set_frame_rate(2)
     wait(6s)
-    kept = cross_section(tab)
+    kept = cross_section(tab, across_terrace)
 
     tab.reload()
     for _ in 0..zoom { tab.press("+") }
     wait(6s)
 
     // Kept pixels may rest a tenth of a pixel out, which changes a line's edge by up to a quarter.
-    for n, red in cross_section(tab) { expect (red - kept[n]).abs() <= 40 }
+    for n, red in cross_section(tab, across_terrace) { expect (red - kept[n]).abs() <= 40 }
     expect kept != before and kept.any(red => red > 200)
     before = kept
   }
