@@ -1,6 +1,5 @@
 import test_tabs { css, wait }
 import ./helpers { begin, figure, heading, hold, sheet, surveyed, wait_for_note }
-import ./pixels { Pixel, Row, cross_section }
 
 with test_tabs
 
@@ -181,61 +180,9 @@ test "a reload in the air or in the gecko loses no pin, and a swallowed mite sti
   }
 }
 
-test "a pinch zooms out without sending the mite anywhere" {
-  set_time_limit(120s)
-  tab = begin()
-  tab.finger_down(sheet, 350.0, 300.0)
-  tab.finger_down(sheet, 550.0, 300.0, finger: 2)
-  tab.finger_move(sheet, 450.0, 300.0, finger: 2)
-  tab.finger_up(finger: 2)
-  tab.finger_move(sheet, 360.0, 310.0)
-  tab.finger_up()
-  wait(3s)
-
-  // At half the size, the last peninsula is half as far from the middle of the screen.
-  tab.finger_down(sheet, 520.0, 240.0)
-  tab.finger_up()
-  wait(2s)
-  expect heading(tab) == "Cape Again" and figure(tab, "places") == "1/17"
-}
-
 test "nothing that's pressed at random breaks the page" {
   set_time_limit(120s)
   begin().run_random_steps(25)
-}
-
-test "the minus key zooms out" {
-  set_time_limit(120s)
-  tab = begin()
-  for _ in 0..2 { tab.press("-") }
-  wait(3s)
-
-  // At half the size, the last peninsula is half as far from the middle of the screen.
-  tab.finger_down(sheet, 520.0, 240.0)
-  tab.finger_up()
-  wait(2s)
-  expect heading(tab) == "Cape Again"
-}
-
-const through_mite = Row { first: Pixel { x: 250, y: 270 }, count: 40, spacing: 10 }
-
-test "the keys give the same views as the mouse, even with the focus on a button" {
-  set_time_limit(300s)
-  mouse = begin()
-  mouse.press("p")
-  keys = begin()
-  keys.focus("Tickle")
-  for (key, wheel) in [("+", -500.0), ("-", 500.0), ("m", 0.0), ("=", -500.0)] {
-    before = cross_section(mouse, through_mite)
-    for _ in 0..9 {
-      keys.press(key)
-      if key == "m" { mouse.click("Whole sheet") } else { mouse.scroll_by(sheet, 0.0, wheel) }
-    }
-
-    wait(8s)
-    expect cross_section(keys, through_mite) == cross_section(mouse, through_mite)
-      and cross_section(mouse, through_mite) != before
-  }
 }
 
 test "a reload a second into the first tear keeps the drawing, and the moult waits for a step" {

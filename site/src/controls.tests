@@ -1,6 +1,5 @@
 import test_tabs { BrowserTab, wait }
-import ./helpers { figure, new_window, saved_spot, sheet, store_save, tap_at }
-import ./pixels { Pixel, Row, cross_section }
+import ./helpers { expect_walk, figure, new_window, sheet, store_save, tap_at }
 import ./rules/saved { Saved }
 import ./rules/survey { Survey }
 
@@ -38,14 +37,6 @@ fn Device.lift(self, tab: BrowserTab) {
 fn over_tickle(tab: BrowserTab) -> Point {
   box = tab.bounding_box("Tickle")
   xy(box.x + box.width / 2.0, box.y + box.height / 2.0)
-}
-
-// Checks that a gesture moves the mite this many units to the east.
-fn expect_walk(tab: BrowserTab, east: F64, gesture: fn()) {
-  before = saved_spot(tab)
-  gesture()
-  wait(1s)
-  expect (saved_spot(tab).x - before.x).is_near(east, 10.0)
 }
 
 fn expect_usual_gestures(tab: BrowserTab, device: Device) {
@@ -130,60 +121,4 @@ test "whatever happens during a press, and wherever it ends, gestures then work 
     store_save(tab, Saved(Survey(3)))
     tab.reload()
   }
-}
-
-const across_gecko = Row { first: Pixel { x: 150, y: 340 }, count: 30, spacing: 15 }
-
-fn pinch(tab: BrowserTab, from: F64, to: F64) {
-  tab.finger_down(sheet, 350.0, 250.0)
-  tab.finger_down(sheet, 350.0 + from, 250.0, finger: 2)
-  tab.finger_move(sheet, 350.0 + to, 250.0, finger: 2)
-  tab.finger_up(finger: 2)
-  tab.finger_up()
-}
-
-fn open_whole_sheet(has_reduced_motion: Bool) -> BrowserTab {
-  tab = new_window(900, 540)
-  tab.set_reduced_motion(has_reduced_motion)
-  tab.visit("/")
-  if not has_reduced_motion { tab.press("m") }
-  wait(10s)
-  tab
-}
-
-test "zooming out leaves the whole sheet as it is, and zooming in goes back to the mite" {
-  set_time_limit(300s)
-  tab = open_whole_sheet(each(false, true))
-  whole = cross_section(tab, across_gecko)
-  for way in 0..3 {
-    match way {
-      0 => tab.press("-")
-      1 => tab.scroll_by(sheet, 0.0, 100.0)
-      else => pinch(tab, 200.0, 170.0)
-    }
-
-    wait(2s)
-    expect tab.attribute("Whole sheet", "aria-pressed") == "true"
-      and cross_section(tab, across_gecko) == whole
-  }
-
-  // None of that has changed the zoom, so there are now √2 pixels to a unit.
-  tab.press("+")
-  wait(4s)
-  expect tab.attribute("Whole sheet", "aria-pressed") == "false"
-  tab.press("up")
-  expect_walk(tab, 141.4, () => tap_at(tab, xy(650.0, 270.0)))
-}
-
-test "a closing pinch leaves the whole sheet as it is, even if the fingers waver" {
-  set_time_limit(200s)
-  tab = open_whole_sheet(true)
-  tab.finger_down(sheet, 350.0, 250.0)
-  tab.finger_down(sheet, 550.0, 250.0, finger: 2)
-  for x in [553.0, 520.0, 530.0, 500.0] { tab.finger_move(sheet, x, 250.0, finger: 2) }
-  tab.finger_up(finger: 2)
-  tab.finger_up()
-  expect tab.attribute("Whole sheet", "aria-pressed") == "true"
-  pinch(tab, 170.0, 200.0)
-  expect tab.attribute("Whole sheet", "aria-pressed") == "false"
 }

@@ -41,6 +41,14 @@ pub fn saved_spot(tab: BrowserTab) -> Point {
   xy(saved.mite_x, saved.mite_y)
 }
 
+// Checks that a gesture moves the mite this many units to the east.
+pub fn expect_walk(tab: BrowserTab, east: F64, gesture: fn()) {
+  before = saved_spot(tab)
+  gesture()
+  wait(1s)
+  expect (saved_spot(tab).x - before.x).is_near(east, 10.0)
+}
+
 pub fn tap_at(tab: BrowserTab, at: Point) {
   tab.finger_down(sheet, at.x, at.y)
   tab.finger_up()
