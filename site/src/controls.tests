@@ -1,5 +1,5 @@
 import test_tabs { BrowserTab, wait }
-import ./helpers { expect_walk, figure, new_window, sheet, store_save, tap_at }
+import ./helpers { begin, expect_walk, figure, new_window, saved_spot, sheet, store_save, tap_at }
 import ./rules/saved { Saved }
 import ./rules/survey { Survey }
 
@@ -121,4 +121,26 @@ test "whatever happens during a press, and wherever it ends, gestures then work 
     store_save(tab, Saved(Survey(3)))
     tab.reload()
   }
+}
+
+test "opposite keys cancel out, until one of them is let go" {
+  set_time_limit(120s)
+  tab = begin()
+  for key in ["left", "right"] { tab.key_down(key) }
+  wait(1s)
+  expect saved_spot(tab) == xy(-310.0, 376.0)
+  tab.key_up("right")
+  wait(1s)
+  tab.key_up("left")
+  expect saved_spot(tab).distance(xy(-475.0, 376.0)) < 1.0
+}
+
+test "the mite walks no faster on the diagonal" {
+  set_time_limit(120s)
+  (keys, end) = each(("up left", xy(-543.0, 143.0)), ("up", xy(-310.0, 46.0)))
+  tab = begin()
+  for key in keys.split(' ') { tab.key_down(key) }
+  wait(2s)
+  for key in keys.split(' ') { tab.key_up(key) }
+  expect saved_spot(tab).distance(end) < 1.0
 }

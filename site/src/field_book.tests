@@ -48,6 +48,18 @@ test "an empty book says how to earn a plate, and every tab has the plate until 
   }
 }
 
+test "revision Z is filed as Plate Z, and is followed by AA" {
+  set_time_limit(300s)
+  tab = open_saved(Saved { ..Saved(Survey(7)), revision: 25 })
+  expect figure(tab, "revision") == "Z" and figure(tab, "length") == "266.0 mm"
+  tab.press("p")
+  tab.press("t")
+  wait_for_note(tab, "Revised")
+  expect figure(tab, "revision") == "AA" and figure(tab, "length") == "270.6 mm"
+  tab.press("b")
+  expect captions(tab) == "Plate Z, 266.0 mm, 5% CURSORY, Best"
+}
+
 test "the book pauses a ride for as long as it's open" {
   set_time_limit(200s)
   tab = begin()

@@ -271,3 +271,16 @@ test "a save is read up to a trillion moults or gulps, and beyond that a new gec
   expect (tab.texts(css("h1 small")) == ["Sheet 3"]) == is_read and figure(tab, "pins") == "4"
   expect (tab.stored(:local, "survey.unread") is none) == is_read
 }
+
+test "a save that's cut short gives a new gecko, and its text is kept" {
+  set_time_limit(120s)
+  tab = begin()
+  tab.press("p")
+  whole = saved_text(tab) else panic("the pin wasn't saved")
+  cut_short = whole[..whole.size - 20]
+  tab.store(:local, "survey", cut_short)
+  tab.reload()
+  expect heading(tab) == "Landfall" and figure(tab, "pins") == "5"
+  tab.press("p")
+  expect tab.stored(:local, "survey.unread") == cut_short
+}

@@ -1,7 +1,7 @@
 // Zooming by the keys, the wheel and a pinch, and the view of the whole sheet.
 import test_tabs { BrowserTab, wait }
 import ./geometry/space { xy }
-import ./helpers { begin, expect_walk, figure, heading, new_window, sheet, tap_at }
+import ./helpers { begin, expect_walk, figure, heading, new_window, saved_spot, sheet, tap_at }
 import ./pixels { Pixel, Row, cross_section }
 
 with test_tabs
@@ -112,4 +112,31 @@ test "a closing pinch leaves the whole sheet as it is, even if the fingers waver
   expect tab.attribute("Whole sheet", "aria-pressed") == "true"
   pinch(tab, 170.0, 200.0)
   expect tab.attribute("Whole sheet", "aria-pressed") == "false"
+}
+
+test "a pinch leaves the whole sheet if it opens by 6%, but not by 4%" {
+  set_time_limit(200s)
+  tab = open_whole_sheet(false)
+  pinch(tab, 200.0, 208.0)
+  expect tab.attribute("Whole sheet", "aria-pressed") == "true"
+  pinch(tab, 200.0, 212.0)
+  expect tab.attribute("Whole sheet", "aria-pressed") == "false"
+}
+
+// A tap 200 pixels from the mite is 200 / 2.2 units from it at one limit, and 200 / 0.35 at the
+// other.
+test "the zoom stops at its limits, and outlasts a look at the whole sheet" {
+  set_time_limit(300s)
+  (key, east) = each(("+", 90.0), ("-", 570.0))
+  tab = begin()
+  for _ in 0..10 { tab.press(key) }
+  wait(6s)
+  for _ in 0..each(0, 2) {
+    tab.press("m")
+    wait(6s)
+  }
+
+  tap_at(tab, xy(650.0, 270.0))
+  wait(3s)
+  expect (saved_spot(tab).x + 310.0).is_near(east, 10.0)
 }

@@ -113,6 +113,22 @@ test "a mite that runs clear stays on the ground" {
   }
 }
 
+test "a moult takes about 64 seconds with no passenger" {
+  var survey = Survey(7)
+  walk_to(edit survey, xy(0.0, 300.0))
+  tickled_at = survey.seconds
+  moult_now(edit survey)
+  expect (survey.seconds - tickled_at).is_near(64.0, 1.0) and survey.times_swallowed == 0
+}
+
+test "a mite that touches nothing is swallowed twice, and its moult takes about 75 seconds" {
+  var survey = Survey(7)
+  moult_now(edit survey)
+  expect survey.seconds.is_near(75.0, 1.0) and survey.times_swallowed == 2
+  expect survey.places_found.map(number => places[number].name(0))
+    == ["Great Dividing Ridge", "Fat of the Land"]
+}
+
 test "a pin is planted and pulled on the spot, but not on the paper or in the air" {
   var survey = Survey(1)
   survey.use_pin()
