@@ -8,11 +8,12 @@ import ../country/land { Land }
 import ../country/naming { NamesByCell, Naming, read_name }
 import ../country/places { places }
 import ../country/sheet
-import ../geometry/space { xy }
+import ../geometry/space { Point, xy }
 import ./book { Book, Plate }
 import ./landing { is_interesting, is_over, landing_spot }
+import ./moult { Moult }
 import ./score { Fate }
-import ./skin { Patch, Skin }
+import ./skin { Patch, Plot, Skin }
 import ./survey { Interruption, Survey }
 
 // Ink that's restored has been dry since before the clock started.
@@ -48,9 +49,9 @@ pub data Saved {
   mite_y: F64,
   places_found: List<Size>,
   times_swallowed: Size,
+  // These two are one value, the point where a moult was left. Write it by `fields_for`, and read
+  // it by `point_left`.
   interruption: Interruption? = none,
-  // A moult that was left before its first tear goes here instead. An older page can still read
-  // that.
   countdown: Interruption? = none,
   strip: List<SavedPatch> = [],
   // The scales whose ink an interrupted moult has taken, whether or not it's been swallowed yet.
@@ -122,45 +123,13 @@ pub fn Saved.new(survey: Survey) -> Saved {
   claim result.seed == survey.land.seed
   claim every plot in survey.skin.plots { plot.patch.revision <= result.revision }
 
-  interruption = if survey.moult.is_shedding() { survey.interruption() } else { none }
-  countdown = if survey.moult.is_coming() { survey.interruption() } else { none }
-  revision = if interruption is none {
-    survey.skin.plots.map(plot => plot.patch.revision).max() else 0
-  } else {
-    survey.revision() + 1
-  }
-
-  var surveyed = List<Size>(), carried_off = List<Size>(), scraps = List<SavedScrap>()
-  for cell, plot in survey.skin.plots {
-    if plot.patch.surveyed_at is not none { surveyed.push(cell) }
-    if interruption is not none and plot.lost_ink and not survey.is_old(cell) {
-      carried_off.push(cell)
-    }
-
-    if plot.scrap is some(scrap) {
-      scraps.push(SavedScrap {
-        cell,
-        revision: scrap.revision,
-        is_surveyed: scrap.surveyed_at is not none,
-      })
-    }
-  }
-
-  // Leaving between the last gulp and the stamp skips to the next revision, so the plate is due.
-  var book = copy survey.book
-  if interruption is none and revision > survey.revision() { book.file(survey.plate()) }
-
-  spot = match survey.mite.footing {
-    :walking | :falling(_) => survey.mite.at
-    :riding(seat) => seat
-    :swallowed | :spat(_, _, _) => landing_spot(survey.places_found, survey.times_swallowed)
-  }
-
+  (interruption, countdown) = fields_for(survey.interruption())
+  spot = spot_to_return_to(survey)
   Saved {
     seed: survey.land.seed,
-    revision,
-    surveyed,
-    scraps,
+    revision: newest_revision(survey),
+    surveyed: cells_where(survey.skin, plot => plot.patch.surveyed_at is not none),
+    scraps: scraps_of(survey.skin),
     pins: survey.skin.pins.map(pin => SavedPin { cell: pin.cell, revision: pin.revision }),
     mite_x: spot.x,
     mite_y: spot.y,
@@ -172,10 +141,72 @@ pub fn Saved.new(survey: Survey) -> Saved {
       cell: patch.cell,
       is_surveyed: patch.surveyed_at is not none,
     }),
-    carried_off,
-    plates: book.plates().map(plate => SavedPlate(plate)),
+    carried_off: carried_off_cells(survey),
+    plates: book_to_return_to(survey).plates().map(plate => SavedPlate(plate)),
     names: survey.names.map((place, name) => SavedName { place, name }),
     lettering: lettering_of(survey),
+  }
+}
+
+// What a save has as `interruption` and as `countdown`. A point before the first tear is kept
+// apart, since an older page would take it for a moult that couldn't happen.
+fn fields_for(point_left: Interruption?) -> (Interruption?, Interruption?) {
+  if point_left?.moult.is_shedding() == true { (point_left, none) } else { (none, point_left) }
+}
+
+fn Saved.point_left(self) -> Interruption? {
+  if @interruption is none { @countdown } else { @interruption }
+}
+
+// A moult counts from its first tear, even if that has yet to reach a scale.
+fn newest_revision(survey: Survey) -> Size {
+  if survey.moult.is_shedding() { return survey.revision() + 1 }
+  survey.skin.plots.map(plot => plot.patch.revision).max() else 0
+}
+
+fn cells_where(skin: Skin, is_wanted: fn(Plot) -> Bool) -> List<Size> {
+  claim every cell, plot in skin.plots { result.has(cell) == is_wanted(plot) }
+
+  var cells = List<Size>()
+  for cell, plot in skin.plots {
+    if is_wanted(plot) { cells.push(cell) }
+  }
+
+  cells
+}
+
+fn carried_off_cells(survey: Survey) -> List<Size> {
+  if not survey.moult.is_shedding() { return [] }
+  cells_where(survey.skin, plot => plot.lost_ink and plot.patch.revision != survey.revision())
+}
+
+fn scraps_of(skin: Skin) -> List<SavedScrap> {
+  skin.plots.filter_map(plot => {
+    scrap = try plot.scrap
+    SavedScrap {
+      cell: scrap.cell,
+      revision: scrap.revision,
+      is_surveyed: scrap.surveyed_at is not none,
+    }
+  })
+}
+
+// Leaving between the last gulp and the stamp skips to the next revision, so the plate is due.
+fn book_to_return_to(survey: Survey) -> Book {
+  var book = copy survey.book
+  if not survey.moult.is_shedding() and newest_revision(survey) > survey.revision() {
+    book.file(survey.plate())
+  }
+
+  book
+}
+
+// The spot on the map where the mite will be found.
+fn spot_to_return_to(survey: Survey) -> Point {
+  match survey.mite.footing {
+    :walking | :falling(_) => survey.mite.at
+    :riding(seat) => seat
+    :swallowed | :spat(_, _, _) => landing_spot(survey.places_found, survey.times_swallowed)
   }
 }
 
@@ -236,22 +267,15 @@ spec fn is_record_of(saved: SavedScrap, scrap: Patch) -> Bool {
     and saved.is_surveyed == (scrap.surveyed_at is not none)
 }
 
-fn Saved.point_left(self) -> Interruption? {
-  if @interruption is none { @countdown } else { @interruption }
-}
-
 // Saved text can be changed by hand, to something that there's no going on from.
 pub fn Saved.is_readable(self) -> Bool {
   if max(@revision, @times_swallowed) > most_moults_or_gulps { return false }
   left = @point_left() else return true
+  is_in_its_field = fields_for(left).0 == @interruption
+  has_skin_to_shed = @revision > 0 or not left.moult.is_shedding()
   head = left.head_at_start_of_phase
-  is_in_its_field = if @interruption is none {
-    left.moult.is_coming()
-  } else {
-    left.moult.is_shedding() and @revision > 0
-  }
-
   is_in_its_field
+    and has_skin_to_shed
     and left.moult.can_resume()
     and 0.0 <= left.seconds <= most_seconds
     and head.skull.length() <= farthest_head
@@ -263,11 +287,11 @@ pub fn Saved.is_readable(self) -> Bool {
 pub fn Saved.restore(self) -> Survey {
   require @is_readable()
 
-  land = Land(@seed)
+  (land, moult) = (Land(@seed), @point_left()?.moult else Moult())
   newest = Chart(land, @revision)
-  chart = if @interruption is none { newest } else { Chart(land, @revision - 1) }
-  flying = @flying(land)
-  var skin = @torn_skin(land, chart, flying)
+  chart = if moult.is_shedding() { Chart(land, @revision - 1) } else { newest }
+  flying = @flying(land, moult)
+  var skin = @torn_skin(land, moult, chart, flying)
   for pin in @pins {
     if pin.cell < land.scales.size { skin.restore_pin(pin.cell, pin.revision) }
   }
@@ -326,8 +350,7 @@ fn Saved.book(self, land: Land, current_revision: Size) -> Book {
 }
 
 // Whether each scale that's in the air has been surveyed, in the order that they were torn.
-fn Saved.flying(self, land: Land) -> Map<Size, Bool> {
-  moult = @interruption?.moult else return Map()
+fn Saved.flying(self, land: Land, moult: Moult) -> Map<Size, Bool> {
   in_air = @strip.filter(
     patch => moult.has_hold() and land.scales.get(patch.cell)?.seat.strip == moult.strip
   )
@@ -336,13 +359,13 @@ fn Saved.flying(self, land: Land) -> Map<Size, Bool> {
 
 // The skin with its scraps and its strip. It has no pins yet, since they would turn the tear aside
 // even if they were planted after it had passed.
-fn Saved.torn_skin(self, land: Land, chart: Chart, flying: Map<Size, Bool>) -> Skin {
+fn Saved.torn_skin(self, land: Land, moult: Moult, chart: Chart, flying: Map<Size, Bool>) -> Skin {
   var skin = Skin(land.scales.map(scale => scale.hex), revision: chart.revision)
   names = @names_in(chart.revision)
-  if @interruption is some(left) {
+  if moult.is_shedding() {
     carried_off = Set.of(@carried_off)
     for cell, scale in land.scales {
-      if not left.moult.has_torn(scale.seat) or flying.has(cell) { continue }
+      if not moult.has_torn(scale.seat) or flying.has(cell) { continue }
 
       // Eaten ink still counts, but its strokes aren't needed.
       if carried_off.has(cell) {
