@@ -12,12 +12,10 @@ import ../geometry/space { Point, xy }
 import ./book { Book, Plate }
 import ./landing { is_interesting, is_over, landing_spot }
 import ./moult { Moult }
+import ./replay { rebuild_skin }
 import ./score { Fate }
 import ./skin { Patch, Plot, Skin }
 import ./survey { Interruption, Survey }
-
-// Ink that's restored has been dry since before the clock started.
-const long_ago = -60.0
 
 // Play comes nowhere near these.
 const most_moults_or_gulps = 1_000_000_000_000
@@ -288,24 +286,8 @@ pub fn Saved.restore(self) -> Survey {
   require @is_readable()
 
   (land, moult) = (Land(@seed), @point_left()?.moult else Moult())
-  newest = Chart(land, @revision)
-  chart = if moult.is_shedding() { Chart(land, @revision - 1) } else { newest }
-  flying = @flying(land, moult)
-  var skin = @torn_skin(land, moult, chart, flying)
-  for pin in @pins {
-    if pin.cell < land.scales.size { skin.restore_pin(pin.cell, pin.revision) }
-  }
-
-  (names, newest_names) = (@names_in(chart.revision), @names_in(newest.revision))
-  for cell in @surveyed {
-    if cell >= land.scales.size or flying.has(cell) { continue }
-    if skin.plots[cell].patch.revision == newest.revision {
-      survey_again(edit skin, cell, land, newest, newest_names)
-    } else {
-      survey_again(edit skin, cell, land, chart, names)
-    }
-  }
-
+  chart = Chart(land, if moult.is_shedding() { @revision - 1 } else { @revision })
+  skin = rebuild_skin(self, land, chart, moult)
   Survey.resume(
     land,
     skin,
@@ -320,7 +302,7 @@ pub fn Saved.restore(self) -> Survey {
 }
 
 // The names that each scale of this revision was surveyed with.
-fn Saved.names_in(self, revision: Size) -> NamesByCell {
+pub fn Saved.names_in(self, revision: Size) -> NamesByCell {
   var names = NamesByCell()
   for group in @lettering {
     if group.revision != revision { continue }
@@ -329,11 +311,6 @@ fn Saved.names_in(self, revision: Size) -> NamesByCell {
   }
 
   names
-}
-
-fn survey_again(edit skin: Skin, cell: Size, land: Land, chart: Chart, names: NamesByCell) {
-  used = names.get(cell) else []
-  skin.survey(cell, chart.ink(land, cell, names: used), long_ago, names: used)
 }
 
 fn Saved.book(self, land: Land, current_revision: Size) -> Book {
@@ -347,63 +324,4 @@ fn Saved.book(self, land: Land, current_revision: Size) -> Book {
   }
 
   book
-}
-
-// Whether each scale that's in the air has been surveyed, in the order that they were torn.
-fn Saved.flying(self, land: Land, moult: Moult) -> Map<Size, Bool> {
-  in_air = @strip.filter(
-    patch => moult.has_hold() and land.scales.get(patch.cell)?.seat.strip == moult.strip
-  )
-  Map.of(in_air, patch => (patch.cell, patch.is_surveyed))
-}
-
-// The skin with its scraps and its strip. It has no pins yet, since they would turn the tear aside
-// even if they were planted after it had passed.
-fn Saved.torn_skin(self, land: Land, moult: Moult, chart: Chart, flying: Map<Size, Bool>) -> Skin {
-  var skin = Skin(land.scales.map(scale => scale.hex), revision: chart.revision)
-  names = @names_in(chart.revision)
-  if moult.is_shedding() {
-    carried_off = Set.of(@carried_off)
-    for cell, scale in land.scales {
-      if not moult.has_torn(scale.seat) or flying.has(cell) { continue }
-
-      // Eaten ink still counts, but its strokes aren't needed.
-      if carried_off.has(cell) {
-        skin.survey(cell, [], long_ago, names: names.get(cell) else [])
-      }
-
-      skin.peel(cell)
-    }
-
-    skin.gulp()
-  }
-
-  @restore_scraps(land, edit skin)
-  for cell, is_surveyed in flying {
-    if is_surveyed { survey_again(edit skin, cell, land, chart, names) }
-    skin.peel(cell)
-  }
-
-  skin.settle(land)
-  skin
-}
-
-fn Saved.restore_scraps(self, land: Land, edit skin: Skin) {
-  var chart = Chart(land, 0), names = @names_in(0)
-  for scrap in @scraps.sorted_by(scrap => scrap.revision) {
-    if scrap.cell >= land.scales.size { continue }
-    var patch = Patch { cell: scrap.cell, revision: scrap.revision }
-    if scrap.is_surveyed {
-      if chart.revision != scrap.revision {
-        chart = Chart(land, scrap.revision)
-        names = @names_in(scrap.revision)
-      }
-
-      patch.names = names.get(scrap.cell) else []
-      patch.ink = chart.ink(land, scrap.cell, names: patch.names)
-      patch.surveyed_at = long_ago
-    }
-
-    skin.restore_scrap(patch)
-  }
 }
