@@ -2,6 +2,7 @@ import random
 import ../country/chart { Chart }
 import ../country/land { Land }
 import ../rules/helpers { bare_skin }
+import ../rules/survey { Visit }
 
 test "the picture grows by 3% a moult until it's 1.6 times its size, and the figures go on" {
   (revision, scale, length) = each(
@@ -15,7 +16,7 @@ test "the picture grows by 3% a moult until it's 1.6 times its size, and the fig
 
   land = Land(1)
   skin = bare_skin(land, revision: revision)
-  survey = Survey.resume(land, skin, Chart(land, revision), Point {})
+  survey = Survey.resume(land, skin, Chart(land, revision), Visit { spot: Point {} })
   expect follow_action(Camera { size: xy(900.0, 540.0) }, survey, 1.0).scale.is_near(scale, 1.0e-9)
   expect anatomy.length_in_millimeters(revision).is_near(length, 1.0e-9)
 }

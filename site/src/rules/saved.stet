@@ -10,12 +10,13 @@ import ../country/places { places }
 import ../country/sheet
 import ../geometry/space { Point, xy }
 import ./book { Book, Plate }
+import ./findings { Findings }
 import ./landing { is_interesting, is_over, landing_spot }
 import ./moult { Moult }
 import ./replay { rebuild_skin }
 import ./score { Fate }
 import ./skin { Patch, Plot, Skin }
-import ./survey { Interruption, Survey }
+import ./survey { Interruption, Survey, Visit }
 
 // Play comes nowhere near these.
 const most_moults_or_gulps = 1_000_000_000_000
@@ -288,17 +289,15 @@ pub fn Saved.restore(self) -> Survey {
   (land, moult) = (Land(@seed), @point_left()?.moult else Moult())
   chart = Chart(land, if moult.is_shedding() { @revision - 1 } else { @revision })
   skin = rebuild_skin(self, land, chart, moult)
-  Survey.resume(
-    land,
-    skin,
-    chart,
-    sheet.within_margins(xy(@mite_x, @mite_y)),
-    places_found: @places_found,
+  visit = Visit {
+    spot: sheet.within_margins(xy(@mite_x, @mite_y)),
+    findings: Findings(@places_found, @names.filter_map(it => it.naming())),
     times_swallowed: @times_swallowed,
-    interruption: @point_left(),
     book: @book(land, chart.revision),
-    names: @names.filter_map(it => it.naming()),
-  )
+    interruption: @point_left(),
+  }
+
+  Survey.resume(land, skin, chart, visit)
 }
 
 // The names that each scale of this revision was surveyed with.

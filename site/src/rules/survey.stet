@@ -2,11 +2,12 @@
 import json { Json }
 import ../country/chart { Chart }
 import ../country/land { Land }
-import ../country/naming { Name, NamesByCell, Naming }
+import ../country/naming { Name, NamesByCell }
 import ../country/places { places }
 import ../country/seams { Strip }
 import ../geometry/space { Point, xy }
 import ./book { Book, Plate, files }
+import ./findings { Findings }
 import ./ground { surface }
 import ./head { Pose, asleep, pose_during }
 import ./landing { is_interesting, is_over, landing_spot }
@@ -33,6 +34,15 @@ pub type PinChoice = plant(cell: Size) | pull(index: Size) | none_left | nothing
 // The point at which a moult was left. The clock and the head give the strip its shape in the air.
 pub data Interruption { moult: Moult, seconds: F64, head_at_start_of_phase: Pose, is_riding: Bool }
 pub Interruption is Json
+
+// How a survey was left, apart from its skin. `spot` is where the mite was on the map.
+pub data Visit {
+  spot: Point = landfall,
+  findings: Findings = Findings([], []),
+  times_swallowed: Size = 0,
+  book: Book = Book(),
+  interruption: Interruption? = none,
+}
 
 // A place that has just been found or named, and when by the survey's clock.
 pub data News { place: Size, at: F64 }
@@ -97,47 +107,32 @@ pub type Survey {
 pub fn Survey.new(seed: Int) -> Survey {
   land = Land(seed)
   (skin, chart) = (Skin(land.scales.map(scale => scale.hex)), Chart(land, 0))
-  Survey.resume(land, skin, chart, landfall)
+  Survey.resume(land, skin, chart, Visit {})
 }
 
 // The living skin has to be of the chart's revision, except where an interrupted moult has torn it.
-// A place that doesn't exist, or that's listed again, is left out, and so is an unfound one's name.
 pub fn Survey.resume(
   take land: Land,
   take skin: Skin,
   take chart: Chart,
-  spot: Point,
-  places_found: List<Size> = [],
-  times_swallowed: Size = 0,
-  interruption: Interruption? = none,
-  book: Book = Book(),
-  names: [Naming] = [],
+  take visit: Visit,
 ) -> Survey {
-  require book.can_file(chart.revision)
+  require visit.book.can_file(chart.revision)
   require skin.plots.size == land.scales.size
-  require interruption?.moult.is_under_way() else true
+  require visit.interruption?.moult.is_under_way() else true
   require skin.plots.all(plot => plot.patch.revision <= chart.revision + 1)
   require skin.strip.all(patch => {
-    interruption is some(left)
+    visit.interruption is some(left)
       and left.moult.has_hold()
       and land.scales[patch.cell].seat.strip == left.moult.strip
       and patch.revision == chart.revision
       and skin.needs_survey(patch.cell)
   })
 
-  claim identical(result.skin, skin) and result.is_waiting == (interruption is not none)
-  claim if interruption is some(left) { identical(result.moult, left.moult) }
+  claim identical(result.skin, skin) and result.is_waiting == (visit.interruption is not none)
+  claim if visit.interruption is some(left) { identical(result.moult, left.moult) }
 
-  var found = List<Size>()
-  for place in places_found {
-    if place < places.size and not found.has(place) { found.push(place) }
-  }
-
-  var named = Map<Size, Name>()
-  for given in names {
-    if found.has(given.place) { named[given.place] = given.name }
-  }
-
+  Visit { spot, findings, times_swallowed, book, interruption } = take visit
   mite = Mite { at: surface(land, skin, spot) }
   next_chart = Chart(land, chart.revision + 1)
   (moult, start) =
@@ -147,8 +142,8 @@ pub fn Survey.resume(
     skin,
     mite,
     seconds: interruption?.seconds else 0.0,
-    places_found: found,
-    names: named,
+    places_found: findings.found,
+    names: findings.names,
     times_swallowed,
     book,
     moult,

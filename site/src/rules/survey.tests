@@ -73,7 +73,8 @@ test "whichever place is the last to be found, a swallowed mite is there within 
   last = each(0..places.size)
   fresh = Survey(1)
   others = List.filled_by(places.size, n => Size(n)).filter(n => n != last)
-  var survey = Survey.resume(fresh.land, fresh.skin, fresh.chart, landfall, places_found: others)
+  visit = Visit { findings: Findings(others, []) }
+  var survey = Survey.resume(fresh.land, fresh.skin, fresh.chart, visit)
   survey.tickle()
   pass_until(edit survey, now => now.mite.footing == :swallowed)
   swallowed_at = survey.seconds
@@ -240,7 +241,8 @@ test "a pin that's planted in fresh skin saves the old drawing beside it" {
 fn by_terrace(moults: Size, east_of_pin: F64) -> Survey {
   land = Land(1)
   pin = land.scales[cell_at(land, xy(-200.0, -330.0))].center
-  Survey.resume(land, terraced(land, pin, moults), Chart(land, moults), pin + xy(east_of_pin, 0.0))
+  visit = Visit { spot: pin + xy(east_of_pin, 0.0) }
+  Survey.resume(land, terraced(land, pin, moults), Chart(land, moults), visit)
 }
 
 // After fifteen moults the outer step has eleven layers, but it's drawn six high.
