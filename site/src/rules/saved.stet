@@ -123,10 +123,10 @@ pub fn Saved.new(survey: Survey) -> Saved {
   claim every plot in survey.skin.plots { plot.patch.revision <= result.revision }
 
   (interruption, countdown) = fields_for(survey.interruption())
-  spot = spot_to_return_to(survey)
+  (revision, spot) = (newest_revision(survey), spot_to_return_to(survey))
   Saved {
     seed: survey.land.seed,
-    revision: newest_revision(survey),
+    revision,
     surveyed: cells_where(survey.skin, plot => plot.patch.surveyed_at is not none),
     scraps: scraps_of(survey.skin),
     pins: survey.skin.pins.map(pin => SavedPin { cell: pin.cell, revision: pin.revision }),
@@ -141,7 +141,7 @@ pub fn Saved.new(survey: Survey) -> Saved {
       is_surveyed: patch.surveyed_at is not none,
     }),
     carried_off: carried_off_cells(survey),
-    plates: book_to_return_to(survey).plates().map(plate => SavedPlate(plate)),
+    plates: book_to_return_to(survey, revision).plates().map(plate => SavedPlate(plate)),
     names: survey.names.map((place, name) => SavedName { place, name }),
     lettering: lettering_of(survey),
   }
@@ -159,8 +159,13 @@ fn Saved.point_left(self) -> Interruption? {
 
 // A moult counts from its first tear, even if that has yet to reach a scale.
 fn newest_revision(survey: Survey) -> Size {
+  claim every plot in survey.skin.plots { plot.patch.revision <= result }
+  claim if survey.moult.is_shedding() { result == survey.revision() + 1 }
+
   if survey.moult.is_shedding() { return survey.revision() + 1 }
-  survey.skin.plots.map(plot => plot.patch.revision).max() else 0
+  var newest: Size = 0
+  for plot in survey.skin.plots { newest = max(newest, plot.patch.revision) }
+  newest
 }
 
 fn cells_where(skin: Skin, is_wanted: fn(Plot) -> Bool) -> List<Size> {
@@ -191,11 +196,9 @@ fn scraps_of(skin: Skin) -> List<SavedScrap> {
 }
 
 // Leaving between the last gulp and the stamp skips to the next revision, so the plate is due.
-fn book_to_return_to(survey: Survey) -> Book {
+fn book_to_return_to(survey: Survey, newest: Size) -> Book {
   var book = copy survey.book
-  if not survey.moult.is_shedding() and newest_revision(survey) > survey.revision() {
-    book.file(survey.plate())
-  }
+  if not survey.moult.is_shedding() and newest > survey.revision() { book.file(survey.plate()) }
 
   book
 }
