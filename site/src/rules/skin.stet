@@ -302,6 +302,23 @@ pub spec fn strip_gains_only_from_ground(before: Skin, after: Skin) -> Bool {
     }
 }
 
+// None of the strip's new skin lay in a pin's own scale or within two of it, wherever and whenever
+// that pin was planted.
+pub spec fn spares_skin_near_pins(before: Skin, after: Skin) -> Bool {
+  every pin in after.pins {
+    every n in before.strip.size..after.strip.size {
+      pin.hex.distance_squared(before.plots[after.strip[n].cell].hex) > 2 * 2
+    }
+  }
+}
+
+// Each scale that has been surveyed is just as it was.
+pub spec fn gains_no_ink(before: Skin, after: Skin) -> Bool {
+  every cell, plot in after.plots {
+    plot.patch.surveyed_at is none or identical(plot, before.plots[cell])
+  }
+}
+
 // A scale's fate agrees with what shows there until it's peeled. It's then fixed for good, as
 // pinned if that ink stayed as a scrap, and as loose if it joined the strip.
 pub spec fn fates_follow_ink(revision: Size, before: Skin, after: Skin) -> Bool {

@@ -16,8 +16,9 @@ import ./moult { Moult, has_moved_on }
 import ./ribbon { Ribbon }
 import ./score { Fate, Score, score_of }
 import ./skin {
-  Plot, Skin, adds_pin, fates_follow_ink, loses_no_credit, ink_leaves_only_for_strip, is_blank,
-  keeps_scraps, names_follow_ink, pin_count, removes_pin, strip_gains_only_from_ground,
+  Plot, Skin, adds_pin, fates_follow_ink, gains_no_ink, ink_leaves_only_for_strip, is_blank,
+  keeps_scraps, loses_no_credit, names_follow_ink, pin_count, removes_pin, spares_skin_near_pins,
+  strip_gains_only_from_ground,
 }
 
 pub const sight = 200.0
@@ -301,64 +302,32 @@ pub fn Survey.rename(edit self, place: Size, name: Name?) {
 // Whether this scale still has the skin that the next moult takes, or the one that's under way.
 pub fn Survey.is_old(self, cell: Size) -> Bool { @skin.plots[cell].patch.revision == @revision() }
 
+// The claims are grouped under the rules in README.md that they serve.
 pub fn Survey.advance(edit self, seconds: F64) {
-  claim keeps_scraps(old @skin, @skin)
-  claim identical(@skin.pins, old @skin.pins)
+  // The strip carries exactly the markings that vanished from the ground.
   claim ink_leaves_only_for_strip(old @skin, @skin)
-  claim if old @moult.phase == :reeling and @moult.phase == :gulping {
-    @skin.strip.is_empty()
-  } else {
-    strip_gains_only_from_ground(old @skin, @skin)
-  }
+  claim strip_grows_until_gulp(old self, self)
+  claim if old @is_waiting { keeps_still(old self, self) }
 
+  // Pinned scraps stay where you saved them. Survey's claim on every method has the scraps.
+  claim identical(@skin.pins, old @skin.pins)
+  claim spares_skin_near_pins(old @skin, @skin)
+
+  // A plate has exactly the markings that were carried off or pinned, and never changes.
   claim fates_follow_ink(old @revision(), old @skin, @skin)
-  claim names_follow_ink(old @revision(), old @skin, @skin)
+  claim only_stamp_changes_book(old self, self)
+
+  // A score counts all of a revision's ink.
   claim loses_no_credit(old @revision(), old @skin, @skin)
+  claim @mite.footing == :walking or gains_no_ink(old @skin, @skin)
 
-  // The stamp ends a revision and files its plate. Nothing else changes the book.
-  claim if old @moult.phase == :stamping and @moult.phase == :settling {
-    is_revised(old self, self)
-  } else {
-    @revision() == old @revision() and identical(@book, old @book)
-  }
+  // Naming a place changes nothing else, such as the names in ink that's already down.
+  claim names_follow_ink(old @revision(), old @skin, @skin)
 
-  // A mite that's off the ground draws nothing.
-  claim @mite.footing == :walking or every cell, plot in @skin.plots {
-    plot.patch.surveyed_at is none or identical(plot, (old @skin).plots[cell])
-  }
-
-  // The ground that a pin stands in never flies.
-  claim every pin in @skin.pins {
-    every n in old @skin.strip.size..@skin.strip.size { @skin.strip[n].cell != pin.cell }
-  }
-
-  // Nor does the ground within two scales of a pin, wherever and whenever that was planted.
-  claim every pin in @skin.pins {
-    every n in old @skin.strip.size..@skin.strip.size {
-      pin.hex.distance_squared((old @skin).plots[@skin.strip[n].cell].hex) > 2 * 2
-    }
-  }
-
-  // A swallowed mite goes on its way to the landing spot, and neither the gulp nor the flight
-  // stalls.
-  claim goes_toward(
-    landing_spot(old @places_found, old @times_swallowed),
-    old @mite,
-    @mite,
-    seconds,
-  )
-  claim if old @mite.footing == :swallowed and @mite.footing == :swallowed {
-    has_moved_on(old @moult, @moult, seconds * old @gecko_pace())
-  }
-
-  claim if old @mite.footing is :swallowed | :spat(_, _, _) and @mite.footing == :walking {
-    is_interesting(@mite.at, old @places_found)
-  }
-
-  // While a moult waits, nothing moves and nothing is drawn. A place underfoot is still found.
-  claim if old @is_waiting {
-    identical(self, Survey { ..old self, places_found: @places_found, news: @news })
-  }
+  // Being swallowed only gets you spat out somewhere interesting.
+  claim heads_for_landing(old self, self, seconds)
+  claim gulp_goes_on(old self, self, seconds)
+  claim lands_somewhere_interesting(old self, self)
 
   if @is_waiting {
     if @mite.footing == :walking { @find_places() }
@@ -376,6 +345,29 @@ pub fn Survey.advance(edit self, seconds: F64) {
   }
 }
 
+// The strip gains only skin from the ground, and loses none until the gulp takes it all.
+spec fn strip_grows_until_gulp(before: Survey, after: Survey) -> Bool {
+  if before.moult.phase == :reeling and after.moult.phase == :gulping {
+    after.skin.strip.is_empty()
+  } else {
+    strip_gains_only_from_ground(before.skin, after.skin)
+  }
+}
+
+// Nothing has moved and nothing has been drawn. A place underfoot may still have been found.
+spec fn keeps_still(before: Survey, after: Survey) -> Bool {
+  identical(after, Survey { ..before, places_found: after.places_found, news: after.news })
+}
+
+// The stamp ends a revision and files its plate. Nothing else changes the book.
+spec fn only_stamp_changes_book(before: Survey, after: Survey) -> Bool {
+  if before.moult.phase == :stamping and after.moult.phase == :settling {
+    is_revised(before, after)
+  } else {
+    after.revision() == before.revision() and identical(after.book, before.book)
+  }
+}
+
 // It's the next revision, and the last one's plate has been filed with the fate of each scale.
 spec fn is_revised(before: Survey, after: Survey) -> Bool {
   after.revision() == before.revision() + 1
@@ -387,17 +379,31 @@ spec fn is_revised(before: Survey, after: Survey) -> Bool {
     and every cell, plot in before.skin.plots { plate.names_on(cell) == plot.names(plate.revision) }
 }
 
+// A swallowed mite goes on its way to the landing spot, and its flight doesn't stall.
+spec fn heads_for_landing(before: Survey, after: Survey, seconds: F64) -> Bool {
+  spot = landing_spot(before.places_found, before.times_swallowed)
+  goes_toward(spot, before.mite, after.mite, seconds)
+}
+
+// For as long as the mite is inside the gecko, the moult doesn't stall.
+spec fn gulp_goes_on(before: Survey, after: Survey, seconds: F64) -> Bool {
+  if before.mite.footing == :swallowed and after.mite.footing == :swallowed {
+    has_moved_on(before.moult, after.moult, seconds * before.gecko_pace())
+  }
+}
+
+spec fn lands_somewhere_interesting(before: Survey, after: Survey) -> Bool {
+  if before.mite.footing is :swallowed | :spat(_, _, _) and after.mite.footing == :walking {
+    is_interesting(after.mite.at, before.places_found)
+  }
+}
+
 fn Survey.move_mite(edit self, seconds: F64) {
   proved require not @is_waiting
 
   // Being swallowed costs the mite none of its drawing, pins or discoveries.
   claim identical(@skin, old @skin) and identical(@places_found, old @places_found)
-  claim goes_toward(
-    landing_spot(old @places_found, old @times_swallowed),
-    old @mite,
-    @mite,
-    seconds,
-  )
+  claim heads_for_landing(old self, self, seconds)
 
   if @is_lifting_mite() { @mite.become(:riding(@land.relief.grounded(@mite.at))) }
   match @mite.footing {
