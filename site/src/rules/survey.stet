@@ -403,6 +403,8 @@ fn Survey.move_mite(edit self, seconds: F64) {
 
   // Being swallowed costs the mite none of its drawing, pins or discoveries.
   claim identical(@skin, old @skin) and identical(@places_found, old @places_found)
+
+  // With this repeated here, the proof of `advance` takes half as long.
   claim heads_for_landing(old self, self, seconds)
 
   if @is_lifting_mite() { @mite.become(:riding(@land.relief.grounded(@mite.at))) }
@@ -462,6 +464,8 @@ fn Survey.advance_moult(edit self, seconds: F64) {
 
 fn Survey.revise(edit self) {
   proved require @skin.strip.is_empty()
+
+  // The proof of `advance` needs this.
   claim is_revised(old self, self)
 
   (plate, following) = (@plate(), Chart(@land, @revision() + 2))
@@ -472,6 +476,8 @@ fn Survey.revise(edit self) {
 
 fn Survey.tear(edit self) {
   proved require @moult.has_hold()
+
+  // The proof of `advance` needs these claims, which sum up the loop.
   claim ink_leaves_only_for_strip(old @skin, @skin)
   claim strip_gains_only_from_ground(old @skin, @skin)
   claim fates_follow_ink(@revision(), old @skin, @skin)
@@ -501,6 +507,7 @@ fn Survey.chart_for(self, cell: Size) -> read Chart {
 }
 
 fn Survey.survey_the_view(edit self) {
+  // The proof of `advance` needs these claims, which sum up the loop.
   claim every cell, plot in old @skin.plots { is_blank(plot) or identical(@skin.plots[cell], plot) }
   claim every cell, was in old @skin.plots {
     now = @skin.plots[cell]
