@@ -3,6 +3,7 @@ import extra/gestures
 import widgets/shortcuts
 import ./geometry/space { Point, xy }
 import ./session
+import ./viewfinder
 
 const zoom_step = 2.0.sqrt()
 
@@ -47,9 +48,9 @@ pub fn obey(order: Order) {
     :use_pin => session.use_pin()
     :hop => session.hop()
     :tickle => session.tickle()
-    :switch_view => session.switch_view()
-    :zoom_in => session.zoom_by(zoom_step)
-    :zoom_out => session.zoom_by(1.0 / zoom_step)
+    :switch_view => viewfinder.switch_view()
+    :zoom_in => viewfinder.zoom_by(zoom_step)
+    :zoom_out => viewfinder.zoom_by(1.0 / zoom_step)
     :open_book => {
       open(:book)
       session.catch_up()
@@ -136,16 +137,16 @@ pub fn move_pointer(event: PointerEvent) {
 
 fn pinch_by(factor: F64) {
   @spread *= factor
-  if not session.shows_whole_sheet {
-    session.zoom_by(factor)
+  if not viewfinder.shows_whole_sheet {
+    viewfinder.zoom_by(factor)
   } else if @spread > least_spread {
-    session.zoom_by(@spread)
+    viewfinder.zoom_by(@spread)
   }
 }
 
 pub fn turn_wheel(event: PointerEvent) {
   event.prevent_default()
-  session.zoom_by(gestures.wheel(event, always_zooms: true).scale)
+  viewfinder.zoom_by(gestures.wheel(event, always_zooms: true).scale)
 }
 
 pub fn lift_pointer(event: PointerEvent) {
@@ -153,5 +154,5 @@ pub fn lift_pointer(event: PointerEvent) {
 }
 
 fn lead_mite(event: PointerEvent) {
-  session.steer(:bound_for(session.lens.point_under(event.x, event.y)))
+  session.steer(:bound_for(viewfinder.lens.point_under(event.x, event.y)))
 }

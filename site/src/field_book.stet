@@ -16,8 +16,9 @@ import ./session
 // Phones refuse much larger canvases. At this width a plate's smallest figures are 13 pixels high.
 const most_pixels = 5000
 
-// They're kept by edition and revision, so that the book opens quickly the next time.
-var tracings = Map<(Int, Size), Tracing>()
+// They're kept by revision until the survey is replaced, so the book opens quickly the next time.
+var tracings = Map<Size, Tracing>()
+var tracings_watch = session.Watch()
 var frame_last_traced: F64? = none
 
 table Part  | title: Str {
@@ -61,15 +62,20 @@ view Gazetteer() {
   live entries = gazetteer.entries(session.current)
   live mite = mite_in_frame(session.current)
 
-  fn paint(canvas: HTMLCanvasElement) {
-    _ = await Window.next_frame()
-    resize(canvas, pixels_across(canvas, 2.0))
-    paint_key_map(canvas.get_context("2d") else return, session.current)
+  fn keep_painted(canvas: HTMLCanvasElement) {
+    var watch = session.Watch(), is_painted = false
+    loop {
+      _ = await Window.next_frame()
+      if not watch.sees_new_survey() and is_painted { continue }
+      resize(canvas, pixels_across(canvas, 2.0))
+      paint_key_map(canvas.get_context("2d") else return, session.current)
+      is_painted = true
+    }
   }
 
   <p>"You are the red dot. Walk to a question mark to have it listed here."</p>
   <div class="key-map" role="img" aria-label="A key map of you and all the places">
-    <canvas key={session.edition} on.mount={await paint(element)}></canvas>
+    <canvas on.mount={await keep_painted(element)}></canvas>
     <i
       class="mite"
       class.under-label={is_under_label(@mite)}
@@ -211,6 +217,7 @@ view Picture(plate: Plate, zoom: F64? = none) {
     var width = 0, batches_painted = 0
     loop {
       now = await Window.next_frame()
+      if @tracings_watch.sees_new_survey() { @tracings.clear() }
 
       // The small pictures take turns, so that a full book doesn't hold up the page.
       if zoom is not none or @frame_last_traced != now { trace_further(plate, now) }
@@ -222,7 +229,7 @@ view Picture(plate: Plate, zoom: F64? = none) {
         batches_painted = 0
       }
 
-      tracing = @tracings.get((session.edition, plate.revision)) else continue
+      tracing = @tracings.get(plate.revision) else continue
       for batch in tracing.batches[batches_painted..] { batch.paint(pen) }
       batches_painted = tracing.batches.size
       @is_finished = tracing.is_finished()
@@ -252,14 +259,13 @@ fn resize(canvas: HTMLCanvasElement, width: Int) {
 }
 
 fn trace_further(plate: Plate, frame: F64) {
-  key = (session.edition, plate.revision)
-  if @tracings.get(key)?.is_finished() == true { return }
-  if not @tracings.has(key) {
-    filed = session.current.book.plates().map(it => (session.edition, it.revision))
+  if @tracings.get(plate.revision)?.is_finished() == true { return }
+  if not @tracings.has(plate.revision) {
+    filed = session.current.book.plates().map(it => it.revision)
     @tracings.retain((other, _) => filed.has(other))
-    @tracings[key] = Tracing(session.current.land, plate)
+    @tracings[plate.revision] = Tracing(session.current.land, plate)
   }
 
-  if edit @tracings.get(key) is some(tracing) { tracing.add_batch(session.current.land) }
+  if edit @tracings.get(plate.revision) is some(tracing) { tracing.add_batch(session.current.land) }
   @frame_last_traced = frame
 }

@@ -2,7 +2,9 @@ import test_tabs { BrowserTab, TestColor, css, wait }
 import ./country/chart { Chart }
 import ./country/places { places }
 import ./geometry/space { Point }
-import ./helpers { begin, figure, heading, open_saved, saved_text, surveyed, wait_for_note }
+import ./helpers {
+  begin, figure, heading, open_saved, saved_text, store_save, surveyed, wait_for_note,
+}
 import ./paint/plates { place_in_frame }
 import ./rules/helpers as rules
 import ./rules/saved { Saved, SavedPlate }
@@ -160,6 +162,44 @@ test "the key map doesn't show a gecko until the head has come" {
   }
 
   expect colors[0] == colors[1] and colors[2] != colors[3]
+}
+
+test "an open key map is painted again when its tab catches up" {
+  set_time_limit(200s)
+  secret = Saved { ..Saved(Survey(1)), places_found: [5] }
+  (tab, map, back) =
+    (open_saved(secret), css(".key-map canvas"), place_in_frame(Point { x: 250.0, y: -330.0 }))
+  tab.press("b")
+  tab.click("Gazetteer")
+  wait(1s)
+  box = tab.bounding_box(map)
+  before = tab.color_at(map, back.x * box.width, back.y * box.height)
+  store_save(tab, Saved { ..secret, revision: 1 })
+  for button in ["Rename 6, Knee Deep", "Accept"] { tab.click(button) }
+  wait(1s)
+  expect tab.color_at(map, back.x * box.width, back.y * box.height) != before
+}
+
+// A survey whose only plate has 300 scales with this fate, and the rest blank.
+fn with_plate(letter: Str) -> Saved {
+  plate = SavedPlate { revision: 0, fates: letter.repeat(300) + "b".repeat(5133) }
+  Saved { ..Saved(Survey(1)), revision: 1, plates: [plate] }
+}
+
+test "a plate is traced again for another survey, but not each time that the book is opened" {
+  set_time_limit(200s)
+  (tab, picture) = (open_saved(with_plate("l")), css(".plates canvas"))
+  for next in [none, some(with_plate("p"))] {
+    tab.press("b")
+    wait(4s)
+    expect tab.attribute(picture, "aria-busy") == "false"
+    tab.press("b")
+    if next is some(saved) { store_save(tab, saved) }
+    tab.press("b")
+    wait(1s)
+    expect tab.attribute(picture, "aria-busy") == (if next is none { "false" } else { "true" })
+    tab.press("b")
+  }
 }
 
 const enlarged_picture = css(".enlargement canvas")

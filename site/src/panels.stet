@@ -8,6 +8,7 @@ import ./country/places { places }
 import ./rules/notes { field_note, lookout_note, revision_letter }
 import ./rules/skin { pin_count }
 import ./session
+import ./viewfinder
 
 pub view TitleBlock() {
   live revision = session.current.revision()
@@ -72,7 +73,7 @@ pub view Toolbar() {
       aria-label="Whole sheet"
       data-tip="Whole sheet"
       data-tip-keys="M"
-      aria-pressed={session.shows_whole_sheet}
+      aria-pressed={viewfinder.shows_whole_sheet}
       on.click={controls.obey(:switch_view)}
     >
       <Icon name={icons.map}/>

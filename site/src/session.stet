@@ -1,13 +1,7 @@
-// The survey that's under way on this page, and the camera that follows it.
+// The survey that's under way on this page, and its save, which every tab shares.
 import json
-import page { Rect }
 import storage
 import ./country/naming { Name }
-import ./geometry/space { Point }
-import ./paint/camera { Camera }
-import ./paint/clearing { Clearing }
-import ./paint/framing { View }
-import ./paint/surveyor { reach_on_screen }
 import ./rules/mite { Steering }
 import ./rules/saved { Saved }
 import ./rules/survey { Survey }
@@ -28,18 +22,27 @@ var standing = Standing.idle
 pub var current = saved_or_new()
 
 // This goes up whenever `current` is replaced by a different survey.
-pub var edition = 0
-pub var lens = Camera {}
-
-// The whole sheet never moves, so it's the first view for people who have asked for less motion.
-var chosen_view = View(Window.matches_media("(prefers-reduced-motion: reduce)"))
-pub live shows_whole_sheet = @chosen_view.is_whole_sheet
-var clearing = Clearing()
-
-// The camera jumps to a survey that it hasn't shown before, and glides after that.
-var edition_shown: Int? = none
+var edition = 0
 
 pub live is_riding = @current.mite.footing is :riding(_)
+
+// Whoever keeps something that suits just one survey, such as a picture, keeps one of these with
+// it.
+pub type Watch { edition_seen: Int }
+
+pub fn Watch.new() -> Watch { Watch { edition_seen: current_edition() } }
+
+// Whether the survey has been replaced since this was made, or last asked.
+pub fn Watch.sees_new_survey(edit self) -> Bool {
+  replace(edit @edition_seen, current_edition()) != current_edition()
+}
+
+fn current_edition() -> Int { @edition }
+
+fn replace_survey(take survey: Survey) {
+  @current = survey
+  @edition += 1
+}
 
 // This is none if the text can't be read, and the slot then keeps that text under another key.
 fn read_save(text: Str) -> Saved?? {
@@ -52,8 +55,7 @@ fn saved_or_new() -> Survey { @archive.value?.restore() else fresh_survey() }
 
 pub fn start_again() {
   take_over()
-  @current = fresh_survey()
-  @edition += 1
+  replace_survey(fresh_survey())
   save()
 }
 
@@ -73,8 +75,7 @@ fn look_for_other_tabs() {
 pub fn catch_up() -> ignorable Bool {
   look_for_other_tabs()
   if @standing != :overtaken { return true }
-  @current = saved_or_new()
-  @edition += 1
+  replace_survey(saved_or_new())
   @standing = :idle
   false
 }
@@ -145,23 +146,7 @@ pub fn rename(place: Size, name: Name?) -> Bool {
   true
 }
 
-pub fn switch_view() { @chosen_view.switch() }
-
-pub fn zoom_by(factor: F64) { @chosen_view.zoom_by(factor) }
-
-// `panels` are whatever lies over the screen.
-pub fn advance(seconds: F64, screen: Point, panels: [Rect]) {
-  is_first_frame = @edition_shown != @edition
-  @edition_shown = @edition
+pub fn advance(seconds: F64) {
   steps = (seconds / longest_step).ceil().to_int_clamped(0, 100)
   for _ in 0..steps { @current.advance(seconds / F64(steps)) }
-  @lens.size = screen
-  share = if is_first_frame { 1.0 } else { 1.0 - (-seconds * 2.4).exp() }
-  @lens.glide(@chosen_view.goal(@lens, @current), share)
-  if @shows_whole_sheet or not framing.is_on_mite(@current) {
-    @clearing = Clearing()
-  } else {
-    reach = reach_on_screen(@current, @lens.scale)
-    @clearing.hold(edit @lens, @current.mite.at.projected(), reach, panels, share)
-  }
 }

@@ -5,6 +5,7 @@ import ./controls
 import ./geometry/space { Point, xy }
 import ./paint/scene { Scene }
 import ./session
+import ./viewfinder
 
 // A hidden tab gets no frames, so a longer gap than this counts as this long.
 const longest_frame = 0.5
@@ -26,30 +27,30 @@ pub view Stage() {
 
 fn animate(canvas: HTMLCanvasElement) {
   pen = canvas.get_context("2d") else return
-  var picture = Scene(session.current), edition = session.edition
+  var picture = Scene(session.current), watch = session.Watch()
   var last_frame = await Window.next_frame()
   var size_while_paused: (Int, Int)? = none
   loop {
     now = await Window.next_frame()
-    seconds = ((now - last_frame) / 1000.0).clamp(0.0, longest_frame)
-    panels = [".title-block", ".field-note", ".toolbar"].filter_map(panel => page.rect(panel))
-    session.advance(
-      if controls.reading is none { seconds } else { 0.0 },
-      fit_to_screen(canvas),
-      panels,
-    )
+    gap = ((now - last_frame) / 1000.0).clamp(0.0, longest_frame)
+    seconds = if controls.reading is none { gap } else { 0.0 }
     last_frame = now
-    if edition != session.edition {
+    if watch.sees_new_survey() {
       picture = Scene(session.current)
-      edition = session.edition
+      viewfinder.jump_next_frame()
       size_while_paused = none
     }
+
+    panels = [".title-block", ".field-note", ".toolbar"].filter_map(panel => page.rect(panel))
+    screen = fit_to_screen(canvas)
+    session.advance(seconds)
+    viewfinder.follow(seconds, screen, panels)
 
     // A paused picture is only painted once at each size, which leaves time for the book's plates.
     size = (Int(canvas.width), Int(canvas.height))
     if controls.reading is not none and size_while_paused == size { continue }
     size_while_paused = if controls.reading is none { none } else { size }
-    picture.paint(pen, session.current, session.lens)
+    picture.paint(pen, session.current, viewfinder.lens)
   }
 }
 
