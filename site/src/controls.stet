@@ -110,7 +110,12 @@ fn let_go() {
 fn steer_by_keys() {
   var heading = Point {}
   for code in @held_keys { heading += direction_of(code) else Point {} }
-  session.steer(if heading == Point {} { :still } else { :heading(heading) })
+  if heading != Point {} { return session.set_off(:heading(heading)) }
+  session.stop_mite()
+
+  // The keys are let go whenever the window loses the focus, so saving now lets another window go
+  // on from here.
+  session.save()
 }
 
 // A key that's released in another window is never reported.
@@ -154,5 +159,5 @@ pub fn lift_pointer(event: PointerEvent) {
 }
 
 fn lead_mite(event: PointerEvent) {
-  session.steer(:bound_for(viewfinder.lens.point_under(event.x, event.y)))
+  session.set_off(:bound_for(viewfinder.lens.point_under(event.x, event.y)))
 }

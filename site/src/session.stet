@@ -54,7 +54,8 @@ fn fresh_survey() -> Survey { Survey(Random.below(9000) + 1000) }
 fn saved_or_new() -> Survey { @archive.value?.restore() else fresh_survey() }
 
 pub fn start_again() {
-  take_over()
+  catch_up()
+  take_turn()
   replace_survey(fresh_survey())
   save()
 }
@@ -71,25 +72,23 @@ fn look_for_other_tabs() {
   @turn.read_again()
 }
 
-// Brings this tab up to date with any other. Returns whether it already was.
+// Brings this tab up to date with any other. Returns whether it had been behind.
 pub fn catch_up() -> ignorable Bool {
   look_for_other_tabs()
-  if @standing != :overtaken { return true }
+  if @standing != :overtaken { return false }
   replace_survey(saved_or_new())
   @standing = :idle
-  false
+  true
 }
 
-// Playing in a tab first catches it up. Returns false if that replaced the survey, since an order
-// that was meant for the old one could do harm in the new.
-fn take_over() -> ignorable Bool {
-  was_up_to_date = catch_up()
+// Makes this the tab that saves. It has to have caught up first, or it would undo another's work.
+fn take_turn() {
   if @standing != :playing { @turn.set(@turn.value +% 1) }
   @standing = :playing
-  was_up_to_date
 }
 
-fn save() {
+// This does nothing unless it's this tab's turn.
+pub fn save() {
   look_for_other_tabs()
   if @standing != :playing { return }
   latest = Saved(@current)
@@ -113,26 +112,36 @@ task save_on_leaving {
   }
 }
 
-// The mite is told to stop whenever the window loses the focus, so saving then lets another window
-// go on from there.
-pub fn steer(steering: Steering) {
-  if steering == :still { save() } else { take_over() }
+// A walk suits any survey, so a tab that was behind both catches up and obeys.
+pub fn set_off(steering: Steering) {
+  require steering != :still
+
+  catch_up()
+  take_turn()
   @current.steer(steering)
 }
 
+// Stopping doesn't count as playing, so it leaves the turn with whichever tab has it.
+pub fn stop_mite() { @current.steer(:still) }
+
+// A tab that was behind only catches up, since an order that was meant for the old survey could do
+// harm in the new.
+fn obey_unless_behind(order: fn()) {
+  was_behind = catch_up()
+  take_turn()
+  if not was_behind { order() }
+}
+
 pub fn use_pin() {
-  if not take_over() { return }
-  @current.use_pin()
-  save()
+  obey_unless_behind(() => {
+    @current.use_pin()
+    save()
+  })
 }
 
-pub fn tickle() {
-  if take_over() { @current.tickle() }
-}
+pub fn tickle() { obey_unless_behind(() => @current.tickle()) }
 
-pub fn hop() {
-  if take_over() { @current.hop() }
-}
+pub fn hop() { obey_unless_behind(() => @current.hop()) }
 
 // A name still suits a survey that another tab has taken further. Returns false if that tab has
 // begun a new gecko instead.
@@ -140,7 +149,7 @@ pub fn rename(place: Size, name: Name?) -> Bool {
   seed = @current.land.seed
   catch_up()
   if @current.land.seed != seed or not @current.places_found.has(place) { return false }
-  take_over()
+  take_turn()
   @current.rename(place, name)
   save()
   true
