@@ -2,7 +2,8 @@
 import ../country/land { Land }
 import ../country/sheet
 import ../geometry/space { Point, up, xy }
-import ./ground { surface, top_seen_at }
+import ./destination { Destination, destination_at }
+import ./ground { surface }
 import ./landing { is_over }
 import ./ribbon { Ribbon }
 import ./skin { Skin }
@@ -11,7 +12,6 @@ const walking_speed = 165.0
 const hop_speed = 260.0
 const sinking_speed = 150.0
 const seconds_spat = 2.4
-const near_enough = 4.0
 
 // Both a direction and a destination are given as they appear in the picture.
 pub type Steering = still | heading(Point) | bound_for(Point)
@@ -106,11 +106,15 @@ fn Mite.fly(edit self, from: Point, to: Point, progress: F64) {
 }
 
 fn Mite.walk(edit self, seconds: F64, land: Land, skin: Skin) {
-  seen_before = @at.projected()
+  :bound_for(goal) = @steering else return @tread(@take_step(seconds), seconds, land, skin)
+  (destination, from) = (destination_at(goal, land, skin), @at)
+  @tread(@step_toward(destination, seconds), seconds, land, skin)
+  if destination.is_passed(from, @at) { @steering = :still }
+}
 
-  // The ground behind a terrace shows at the same point as its top, so that's found on the map.
-  top = if @steering is :bound_for(goal) { top_seen_at(land, skin, goal) } else { none }
-  ahead = @at + if top is some(spot) { @step_onto(spot, seconds) } else { @take_step(seconds) }
+// Moves the mite over the ground by this step.
+fn Mite.tread(edit self, step: Point, seconds: F64, land: Land, skin: Skin) {
+  ahead = @at + step
   ground = surface(land, skin, sheet.within_margins(ahead))
 
   // It gives up on a destination that's beyond the margin.
@@ -118,42 +122,23 @@ fn Mite.walk(edit self, seconds: F64, land: Land, skin: Skin) {
 
   // It scrambles up and down a terrace's steps, and doesn't jump.
   @at = ground.at_height(@at.z + (ground.z - @at.z) * min(seconds * 20.0, 1.0))
-
-  // There's nowhere to stand on a terrace's face, so a destination there can only be passed.
-  if top is none
-      and @steering is :bound_for(goal)
-      and climbs_past(goal, seen_before, @at.projected()) {
-    @steering = :still
-  }
 }
 
-fn climbs_past(goal: Point, from: Point, to: Point) -> Bool {
-  (to.x - goal.x).abs() <= near_enough and (from.y < goal.y) != (to.y < goal.y)
-}
-
-// Turns the mite the way that it's being steered, and returns the step that it wants to take.
+// Turns the mite the way that it's being steered, and returns the step that it wants to take. This
+// takes no notice of terraces, which suits a mite in the air.
 fn Mite.take_step(edit self, seconds: F64) -> Point {
-  stride = walking_speed * seconds
-  direction = match @steering {
-    :still => return Point {}
-    :heading(heading) => heading
-    :bound_for(goal) => goal - @at.projected()
+  match @steering {
+    :still => Point {}
+    :heading(heading) => @stride_along(heading, seconds)
+    :bound_for(goal) => @step_toward(:in_picture(goal), seconds)
   }
-
-  if @steering is :bound_for(_) and direction.length() <= max(stride, near_enough) {
-    @steering = :still
-    return Point {}
-  }
-
-  @stride_along(direction, seconds)
 }
 
-// The last step ends right on the spot, which may be at the edge of a drop.
-fn Mite.step_onto(edit self, spot: Point, seconds: F64) -> Point {
-  way = (spot - @at).at_height(0.0)
-  if way.length() > walking_speed * seconds { return @stride_along(way, seconds) }
+fn Mite.step_toward(edit self, destination: Destination, seconds: F64) -> Point {
+  last = destination.last_step(@at, walking_speed * seconds)
+    else return @stride_along(destination.way_from(@at), seconds)
   @steering = :still
-  way
+  last
 }
 
 fn Mite.stride_along(edit self, direction: Point, seconds: F64) -> Point {

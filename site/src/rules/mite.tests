@@ -1,6 +1,6 @@
 import random
 import ../country/places { places }
-import ./ground { is_in_front }
+import ./ground { is_in_front, top_seen_at }
 import ./helpers {
   add_terrace, bare_skin, cell_at, is_in_plain_view, moult_now, pass, pass_until, pinned_for,
   terraced,
