@@ -25,27 +25,41 @@ data Sighting { spot: Point, level: F64, is_top: Bool }
 // The spot on top of a terrace, or of one of its steps, that shows at this point of the picture.
 // It's none if a face shows there, or the ground.
 pub fn top_seen_at(land: Land, skin: Skin, seen: Point) -> Point? {
-  var drawn = List<Sighting>(), overhangs = List<Sighting>()
-  for cell, scale in land.scales {
-    if (scale.center.x - seen.x).abs() > pitch / 2.0 or skin.height(cell) == 0 { continue }
-    if sighting(scale.corners, skin.height(cell), seen) is some(it) { drawn.push(it) }
+  scraps = scraps_in_line(land, skin, seen)
+  drawn = scraps.filter_map(((scale, layers)) => sighting(scale.corners, layers, seen))
+  if foremost_top(drawn) is some(spot) { return spot }
 
-    // A scale is only drawn as far as the coast, but a mite or a pin can stand on all of it.
-    if scale.neighbors.any(neighbor => neighbor is none) {
-      whole = scale.hex.corners().map(corner => land.relief.grounded(corner))
-      if sighting(whole, skin.height(cell), seen) is some(it) and it.is_top { overhangs.push(it) }
+  // An overhang can't be seen, so it only counts where no top can.
+  foremost_top(drawn + scraps.filter_map(((scale, layers)) => overhang(land, scale, layers, seen)))
+}
+
+// The scraps that are straight above or below a point of the picture, with their heights.
+fn scraps_in_line(land: Land, skin: Skin, seen: Point) -> List<(read Scale, Int)> {
+  var scraps = List<(read Scale, Int)>()
+  for cell, scale in land.scales {
+    if (scale.center.x - seen.x).abs() <= pitch / 2.0 and skin.height(cell) > 0 {
+      scraps.push((scale, skin.height(cell)))
     }
   }
 
-  if foremost(drawn)?.is_top != true { drawn.append(overhangs) }
-  nearest = try foremost(drawn)
+  scraps
+}
+
+// The spot that shows, unless that's on a face. Terraces are painted from the lowest layer up.
+fn foremost_top(sightings: [Sighting]) -> Point? {
+  nearest = try sightings.max_by(it => (it.level, it.spot.y))
 
   // It's kept just inside its scale, since the next one may be a step down.
   if nearest.is_top { nearest.spot.toward(Hex.under(nearest.spot).center(), 0.05) } else { none }
 }
 
-// Terraces are painted from the lowest layer up.
-fn foremost(sightings: [Sighting]) -> Sighting? { sightings.max_by(it => (it.level, it.spot.y)) }
+// A scale is only drawn as far as the coast, but a mite or a pin can stand on all of it. This is
+// where its whole top would show, if it's on the coast.
+fn overhang(land: Land, scale: Scale, layers: Int, seen: Point) -> Sighting? {
+  if scale.neighbors.all(neighbor => neighbor is not none) { return none }
+  whole = try sighting(scale.hex.corners().map(it => land.relief.grounded(it)), layers, seen)
+  if whole.is_top { whole } else { none }
+}
 
 // What shows at a point of the picture, of a scrap that has these corners and this height.
 fn sighting(corners: [Point], layers: Int, seen: Point) -> Sighting? {
