@@ -13,6 +13,11 @@ const margin = 160
 const resting_drift = 0.04
 const slow_zoom = 0.15
 
+// The most that a zoom may have stretched the view away from the kept pixels while the camera
+// moves, and the most that they may be out in all once it rests.
+const moving_tolerance = 0.5
+const resting_tolerance = 0.1
+
 // `kept` is the view that the canvas holds, and `last` is the last frame's.
 pub type Overlay { canvas: HTMLCanvasElement, kept: Camera? = none, last: Camera? = none }
 
@@ -62,12 +67,12 @@ fn view_of(pen: CanvasRenderingContext2D) -> Camera {
   Camera { center: (size / 2.0 - xy(lens.e, lens.f)) / lens.a, scale: lens.a, size }
 }
 
-// Whether the kept pixels can stand for this view. They may be half a pixel out while it moves.
+// Whether the kept pixels can stand for this view.
 fn suits(kept: Camera, view: Camera, is_resting: Bool) -> Bool {
   offset = slide(kept, view)
   if kept.size != view.size or max(offset.x.abs(), offset.y.abs()) > F64(margin) { return false }
-  if not is_resting { return stretch(kept, view) <= 0.5 }
-  stretch(kept, view) + offset.distance(rounded(offset)) <= 0.1
+  if not is_resting { return stretch(kept, view) <= moving_tolerance }
+  stretch(kept, view) + offset.distance(rounded(offset)) <= resting_tolerance
 }
 
 // How far the picture has moved across the screen, between one view and another.

@@ -9,65 +9,71 @@ import ../rules/survey { Survey }
 import ./overlay { Overlay }
 import ./pens { Linework, add_polyline, fill, gold, milk, oval, pin_red, polyline, stroke, white }
 
-// All the scraps of one height. Only those with nothing on top of them have ink to show.
-type Step { top: Path2D, edge: Path2D, ink: Linework }
+// A slice through every terrace at one height, which takes in each scrap that's at least that high.
+// Only those with nothing on top of them have ink to show.
+type Layer { top: Path2D, edge: Path2D, ink: Linework }
 
-// Layers are only ever added, so the steps are traced again whenever their number changes.
-pub type Terraces { steps: List<Step> = [], layers: Int = 0, overlay: Overlay }
+// `old_skins` counts those on all the scales, as they were when the layers were traced. They're
+// only ever added to, so the layers are traced again whenever that number changes.
+pub type Terraces { layers: List<Layer> = [], old_skins: Int = 0, overlay: Overlay }
 
 pub fn Terraces.new() -> Terraces { Terraces { overlay: Overlay() } }
 
 pub fn Terraces.paint(edit self, pen: CanvasRenderingContext2D, survey: Survey, scale: F64) {
-  layers = survey.skin.plots.sum(plot => plot.layers())
-  if layers != @layers {
-    @steps = List.filled_by(tallest_terrace, n => trace_step(survey, n + 1))
-    @layers = layers
+  old_skins = survey.skin.plots.sum(plot => plot.layers())
+  if old_skins != @old_skins {
+    @layers = List.filled_by(tallest_terrace, n => trace_layer(survey, n + 1))
+    @old_skins = old_skins
     @overlay.forget()
   }
 
-  if layers > 0 { @overlay.paint(pen, it => paint_steps(it, @steps, scale)) }
+  if old_skins > 0 { @overlay.paint(pen, it => paint_layers(it, @layers, scale)) }
 }
 
-fn paint_steps(pen: CanvasRenderingContext2D, steps: [Step], scale: F64) {
-  for n, step in steps {
-    paint_riser(pen, step)
-    fill(pen, step.top, milk(0.3 + F64(n).sqrt() * 0.12))
-    stroke(pen, step.edge, white(0.85), 1.2 / scale.sqrt())
-    step.ink.paint(pen, scale)
+fn paint_layers(pen: CanvasRenderingContext2D, layers: [Layer], scale: F64) {
+  for n, layer in layers {
+    paint_riser(pen, layer)
+    fill(pen, layer.top, milk(0.3 + F64(n).sqrt() * 0.12))
+    stroke(pen, layer.edge, white(0.85), 1.2 / scale.sqrt())
+    layer.ink.paint(pen, scale)
   }
 }
 
-// A step's side is its top again, smeared down to the step below.
-fn paint_riser(pen: CanvasRenderingContext2D, step: Step) {
+// A layer's side is its top again, smeared down to the layer below.
+fn paint_riser(pen: CanvasRenderingContext2D, layer: Layer) {
   for (drop, color) in [(1.4, "rgb(3 16 50 / 0.3)"), (1.0, "#23508f"), (0.5, "#2c5c9e")] {
     pen.save()
     pen.translate(0, drop * layer_thickness * space.rise)
-    fill(pen, step.top, color)
+    fill(pen, layer.top, color)
     pen.restore()
   }
 }
 
-fn trace_step(survey: Survey, level: Int) -> Step {
+// The rim is found twice, since the top and the edge need it in different forms.
+fn trace_layer(survey: Survey, level: Int) -> Layer {
   lift = up(terrace_height(level))
-  step = Step { top: Path2D(), edge: Path2D(), ink: Linework() }
+  layer = Layer { top: Path2D(), edge: Path2D(), ink: Linework() }
 
-  // One outline is far quicker to fill than all the scales inside it.
+  // The top needs whole outlines, which are far quicker to fill than all the scales inside them.
   for rim in survey.land.outlines(cell => survey.skin.height(cell) >= level) {
-    add_polyline(step.top, rim.map(corner => corner + lift))
+    add_polyline(layer.top, rim.map(corner => corner + lift))
   }
 
   for cell, scale in survey.land.scales {
     if survey.skin.height(cell) < level { continue }
+
+    // The edge is ruled a side at a time, like the strip's. An outline would get a round join at
+    // every corner, which looks different.
     for side, neighbor in scale.neighbors {
       if neighbor is some(other) and survey.skin.height(other) >= level { continue }
-      add_polyline(step.edge, scale.side(side).map(end => end + lift))
+      add_polyline(layer.edge, scale.side(side).map(end => end + lift))
     }
 
     if survey.skin.height(cell) > level { continue }
-    for mark in survey.skin.top(cell).ink { step.ink.add(mark, mark.from + lift, mark.to + lift) }
+    for mark in survey.skin.top(cell).ink { layer.ink.add(mark, mark.from + lift, mark.to + lift) }
   }
 
-  step
+  layer
 }
 
 // The parts of terraces that stand in front of a walking mite and within `reach` of it, with a path
