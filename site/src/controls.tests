@@ -10,7 +10,7 @@ type Device = finger | mouse
 const middle = xy(195.0, 350.0)
 
 // A phone has this many pixels to a unit, until it's zoomed.
-const usual_scale = 390.0 / 480.0
+const usual_zoom = 390.0 / 480.0
 
 fn open_phone() -> BrowserTab {
   tab = new_window(390, 700)
@@ -45,18 +45,18 @@ fn expect_usual_gestures(tab: BrowserTab, device: Device) {
     expect_walk(tab, 0.0, () => device.move(tab, middle + xy(150.0, 0.0)))
   }
 
-  expect_walk(tab, 80.0 / usual_scale, () => {
+  expect_walk(tab, 80.0 / usual_zoom, () => {
     device.press(tab, middle + xy(80.0, 0.0))
     device.lift(tab)
   })
 
-  expect_walk(tab, -80.0 / usual_scale, () => {
+  expect_walk(tab, -80.0 / usual_zoom, () => {
     device.press(tab, middle - xy(20.0, 0.0))
     device.move(tab, middle - xy(80.0, 0.0))
     device.lift(tab)
   })
 
-  // Two fingers halve the scale, so the same tap goes twice as far.
+  // Two fingers halve the zoom, so the same tap goes twice as far.
   expect_walk(tab, 0.0, () => {
     tab.finger_down(sheet, 100.0, 300.0)
     tab.finger_down(sheet, 300.0, 300.0, finger: 2)
@@ -65,7 +65,7 @@ fn expect_usual_gestures(tab: BrowserTab, device: Device) {
     tab.finger_up()
   })
 
-  expect_walk(tab, 80.0 / usual_scale, () => tap_at(tab, middle + xy(40.0, 0.0)))
+  expect_walk(tab, 80.0 / usual_zoom, () => tap_at(tab, middle + xy(40.0, 0.0)))
 }
 
 test "after a drag in a tab that's behind ends over a button, gestures work as usual" {

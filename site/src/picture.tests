@@ -410,7 +410,7 @@ test "a pin, its outline and a terrace stay bright while the ground is dimmed" {
   set_time_limit(300s)
   (tab, twin) = (open_still(saved: without_ink(veteran()), browser: "blank"), veteran().restore())
   pin = twin.land.scales[twin.skin.pins[1].cell].center
-  head = pixel_at(pin + (up(62.0) + xy(6.0, 0.0)) * (0.6 / still_view.scale) + xy(4.0, 4.0))
+  head = pixel_at(pin + (up(62.0) + xy(6.0, 0.0)) * (0.6 / still_view.zoom) + xy(4.0, 4.0))
   terrace = pixel_at(twin.land.relief.grounded(xy(-880.0, 400.0)) + lift(2))
   ground = pixel_at(twin.land.relief.grounded(xy(-780.0, 600.0)))
   var outline = List<Point>()

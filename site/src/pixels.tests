@@ -24,7 +24,7 @@ pub data Pixel { x: Int, y: Int }
 
 // Where a point of the map shows in `still_view`.
 pub fn pixel_at(point: Point) -> Pixel {
-  at = (point.projected() - still_view.center) * still_view.scale + still_view.size / 2.0
+  at = (point.projected() - still_view.center) * still_view.zoom + still_view.size / 2.0
   Pixel { x: at.x.floor().to_int_clamped(), y: at.y.floor().to_int_clamped() }
 }
 

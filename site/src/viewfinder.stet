@@ -32,7 +32,7 @@ pub fn follow(seconds: F64, screen: Point, panels: [Rect]) {
   if @shows_whole_sheet or not framing.is_on_mite(session.current) {
     @clearing = Clearing()
   } else {
-    reach = reach_on_screen(session.current, @lens.scale)
+    reach = reach_on_screen(session.current, @lens.zoom)
     @clearing.hold(edit @lens, session.current.mite.at.projected(), reach, panels, share)
   }
 }

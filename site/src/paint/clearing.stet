@@ -23,9 +23,9 @@ pub fn Clearing.hold(
   panels: [Rect],
   share: F64,
 ) {
-  shown = (mite - camera.center) * camera.scale + camera.size / 2.0
+  shown = (mite - camera.center) * camera.zoom + camera.size / 2.0
   clear = nearest_clear_point(shown, reach + fingertip, camera.size, panels) else return
-  shift = (shown - clear) / camera.scale
+  shift = (shown - clear) / camera.zoom
   slack = min(shift.length(), (@slack else shift.length()) * (1.0 - share))
   camera.center += shift - shift.unit() * slack
   @slack = slack

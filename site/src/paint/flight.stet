@@ -21,7 +21,7 @@ type Band {
   normal: Point = Point {},
 }
 
-pub fn paint_strip(pen: CanvasRenderingContext2D, survey: Survey, scale: F64) {
+pub fn paint_strip(pen: CanvasRenderingContext2D, survey: Survey, zoom: F64) {
   if not survey.moult.has_hold() { return }
   (ribbon, shadow) = (survey.ribbon(), Path2D())
   bands = trace_bands(survey, ribbon, shadow)
@@ -31,11 +31,11 @@ pub fn paint_strip(pen: CanvasRenderingContext2D, survey: Survey, scale: F64) {
   for (_, is_ink, number) in painting_order(bands) {
     band = bands.get(number) else continue
     if is_ink {
-      band.ink.paint(pen, scale)
-      stroke(pen, band.edge, white(0.9), 1.5 / scale.sqrt())
+      band.ink.paint(pen, zoom)
+      stroke(pen, band.edge, white(0.9), 1.5 / zoom.sqrt())
     } else {
       fill(pen, band.skin, shade(band.normal.unit()))
-      stroke(pen, band.grain, "rgb(14 52 112 / 0.2)", 1.0 / scale)
+      stroke(pen, band.grain, "rgb(14 52 112 / 0.2)", 1.0 / zoom)
     }
   }
 

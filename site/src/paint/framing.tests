@@ -5,7 +5,7 @@ import ../rules/helpers { bare_skin }
 import ../rules/survey { Visit }
 
 test "the picture grows by 3% a moult until it's 1.6 times its size, and the figures go on" {
-  (revision, scale, length) = each(
+  (revision, zoom, length) = each(
     (0, 1.0, 152.0),
     (1, 1.03, 156.56),
     (19, 1.57, 238.64),
@@ -17,7 +17,7 @@ test "the picture grows by 3% a moult until it's 1.6 times its size, and the fig
   land = Land(1)
   skin = bare_skin(land, revision: revision)
   survey = Survey.resume(land, skin, Chart(land, revision), Visit { spot: Point {} })
-  expect follow_action(Camera { size: xy(900.0, 540.0) }, survey, 1.0).scale.is_near(scale, 1.0e-9)
+  expect follow_action(Camera { size: xy(900.0, 540.0) }, survey, 1.0).zoom.is_near(zoom, 1.0e-9)
   expect anatomy.length_in_millimeters(revision).is_near(length, 1.0e-9)
 }
 
@@ -31,6 +31,6 @@ test "zooming out never makes the picture larger, in any view or window, or at a
     if rng.below(4) == 0 { chosen.switch() }
     (before, factor) = (chosen.goal(camera, survey), 0.5 + rng.float())
     chosen.zoom_by(factor)
-    if factor <= 1.0 { expect chosen.goal(camera, survey).scale <= before.scale }
+    if factor <= 1.0 { expect chosen.goal(camera, survey).zoom <= before.zoom }
   }
 }

@@ -32,9 +32,9 @@ pub fn slice_edge(slice: Int) -> Text {
   white(if slice % 4 == 0 { 0.7 } else { 0.3 })
 }
 
-fn paint_slice(pen: CanvasRenderingContext2D, shape: Path2D, slice: Int, scale: F64) {
+fn paint_slice(pen: CanvasRenderingContext2D, shape: Path2D, slice: Int, zoom: F64) {
   fill(pen, shape, slice_color(slice))
-  stroke(pen, shape, slice_edge(slice), 1.0 / scale.sqrt())
+  stroke(pen, shape, slice_edge(slice), 1.0 / zoom.sqrt())
 }
 
 fn paint_spot(pen: CanvasRenderingContext2D, at: Point, number: Int) {
@@ -42,26 +42,20 @@ fn paint_spot(pen: CanvasRenderingContext2D, at: Point, number: Int) {
   fill(pen, oval(at, radius, radius * squash), "rgb(6 28 76 / 0.28)")
 }
 
-pub fn paint_head(
-  pen: CanvasRenderingContext2D,
-  pose: Pose,
-  moult: Moult,
-  prey: Point,
-  scale: F64,
-) {
+pub fn paint_head(pen: CanvasRenderingContext2D, pose: Pose, moult: Moult, prey: Point, zoom: F64) {
   fill(
     pen,
     polygon(outline.map(at => on_jaw(pose, at).at_height(0.0) + xy(25.0, 35.0))),
     "rgb(3 16 50 / 0.3)",
   )
-  paint_slice(pen, polygon(outline.map(at => on_jaw(pose, at))), 0, scale)
+  paint_slice(pen, polygon(outline.map(at => on_jaw(pose, at))), 0, zoom)
   fill(pen, polygon(outline.map(at => on_jaw(pose, crown.toward(at, 0.9)))), "#b8456b")
   tongue = if moult.phase == :licking { tongue_line(pose, moult.progress()) } else { [] }
   paint_tongue(pen, tongue, 0)
   for slice in 0..slices {
     share = (1.0 - F64(slice) / F64(slices)).sqrt()
     ring = outline.map(at => on_head(pose, crown.toward(at, share) + up(F64(slice) * slice_height)))
-    paint_slice(pen, polygon(ring), slice, scale)
+    paint_slice(pen, polygon(ring), slice, zoom)
   }
 
   paint_spots(pen, pose)
@@ -71,7 +65,7 @@ pub fn paint_head(
       oval(on_head(pose, Point { x: 500.0, y: side * 36.0, z: 34.0 }), 9.0, 7.0),
       pupil_black,
     )
-    paint_eye(pen, on_head(pose, eye_on(side)), prey, scale)
+    paint_eye(pen, on_head(pose, eye_on(side)), prey, zoom)
   }
 
   // The root of the tongue stays under the lip, and the rest goes over the face.
@@ -99,8 +93,8 @@ fn paint_spots(pen: CanvasRenderingContext2D, pose: Pose) {
 }
 
 // A gecko's pupil is a slit with four pinholes in it. It follows the mite.
-fn paint_eye(pen: CanvasRenderingContext2D, center: Point, prey: Point, scale: F64) {
-  paint_slice(pen, oval(center, eye_radius + 15.0, eye_radius + 13.0), 12, scale)
+fn paint_eye(pen: CanvasRenderingContext2D, center: Point, prey: Point, zoom: F64) {
+  paint_slice(pen, oval(center, eye_radius + 15.0, eye_radius + 13.0), 12, zoom)
   fill(pen, oval(center, eye_radius, eye_radius), "#d99a2b")
   pupil = center + (prey - center).unit() * 14.0
   fill(pen, oval(center.toward(pupil, 0.5), eye_radius - 11.0, eye_radius - 10.0), gold)

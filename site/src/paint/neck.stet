@@ -43,7 +43,7 @@ pub fn Neck.new(land: Land) -> Neck {
   neck
 }
 
-pub fn paint_neck(pen: CanvasRenderingContext2D, survey: Survey, scale: F64) {
+pub fn paint_neck(pen: CanvasRenderingContext2D, survey: Survey, zoom: F64) {
   spine = neck_line(survey.head)
   paint_shadow(pen, spine)
 
@@ -51,9 +51,9 @@ pub fn paint_neck(pen: CanvasRenderingContext2D, survey: Survey, scale: F64) {
   swallowed = if survey.moult.phase == :gulping { survey.moult.progress() } else { 0.0 }
   lump = [spine[11].toward(spine[3], swallowed), spine[12].toward(spine[4], swallowed)]
   for slice in 0..slices {
-    paint_slice(pen, spine, neck_width, slice, scale)
+    paint_slice(pen, spine, neck_width, slice, zoom)
     if swallowed > 0.0 {
-      paint_slice(pen, lump, 425.0 * (pi * swallowed).sin(), slice, scale)
+      paint_slice(pen, lump, 425.0 * (pi * swallowed).sin(), slice, zoom)
     }
   }
 
@@ -94,10 +94,10 @@ fn paint_shadow(pen: CanvasRenderingContext2D, spine: [Point]) {
 }
 
 // A slice is one wide line on top of a slightly wider one, which shows as its edge.
-fn paint_slice(pen: CanvasRenderingContext2D, spine: [Point], widest: F64, slice: Int, scale: F64) {
+fn paint_slice(pen: CanvasRenderingContext2D, spine: [Point], widest: F64, slice: Int, zoom: F64) {
   line = polyline(spine.map(at => at + up(F64(slice) * 7.5)))
   width = widest * (1.0 - F64(slice) / F64(slices)).sqrt()
-  stroke_blended(pen, line, white(0.0), slice_edge(slice), width + 2.0 / scale.sqrt())
+  stroke_blended(pen, line, white(0.0), slice_edge(slice), width + 2.0 / zoom.sqrt())
   stroke(pen, line, slice_color(slice), width)
 }
 

@@ -64,7 +64,7 @@ fn Overlay.blank_pen(self, like: CanvasRenderingContext2D) -> CanvasRenderingCon
 
 fn view_of(pen: CanvasRenderingContext2D) -> Camera {
   (lens, size) = (pen.get_transform(), xy(F64(pen.canvas.width), F64(pen.canvas.height)))
-  Camera { center: (size / 2.0 - xy(lens.e, lens.f)) / lens.a, scale: lens.a, size }
+  Camera { center: (size / 2.0 - xy(lens.e, lens.f)) / lens.a, zoom: lens.a, size }
 }
 
 // Whether the kept pixels can stand for this view.
@@ -76,11 +76,11 @@ fn suits(kept: Camera, view: Camera, is_resting: Bool) -> Bool {
 }
 
 // How far the picture has moved across the screen, between one view and another.
-fn slide(from: Camera, to: Camera) -> Point { (from.center - to.center) * from.scale }
+fn slide(from: Camera, to: Camera) -> Point { (from.center - to.center) * from.zoom }
 
 // How far the zoom between them moves a corner of the screen.
 fn stretch(from: Camera, to: Camera) -> F64 {
-  (to.scale / from.scale - 1.0).abs() * to.size.length() / 2.0
+  (to.zoom / from.zoom - 1.0).abs() * to.size.length() / 2.0
 }
 
 fn rounded(point: Point) -> Point { xy(point.x.round(), point.y.round()) }

@@ -14,7 +14,7 @@ const seas = [
 
 // The map's units grow with the gecko, so the paper's squares shrink when they're measured in them.
 pub fn paint_paper(pen: CanvasRenderingContext2D, camera: Camera, growth: F64) {
-  hairline = 1.0 / camera.scale
+  hairline = 1.0 / camera.zoom
   square = 50.0 / growth
   stroke(pen, grid(square), white(0.05), hairline)
   stroke(pen, grid(square * 5.0), white(0.09), hairline)

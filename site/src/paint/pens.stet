@@ -43,15 +43,15 @@ pub fn Linework.add(self, mark: Stroke, from: Point, to: Point) {
   add_line(if is_faint { @faint } else { @paths[Int(mark.nib)] }, from, to)
 }
 
-pub fn Linework.paint(self, pen: CanvasRenderingContext2D, scale: F64, color: Text? = none) {
+pub fn Linework.paint(self, pen: CanvasRenderingContext2D, zoom: F64, color: Text? = none) {
   for nib in Nib.all {
     (width, opacity) = nib_style(nib)
 
     // Lines thin more slowly than the picture shrinks, so that they still show from far off.
-    stroke(pen, @paths[Int(nib)], color else white(opacity), width / scale.sqrt())
+    stroke(pen, @paths[Int(nib)], color else white(opacity), width / zoom.sqrt())
   }
 
-  stroke(pen, @faint, color else white(0.3), 0.8 / scale.sqrt())
+  stroke(pen, @faint, color else white(0.3), 0.8 / zoom.sqrt())
 }
 
 pub fn add_line(path: Path2D, from: Point, to: Point) {

@@ -25,8 +25,8 @@ pub fn place_in_frame(point: Point) -> Point {
 
 // Wipes the canvas, and fits the frame to it.
 pub fn begin_picture(pen: CanvasRenderingContext2D) {
-  scale = F64(pen.canvas.width) / frame_size.x
-  pen.set_transform(scale, 0, 0, scale, -frame_corner.x * scale, -frame_corner.y * scale)
+  zoom = F64(pen.canvas.width) / frame_size.x
+  pen.set_transform(zoom, 0, 0, zoom, -frame_corner.x * zoom, -frame_corner.y * zoom)
   pen.fill_style = blue(0.0)
   pen.fill_rect(frame_corner.x, frame_corner.y, frame_size.x, frame_size.y)
   pen.line_join = :round
@@ -51,11 +51,11 @@ pub fn paint_outline(pen: CanvasRenderingContext2D, land: Land) {
 pub type Batch { eaten: Linework, pinned: Linework }
 
 pub fn Batch.paint(self, pen: CanvasRenderingContext2D) {
-  scale = min(F64(pen.canvas.width) / frame_size.x, 1.0)
-  @eaten.paint(pen, scale)
+  zoom = min(F64(pen.canvas.width) / frame_size.x, 1.0)
+  @eaten.paint(pen, zoom)
 
   // There's little pinned ink, so its lines don't thin at all in a small picture.
-  @pinned.paint(pen, scale * scale, color: gold)
+  @pinned.paint(pen, zoom * zoom, color: gold)
 }
 
 // A plate's markings, as far as they've been traced.

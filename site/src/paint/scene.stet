@@ -32,7 +32,7 @@ pub fn Scene.paint(edit self, pen: CanvasRenderingContext2D, survey: Survey, cam
   pen.fill_style = "rgb({paper_blue})"
   fill_screen(pen, camera)
   is_neck_in_view = can_see_head(survey, camera)
-  if is_neck_in_view { paint_neck(pen, survey, camera.scale) }
+  if is_neck_in_view { paint_neck(pen, survey, camera.zoom) }
   @hide.paint(pen)
   if is_neck_in_view { @neck.paint_cloud(pen, survey) }
 
@@ -45,10 +45,10 @@ pub fn Scene.paint(edit self, pen: CanvasRenderingContext2D, survey: Survey, cam
 
   @paint_map(pen, survey, camera)
   dim_the_ground(pen, survey, camera)
-  @paint_pinned(pen, survey, camera.scale)
-  paint_strip(pen, survey, camera.scale)
+  @paint_pinned(pen, survey, camera.zoom)
+  paint_strip(pen, survey, camera.zoom)
   if not is_secret { paint_head_and_stamp(pen, survey, camera) }
-  paint_mite(pen, survey, camera.scale)
+  paint_mite(pen, survey, camera.zoom)
 }
 
 fn Scene.paint_map(edit self, pen: CanvasRenderingContext2D, survey: Survey, camera: Camera) {
@@ -61,12 +61,12 @@ fn Scene.paint_map(edit self, pen: CanvasRenderingContext2D, survey: Survey, cam
 }
 
 // These come after the ground is dimmed, so that they stay bright while the tear goes round them.
-fn Scene.paint_pinned(edit self, pen: CanvasRenderingContext2D, survey: Survey, scale: F64) {
+fn Scene.paint_pinned(edit self, pen: CanvasRenderingContext2D, survey: Survey, zoom: F64) {
   pen.line_cap = :butt
-  paint_swerves(pen, survey, scale)
-  @terraces.paint(pen, survey, scale)
+  paint_swerves(pen, survey, zoom)
+  @terraces.paint(pen, survey, zoom)
   pen.line_cap = :round
-  paint_pins(pen, survey, scale)
+  paint_pins(pen, survey, zoom)
 }
 
 // A cloudy strip would be lost against cloudy ground.
@@ -89,20 +89,20 @@ fn can_see_head(survey: Survey, camera: Camera) -> Bool {
 
 fn paint_head_and_stamp(pen: CanvasRenderingContext2D, survey: Survey, camera: Camera) {
   if not can_see_head(survey, camera) { return }
-  paint_stamp(pen, survey, camera.scale)
-  paint_head(pen, survey.head, survey.moult, survey.mite.at, camera.scale)
+  paint_stamp(pen, survey, camera.zoom)
+  paint_head(pen, survey.head, survey.moult, survey.mite.at, camera.zoom)
 }
 
 fn look_through(pen: CanvasRenderingContext2D, camera: Camera) {
   corner = camera.point_under(0.0, 0.0)
-  scale = camera.scale * F64(pen.canvas.width) / camera.size.x
-  pen.set_transform(scale, 0, 0, scale, -corner.x * scale, -corner.y * scale)
+  zoom = camera.zoom * F64(pen.canvas.width) / camera.size.x
+  pen.set_transform(zoom, 0, 0, zoom, -corner.x * zoom, -corner.y * zoom)
   pen.line_join = :round
   pen.line_cap = :round
 }
 
 fn fill_screen(pen: CanvasRenderingContext2D, camera: Camera) {
-  (corner, size) = (camera.point_under(-2.0, -2.0), camera.size * (1.1 / camera.scale))
+  (corner, size) = (camera.point_under(-2.0, -2.0), camera.size * (1.1 / camera.zoom))
   pen.fill_rect(corner.x, corner.y, size.x, size.y)
 }
 

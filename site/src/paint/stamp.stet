@@ -40,20 +40,20 @@ pub fn paint_stamp_marks(pen: CanvasRenderingContext2D, book: Book, revision: Si
   pen.global_alpha = 1
 }
 
-pub fn paint_stamp(pen: CanvasRenderingContext2D, survey: Survey, scale: F64) {
+pub fn paint_stamp(pen: CanvasRenderingContext2D, survey: Survey, zoom: F64) {
   is_carried = survey.moult.phase is :stamping | :settling
   base = if is_carried { survey.head.mouth() - up(stamp_height) } else { stamp_pad }
   fill(pen, plate(base.at_height(0.0) + xy(12.0, 16.0), 1.04, -0.16), "rgb(3 16 50 / 0.3)")
   for slice in 0..8 {
     block = plate(base + up(F64(slice) * 9.0), 1.04, -0.16)
     fill(pen, block, if slice < 2 { "{pin_red}" } else { blue(0.16 + F64(slice) * 0.02) })
-    stroke(pen, block, white(if slice == 7 { 0.8 } else { 0.2 }), 1.0 / scale)
+    stroke(pen, block, white(if slice == 7 { 0.8 } else { 0.2 }), 1.0 / zoom)
   }
 
   for slice, radius in [62.0, 46.0, 34.0, 28.0, 28.0, 32.0, 42.0, 54.0, 60.0, 56.0, 40.0] {
     handle = oval(base + up(66.0 + F64(slice) * 15.0), radius, radius * 0.8)
     fill(pen, handle, blue(0.24 + F64(slice) * 0.02))
-    stroke(pen, handle, white(0.5), 1.0 / scale)
+    stroke(pen, handle, white(0.5), 1.0 / zoom)
   }
 }
 

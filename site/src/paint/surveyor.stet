@@ -13,28 +13,23 @@ const outline = "#4a1410"
 const reach = 23.0
 
 // It's drawn larger than life from far off, where it would otherwise be a speck.
-fn magnification(survey: Survey, scale: F64) -> F64 {
-  max(1.0 / anatomy.visible_growth(survey.revision()), 0.85 / scale)
+fn magnification(survey: Survey, zoom: F64) -> F64 {
+  max(1.0 / anatomy.visible_growth(survey.revision()), 0.85 / zoom)
 }
 
 // The mite's radius in the screen's pixels.
-pub fn reach_on_screen(survey: Survey, scale: F64) -> F64 {
-  reach * magnification(survey, scale) * scale
+pub fn reach_on_screen(survey: Survey, zoom: F64) -> F64 {
+  reach * magnification(survey, zoom) * zoom
 }
 
-pub fn paint_mite(pen: CanvasRenderingContext2D, survey: Survey, scale: F64) {
+pub fn paint_mite(pen: CanvasRenderingContext2D, survey: Survey, zoom: F64) {
   mite = survey.mite
   if mite.footing == :swallowed { return }
   if mite.steering is :bound_for(goal) {
-    stroke(
-      pen,
-      oval(xy(goal.x, goal.y / space.squash), 7.0 / scale, 6.0 / scale),
-      gold,
-      1.5 / scale,
-    )
+    stroke(pen, oval(xy(goal.x, goal.y / space.squash), 7.0 / zoom, 6.0 / zoom), gold, 1.5 / zoom)
   }
 
-  (seen, size) = (mite.at.projected(), magnification(survey, scale))
+  (seen, size) = (mite.at.projected(), magnification(survey, zoom))
   pen.save()
   pen.translate(seen.x, seen.y)
   pen.scale(size, size)

@@ -19,7 +19,7 @@ pub type Terraces { layers: List<Layer> = [], old_skins: Int = 0, overlay: Overl
 
 pub fn Terraces.new() -> Terraces { Terraces { overlay: Overlay() } }
 
-pub fn Terraces.paint(edit self, pen: CanvasRenderingContext2D, survey: Survey, scale: F64) {
+pub fn Terraces.paint(edit self, pen: CanvasRenderingContext2D, survey: Survey, zoom: F64) {
   old_skins = survey.skin.plots.sum(plot => plot.layers())
   if old_skins != @old_skins {
     @layers = List.filled_by(tallest_terrace, n => trace_layer(survey, n + 1))
@@ -27,15 +27,15 @@ pub fn Terraces.paint(edit self, pen: CanvasRenderingContext2D, survey: Survey, 
     @overlay.forget()
   }
 
-  if old_skins > 0 { @overlay.paint(pen, it => paint_layers(it, @layers, scale)) }
+  if old_skins > 0 { @overlay.paint(pen, it => paint_layers(it, @layers, zoom)) }
 }
 
-fn paint_layers(pen: CanvasRenderingContext2D, layers: [Layer], scale: F64) {
+fn paint_layers(pen: CanvasRenderingContext2D, layers: [Layer], zoom: F64) {
   for n, layer in layers {
     paint_riser(pen, layer)
     fill(pen, layer.top, milk(0.3 + F64(n).sqrt() * 0.12))
-    stroke(pen, layer.edge, white(0.85), 1.2 / scale.sqrt())
-    layer.ink.paint(pen, scale)
+    stroke(pen, layer.edge, white(0.85), 1.2 / zoom.sqrt())
+    layer.ink.paint(pen, zoom)
   }
 }
 
@@ -98,25 +98,25 @@ pub fn cover_of_mite(survey: Survey, reach: F64) -> List<Path2D> {
 }
 
 // Shows the line that the tear will take round each pin.
-pub fn paint_swerves(pen: CanvasRenderingContext2D, survey: Survey, scale: F64) {
+pub fn paint_swerves(pen: CanvasRenderingContext2D, survey: Survey, zoom: F64) {
   if survey.skin.pins.is_empty() { return }
   line = Path2D()
-  for cell, shape in survey.land.scales {
+  for cell, scale in survey.land.scales {
     if survey.skin.plots[cell].layers() > 0 or not survey.skin.is_held(cell) { continue }
-    for side, neighbor in shape.neighbors {
+    for side, neighbor in scale.neighbors {
       if neighbor is some(other) and not survey.skin.is_held(other) {
-        add_polyline(line, shape.side(side))
+        add_polyline(line, scale.side(side))
       }
     }
   }
 
   pen.set_line_dash([7, 5])
-  stroke(pen, line, gold, 1.6 / scale.sqrt())
+  stroke(pen, line, gold, 1.6 / zoom.sqrt())
   pen.set_line_dash(List<Int>())
 }
 
-pub fn paint_pins(pen: CanvasRenderingContext2D, survey: Survey, scale: F64) {
-  size = max(1.0, 0.6 / scale)
+pub fn paint_pins(pen: CanvasRenderingContext2D, survey: Survey, zoom: F64) {
+  size = max(1.0, 0.6 / zoom)
   for pin in survey.skin.pins {
     foot = surface(survey.land, survey.skin, pin.hex.center())
     head = foot + (up(62.0) + xy(6.0, 0.0)) * size

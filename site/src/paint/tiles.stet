@@ -52,7 +52,7 @@ pub fn Tiles.paint(edit self, pen: CanvasRenderingContext2D, survey: Survey, cam
     if tile.changes != tile.count_changes(survey) { tile.retrace(survey) }
     if cloudiness > 0.0 { fill(pen, tile.old_skin, cloud(cloudiness)) }
 
-    tile.ink.paint(pen, camera.scale)
+    tile.ink.paint(pen, camera.zoom)
   }
 }
 
