@@ -2,7 +2,7 @@
 import page { Rect }
 import ./geometry/space { Point }
 import ./paint/camera { Camera }
-import ./paint/clearing { Clearing }
+import ./paint/dodging { Dodge }
 import ./paint/framing { View }
 import ./paint/surveyor { reach_on_screen }
 import ./session
@@ -12,7 +12,7 @@ pub var lens = Camera {}
 // The whole sheet never moves, so it's the first view for people who have asked for less motion.
 var chosen_view = View(Window.matches_media("(prefers-reduced-motion: reduce)"))
 pub live shows_whole_sheet = @chosen_view.is_whole_sheet
-var clearing = Clearing()
+var dodge = Dodge()
 
 // The camera jumps to a survey that it hasn't shown before, and glides after that.
 var will_jump = true
@@ -30,9 +30,9 @@ pub fn follow(seconds: F64, screen: Point, panels: [Rect]) {
   @lens.size = screen
   @lens.glide(@chosen_view.goal(@lens, session.current), share)
   if @shows_whole_sheet or not framing.is_on_mite(session.current) {
-    @clearing = Clearing()
+    @dodge = Dodge()
   } else {
     reach = reach_on_screen(session.current, @lens.zoom)
-    @clearing.hold(edit @lens, session.current.mite.at.projected(), reach, panels, share)
+    @dodge.keep_clear(edit @lens, session.current.mite.at.projected(), reach, panels, share)
   }
 }

@@ -30,7 +30,7 @@ pub fn paint_stamp_marks(pen: CanvasRenderingContext2D, book: Book, revision: Si
   for number in max(Int(revision) - 2, 1)..=revision {
     angle = -0.16 * (F64(number - 1) * 2.2).cos()
     pen.global_alpha = if number == revision { 0.95 } else { 0.16 }
-    stroke(pen, plate(stamping_spot, 1.0, angle), pin_red, 9.0)
+    stroke(pen, stamp_face(stamping_spot, 1.0, angle), pin_red, 9.0)
     for line in wording(book, number) {
       center = stamping_spot + xy(0.0, line.drop).turned(angle)
       stroke(pen, inscription(line.text, center, angle, line.size), pin_red, line.size * 0.18)
@@ -43,9 +43,9 @@ pub fn paint_stamp_marks(pen: CanvasRenderingContext2D, book: Book, revision: Si
 pub fn paint_stamp(pen: CanvasRenderingContext2D, survey: Survey, zoom: F64) {
   is_carried = survey.moult.phase is :stamping | :settling
   base = if is_carried { survey.head.mouth() - up(stamp_height) } else { stamp_pad }
-  fill(pen, plate(base.at_height(0.0) + xy(12.0, 16.0), 1.04, -0.16), "rgb(3 16 50 / 0.3)")
+  fill(pen, stamp_face(base.at_height(0.0) + xy(12.0, 16.0), 1.04, -0.16), "rgb(3 16 50 / 0.3)")
   for slice in 0..8 {
-    block = plate(base + up(F64(slice) * 9.0), 1.04, -0.16)
+    block = stamp_face(base + up(F64(slice) * 9.0), 1.04, -0.16)
     fill(pen, block, if slice < 2 { "{pin_red}" } else { blue(0.16 + F64(slice) * 0.02) })
     stroke(pen, block, white(if slice == 7 { 0.8 } else { 0.2 }), 1.0 / zoom)
   }
@@ -57,7 +57,8 @@ pub fn paint_stamp(pen: CanvasRenderingContext2D, survey: Survey, zoom: F64) {
   }
 }
 
-fn plate(center: Point, size: F64, angle: F64) -> Path2D {
+// The oblong that the stamp prints. Its block is cut to the same shape.
+fn stamp_face(center: Point, size: F64, angle: F64) -> Path2D {
   corners = [xy(-290.0, -100.0), xy(290.0, -100.0), xy(290.0, 100.0), xy(-290.0, 100.0)]
   polygon(corners.map(corner => center + corner.turned(angle) * size))
 }

@@ -7,12 +7,12 @@ const panels = [
 
 // Where the mite shows after each of 300 frames in which the camera follows it.
 fn follow(start: Point, stride: Point) -> List<Point> {
-  var camera = Camera { center: start, size: screen }, clearing = Clearing(), mite = Point {}
+  var camera = Camera { center: start, size: screen }, dodge = Dodge(), mite = Point {}
   var shown = List<Point>()
   for _ in 0..300 {
     mite += stride
     camera.glide(Camera { center: mite, size: screen }, 0.04)
-    clearing.hold(edit camera, mite, 20.0, panels, 0.04)
+    dodge.keep_clear(edit camera, mite, 20.0, panels, 0.04)
     shown.push(mite - camera.center + screen / 2.0)
   }
 
@@ -30,7 +30,7 @@ test "a camera that comes from far off glides in, and ends clear even if the mit
 
 test "the camera is left alone if the mite is clear, or if nowhere is" {
   (mite, reach) = each((xy(100.0, 30.0), 20.0), (xy(-200.0, 100.0), 200.0))
-  var camera = Camera { size: screen }, clearing = Clearing()
-  clearing.hold(edit camera, mite, reach, panels, 1.0)
+  var camera = Camera { size: screen }, dodge = Dodge()
+  dodge.keep_clear(edit camera, mite, reach, panels, 1.0)
   expect camera.center == Point {}
 }

@@ -9,13 +9,13 @@ const fingertip = 32.0
 
 // `slack` is how far the camera still is from a clear view, in the picture's units. It only
 // shrinks, so a camera that comes from elsewhere glides in, and one that has arrived is held.
-pub type Clearing { slack: F64? = none }
+pub type Dodge { slack: F64? = none }
 
-pub fn Clearing.new() -> Clearing { Clearing {} }
+pub fn Dodge.new() -> Dodge { Dodge {} }
 
 // Moves the camera as little as will do. `mite` is a point of the picture, `reach` is the mite's
 // radius on the screen, and `share` is how much of its way the camera glides in this frame.
-pub fn Clearing.hold(
+pub fn Dodge.keep_clear(
   edit self,
   edit camera: Camera,
   mite: Point,
