@@ -34,14 +34,25 @@ pub fn View.goal(self, camera: Camera, survey: Survey) -> Camera {
 
 pub fn whole_sheet(camera: Camera) -> Camera { camera.framing(xy(230.0, 0.0), xy(3480.0, 2150.0)) }
 
-// Whether `follow_action` has eyes only for the mite.
-pub fn is_on_mite(survey: Survey) -> Bool {
-  survey.mite.footing == :walking and survey.moult.phase is :calm | :clouding
+// How much of the picture is shown round the mite, while the camera has eyes for nothing else.
+fn close_up(survey: Survey) -> Point? {
+  match (survey.mite.footing, survey.moult.phase) {
+    (:walking, :calm) => xy(480.0, 540.0)
+    (:walking, :clouding) => xy(620.0, 680.0)
+    else => none
+  }
 }
+
+pub fn is_on_mite(survey: Survey) -> Bool { close_up(survey) is not none }
 
 // `zoom` is how much closer than usual the player has asked to be.
 pub fn follow_action(camera: Camera, survey: Survey, zoom: F64) -> Camera {
   mite = survey.mite.at.projected()
+
+  // The mite keeps its size on the screen, and the country grows round it.
+  if close_up(survey) is some(box) {
+    return camera.framing(mite, box / (zoom * anatomy.visible_growth(survey.revision())))
+  }
 
   // A rider is shown along with the way to the middle of the sheet, which is where the gecko is.
   if survey.mite.footing is :riding(_) and survey.moult.phase != :reeling {
@@ -52,11 +63,7 @@ pub fn follow_action(camera: Camera, survey: Survey, zoom: F64) -> Camera {
     return showing_both(camera, mite, survey.head.mouth().projected(), 480.0)
   }
 
-  // The mite keeps its size on the screen, and the country grows round it.
-  closeness = zoom * anatomy.visible_growth(survey.revision())
   match survey.moult.phase {
-    :calm => camera.framing(mite, xy(480.0, 540.0) / closeness)
-    :clouding => camera.framing(mite, xy(620.0, 680.0) / closeness)
     :reaching => showing_both(camera, mite, survey.moult.strip.guide()[0].projected(), 420.0)
     :peeling => showing_both(camera, mite, survey.head.mouth().projected(), 620.0)
     :licking => camera.framing(

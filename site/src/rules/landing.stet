@@ -2,11 +2,16 @@
 import ../country/places { places }
 import ../geometry/space { Point }
 
+// Places that are listed together lie close together, so each gulp moves this far down the list. It
+// has no factor in common with their number, so every place gets its turn.
+const places_per_gulp = 7
+
 // The spot on the map where a mite is sent, after it has been swallowed this many times.
 pub fn landing_spot(found: [Size], times_swallowed: Size) -> Point {
   claim is_interesting(result, found)
 
-  places[landing_place(places.size, found, times_swallowed % places.size * 7)].at
+  roll = times_swallowed % places.size * places_per_gulp
+  places[landing_place(places.size, found, roll)].at
 }
 
 // It's right at a named place, and at a new one unless they've all been found.
@@ -43,3 +48,8 @@ pub fn landing_place(place_count: Size, found: [Size], roll: Size) -> Size {
 
 expect landing_place(4, [0, 2, 3], 6) == 1
 expect landing_place(2, [0, 1], 7) == 1
+
+test "in as many gulps as there are places, each has its turn" {
+  spots = List.filled_by(places.size, gulps => landing_spot([], gulps))
+  expect places.all(place => spots.has(place.at))
+}
