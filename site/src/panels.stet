@@ -2,7 +2,7 @@
 import icons { Icon }
 import widgets/dialog
 import widgets/shortcuts
-import ./controls { Order }
+import ./controls
 import ./country/anatomy
 import ./country/places { places }
 import ./rules/notes { field_note, lookout_note, revision_letter }

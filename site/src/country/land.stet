@@ -3,7 +3,7 @@ import ./anatomy
 import ./relief { Relief }
 import ./seams { Seat, seat_at }
 import ../geometry/hex { Hex }
-import ../geometry/space { Point, xy }
+import ../geometry/space { Point }
 
 // There's a neighbor across each side, which is none where the scale meets the paper.
 pub data Scale { hex: Hex, center: Point, seat: Seat, corners: List<Point>, neighbors: List<Size?> }

@@ -1,6 +1,6 @@
 import math
 import random
-import ../geometry/space { polar }
+import ../geometry/space { polar, xy }
 
 test "a seed chooses the hills, and leaves the scales alone" {
   (first, second) = (Land(1), Land(2))

@@ -4,8 +4,8 @@ import ../country/anatomy { is_in_neck, nape, neck_heading }
 import ../country/land { Land }
 import ../country/relief { Relief }
 import ../country/sheet { east, north, south, west }
-import ../geometry/space { Point, ease, xy }
-import ./pens { add_line, add_polyline, blue, oval, polygon, white }
+import ../geometry/space { Point, xy }
+import ./pens { add_polyline, blue, oval, white }
 
 const width = east - west
 const height = south - north

@@ -1,7 +1,7 @@
 // The sheet itself: its grid, its margins and the names of its seas.
 import browser
 import ../country/sheet { east, north, south, west }
-import ../geometry/space { Point, xy }
+import ../geometry/space { xy }
 import ./camera { Camera }
 import ./pens { add_line, inscription, polygon, stroke, white }
 

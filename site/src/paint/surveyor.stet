@@ -1,7 +1,7 @@
 // The mite.
 import browser
 import ../country/anatomy
-import ../geometry/space { Point, up, xy }
+import ../geometry/space { Point, xy }
 import ../rules/mite { Mite }
 import ../rules/survey { Survey }
 import ./pens { add_polyline, fill, gold, oval, pin_red, stroke, white }

@@ -2,12 +2,12 @@
 import browser
 import ../country/anatomy
 import ../geometry/hex { pitch }
-import ../geometry/space { Point, up, xy }
+import ../geometry/space { up, xy }
 import ../rules/ground { is_in_front, layer_thickness, surface, terrace_height }
 import ../rules/skin { tallest_terrace }
 import ../rules/survey { Survey }
 import ./overlay { Overlay }
-import ./pens { Linework, add_polyline, fill, gold, milk, oval, pin_red, polyline, stroke, white }
+import ./pens { Linework, add_polyline, fill, gold, milk, oval, polyline, stroke, white }
 
 // A slice through every terrace at one height, which takes in each scrap that's at least that high.
 // Only those with nothing on top of them have ink to show.

@@ -3,7 +3,7 @@ import json { Json }
 import math { pi }
 import ../country/seams { Strip }
 import ../country/sheet
-import ../geometry/space { Point, ease, mix, polar, up, xy }
+import ../geometry/space { Point, ease, mix, polar, up }
 import ./moult { Moult }
 
 pub const skull_to_mouth = 510.0

@@ -1,6 +1,6 @@
 // The shape of a strip in the air. Each point of the strip's guide has a rib, which carries the
 // skin beside it. A rib that hasn't been lifted leaves that skin exactly where it lay.
-import math { pi, tau }
+import math { pi }
 import ../country/land { Scale }
 import ../country/seams { Strip, guide_step }
 import ../geometry/space { Point, ease, mix, polar, up, xy }
