@@ -10,6 +10,23 @@ test "the first screen has a foot's worth of survey, and says what to do" {
   expect heading(tab) == "Landfall"
 }
 
+test "the README's first survey goes as it says" {
+  set_time_limit(300s)
+  tab = begin()
+  expect figure(tab, "revision") == "A" and heading(tab) == "Landfall"
+  tab.press("p")
+  expect figure(tab, "pins") == "4"
+  tab.press("t")
+  wait(1m)
+  expect figure(tab, "revision") == "A" and tab.has_text(css(".field-note"), "from 1 layer up")
+  wait(10s)
+  expect figure(tab, "revision") == "B" and tab.has_text(css(".field-note"), "5% CURSORY")
+  tab.press("b")
+  expect tab.texts(css(".plates strong")) == ["Plate A"]
+  tab.press("b")
+  expect tab.count(css(".field-book")) == 0
+}
+
 test "the survey spreads while a key is held, and stops when it's let go" {
   set_time_limit(120s)
   tab = begin()
