@@ -338,6 +338,9 @@ pub fn Survey.advance(edit self, seconds: F64) {
   @advance_moult(seconds * @gecko_pace())
   @head = pose_during(@moult, @head_at_start_of_phase)
   if @moult.has_hold() { @tear() }
+
+  // The strip is settled by now, and saying so spares the prover a long search.
+  prove strip_grows_until_gulp(old self, self)
   @move_mite(seconds)
   if @mite.footing == :walking {
     @survey_the_view()
@@ -404,7 +407,7 @@ fn Survey.move_mite(edit self, seconds: F64) {
   // Being swallowed costs the mite none of its drawing, pins or discoveries.
   claim identical(@skin, old @skin) and identical(@places_found, old @places_found)
 
-  // With this repeated here, the proof of `advance` takes half as long.
+  // With this repeated here, the proof of `advance` is quicker.
   claim heads_for_landing(old self, self, seconds)
 
   if @is_lifting_mite() { @mite.become(:riding(@land.relief.grounded(@mite.at))) }
