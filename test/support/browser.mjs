@@ -31,11 +31,14 @@ export async function withTab(seconds, play) {
   // Chromium's own sandbox doesn't start for root.
   if (process.getuid?.() === 0) flags.push("--no-sandbox");
   const chromium = spawn(process.env.CHROME_PATH ?? "chromium", flags, {
-    stdio: ["ignore", "ignore", "ignore", "pipe", "pipe"],
+    stdio: ["ignore", "ignore", "pipe", "pipe", "pipe"],
     timeout: seconds * 1000,
   });
 
-  const [send, exited] = [connect(chromium), once(chromium, "exit")];
+  // Chromium's helpers outlive it for a moment, and still write to the profile. They share its
+  // standard error, which only closes when the last of them has gone.
+  chromium.stderr.resume();
+  const [send, exited] = [connect(chromium), once(chromium, "close")];
   try {
     const tab = openTab(send, `http://127.0.0.1:${server.address().port}`);
     await Promise.race([tab.then(play), exited.then(() => Promise.reject(Error("Chromium stopped")))]);
