@@ -1,4 +1,5 @@
 // Turns keys and gestures into steering and orders.
+import browser
 import extra/gestures
 import widgets/shortcuts
 import ./geometry/space { Point, xy }
@@ -136,8 +137,14 @@ pub fn press_pointer(event: PointerEvent) {
 pub fn cancel_pointer(event: PointerEvent) { @pointers.cancel(event) }
 
 pub fn move_pointer(event: PointerEvent) {
+  // If the release went astray before the canvas had its hold, this is the only sign of it.
+  if is_hovering(event) { return cancel_pointer(event) }
   motion = @pointers.move(event) else return
   if @is_pinching { pinch_by(motion.scale) } else { lead_mite(event) }
+}
+
+fn is_hovering(event: PointerEvent) -> Bool {
+  not event.touch and browser.event_of(event.handle)?.as<browser.PointerEvent>()?.buttons == 0
 }
 
 fn pinch_by(factor: F64) {
